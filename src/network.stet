@@ -1,0 +1,60 @@
+// The network that a user describes: its nodes with their supplies, and its edges.
+
+import ./fraction { Fraction }
+
+// Nodes and edges are numbered from 0, in the order that they were added.
+pub type NodeId = index of Network.supplies
+pub type EdgeId = index of Network.edges
+
+// At most `capacity` may enter at `from`, and `multiplier` times what entered leaves at `to`.
+pub data Edge { from: NodeId, to: NodeId, capacity: Fraction, multiplier: Fraction }
+
+pub type Network { pub readonly supplies: List<Fraction>, pub readonly edges: List<Edge> }
+
+pub type InputError =
+  | unknown_node(NodeId)
+  | negative_supply
+  | negative_capacity
+  | negative_multiplier
+
+pub InputError is Shown {
+  fn text(self) -> Text {
+    match self {
+      :unknown_node(node) => "the network has no node {Int(node)}"
+      :negative_supply => "a supply can't be negative"
+      :negative_capacity => "a capacity can't be negative"
+      :negative_multiplier => "a multiplier can't be negative"
+    }
+  }
+}
+
+pub fn Network.new() -> Network { Network { supplies: [], edges: [] } }
+
+// Adds a node that has `supply` to start with. It doesn't have to use it all.
+pub fn Network.add_node(edit self, supply: Fraction = Fraction(0)) -> NodeId fails InputError {
+  if supply.is_negative() { fail :negative_supply }
+
+  node = NodeId(@supplies.size)
+  @supplies.push(supply)
+  node
+}
+
+// Adds a one-way edge. Two nodes may have several between them, and a node may have one to itself.
+pub fn Network.add_edge(
+  edit self,
+  from: NodeId,
+  to: NodeId,
+  capacity: Fraction,
+  multiplier: Fraction,
+) -> EdgeId fails InputError {
+  if not @has_node(from) { fail :unknown_node(from) }
+  if not @has_node(to) { fail :unknown_node(to) }
+  if capacity.is_negative() { fail :negative_capacity }
+  if multiplier.is_negative() { fail :negative_multiplier }
+
+  edge = EdgeId(@edges.size)
+  @edges.push(Edge { from, to, capacity, multiplier })
+  edge
+}
+
+pub fn Network.has_node(self, node: NodeId) -> Bool { Int(node) < @supplies.size }
