@@ -2,8 +2,10 @@
 
 pub module
 
+import ./src/best
 import ./src/fraction
 import ./src/network as networks
+import ./src/solver
 
 pub type Fraction = fraction.Fraction
 pub type Network = networks.Network
@@ -11,3 +13,16 @@ pub type NodeId = networks.NodeId
 pub type EdgeId = networks.EdgeId
 pub type Edge = networks.Edge
 pub type InputError = networks.InputError
+pub type Best = best.Best
+pub type Flow = best.Flow
+
+// Finds a flow that leaves the destination with as much as any can. It fails only if the
+// destination isn't one of the network's nodes.
+pub fn maximize(network: Network, destination: NodeId) -> Best fails InputError {
+  if not network.has_node(destination) { fail :unknown_node(destination) }
+
+  proposal = solver.solve(network, Int(destination))
+  best.certify(network, destination, proposal.entering, proposal.values) catch flaw {
+    panic("the solver's answer failed its check: {flaw}")
+  }
+}

@@ -1,0 +1,97 @@
+// A flow that's being worked on, and the ways in which it can still change.
+
+import ./fraction { Fraction }
+import ./network { Edge, Network }
+
+// A way to move something from one node to another. A forward arc adds to what its edge carries. A
+// backward one takes some of that back, which uses it up at the edge's end and frees it at the
+// start.
+pub data Arc { from: Size, to: Size, gain: Fraction, edge: Size, is_backward: Bool }
+
+pub type ArcId = index of Residual.arcs
+
+pub type Residual {
+  edges: [Edge],
+  pub readonly arcs: List<Arc>,
+  pub readonly arcs_from: List<List<ArcId>>,
+  pub readonly arcs_to: List<List<ArcId>>,
+  // What enters each edge.
+  pub readonly entering: List<Fraction>,
+  // What each node has left.
+  pub readonly balances: List<Fraction>,
+}
+
+// Starts with every edge empty.
+pub fn Residual.new(network: Network) -> Residual {
+  var residual = Residual {
+    edges: network.edges,
+    arcs: [],
+    arcs_from: List.filled(network.supplies.size, []),
+    arcs_to: List.filled(network.supplies.size, []),
+    entering: List.filled(network.edges.size, Fraction(0)),
+    balances: network.supplies,
+  }
+
+  for at, edge in network.edges {
+    if edge.capacity.is_zero() or edge.multiplier.is_zero() { continue }
+
+    (from, to, gain) = (Int(edge.from), Int(edge.to), edge.multiplier)
+    residual.add_arc(Arc { from, to, gain, edge: at, is_backward: false })
+    residual.add_arc(Arc {
+      from: to,
+      to: from,
+      gain: Fraction(1).div(gain),
+      edge: at,
+      is_backward: true,
+    })
+  }
+
+  residual
+}
+
+fn Residual.add_arc(edit self, take arc: Arc) {
+  id = ArcId(@arcs.size)
+  @arcs_from[arc.from].push(id)
+  @arcs_to[arc.to].push(id)
+  @arcs.push(arc)
+}
+
+pub fn Residual.node_count(self) -> Size { @balances.size }
+
+pub fn Residual.has_room(self, id: ArcId) -> Bool {
+  entering = @entering[id.edge]
+  if id.is_backward { not entering.is_zero() } else { entering != @edges[id.edge].capacity }
+}
+
+// How much more may enter an arc.
+fn Residual.room(self, id: ArcId) -> Fraction {
+  edge = @edges[id.edge]
+  entering = @entering[id.edge]
+  if id.is_backward { entering.mul(edge.multiplier) } else { edge.capacity.sub(entering) }
+}
+
+// The most that can enter a path without overfilling any of its arcs.
+pub fn Residual.room_along(self, path: [ArcId]) -> Fraction {
+  require not path.is_empty()
+
+  var room = @room(path[path.size - 1])
+  for id in reverse path[..path.size - 1] { room = room.div(id.gain).min(@room(id)) }
+  room
+}
+
+// Takes `amount` from a path's first node, and gives what becomes of it to the last.
+pub fn Residual.send(edit self, path: [ArcId], amount: Fraction) {
+  require not path.is_empty()
+
+  var carried = amount
+  for id in path {
+    arriving = carried.mul(id.gain)
+    edit entering = @entering[id.edge]
+    entering = if id.is_backward { entering.sub(arriving) } else { entering.add(carried) }
+    carried = arriving
+  }
+
+  (first, last) = (path[0].from, path[path.size - 1].to)
+  @balances[first] = @balances[first].sub(amount)
+  @balances[last] = @balances[last].add(carried)
+}
