@@ -57,5 +57,48 @@ test "an edge that's closed, loses everything or points the wrong way carries no
   expect found.delivered() == Fraction(2)
 }
 
+test "a gaining loop feeds its surplus onward with no supply, up to its capacity" {
+  found = solved("0 0 0", [(0, 1, "10 1.5"), (1, 0, "100 0.8"), (1, 2, "100 1")])
+  expect entering(found) == fractions("10 12.5 2.5")
+  expect found.delivered() == Fraction(5, 2)
+  expect found.values == fractions("1.25 1 1")
+}
+
+test "a loop is limited by its narrowest edge, even if that one loses" {
+  found = solved("0 0 0", [(0, 1, "100 1.5"), (1, 0, "5 0.8"), (1, 2, "100 1")])
+  expect entering(found) == fractions("4 5 1")
+}
+
+test "a loop that barely gains is filled at once" {
+  found = solved("0 0 0", [
+    (0, 1, "1000000000000 1.000000000001"),
+    (1, 0, "1000000000000 1"),
+    (1, 2, "9 1"),
+  ])
+  expect found.delivered() == Fraction(1)
+}
+
+test "a loop through the destination delivers only what it gains" {
+  found = solved("0 0", [(1, 0, "10 2"), (0, 1, "100 0.6")])
+  expect entering(found) == fractions("10 20")
+  expect found.delivered() == Fraction(2)
+}
+
+test "an edge from a node to itself is a loop too" {
+  found = solved("0 0", [(0, 0, "4 1.5"), (0, 0, "4 0.5"), (0, 1, "9 1"), (1, 1, "1 2")])
+  expect entering(found) == fractions("4 0 2 1")
+  expect found.delivered() == Fraction(3)
+}
+
+test "a loop that loses or breaks even creates nothing" {
+  way_back = each("100 0.49", "100 0.5")
+  expect solved("0 0 0", [(0, 1, "10 2"), (1, 0, way_back), (1, 2, "9 1")]).delivered().is_zero()
+}
+
+test "of two loops that share an edge, the one that gains more gets it" {
+  found = solved("0 0 0", [(0, 1, "10 1"), (1, 0, "8 1.25"), (1, 0, "8 2"), (0, 2, "99 1")])
+  expect entering(found) == fractions("10 2 8 8.5")
+}
+
 expect solved("7", []).delivered() == Fraction(7)
 expect maximize(Network(), NodeId(0)) fails :unknown_node(_)

@@ -21,9 +21,9 @@ pub type Residual {
   pub readonly balances: List<Fraction>,
 }
 
-// Starts with every edge empty.
+// Starts with every edge empty and closed.
 pub fn Residual.new(network: Network) -> Residual {
-  var residual = Residual {
+  Residual {
     edges: network.edges,
     arcs: [],
     arcs_from: List.filled(network.supplies.size, []),
@@ -31,22 +31,19 @@ pub fn Residual.new(network: Network) -> Residual {
     entering: List.filled(network.edges.size, Fraction(0)),
     balances: network.supplies,
   }
+}
 
-  for at, edge in network.edges {
-    if edge.capacity.is_zero() or edge.multiplier.is_zero() { continue }
+// Adds the arcs of the chosen edges, apart from those that nothing could get through.
+pub fn Residual.open(edit self, is_chosen: fn(Edge) -> Bool) {
+  edges = @edges
+  for at, edge in edges {
+    if not is_chosen(edge) or edge.capacity.is_zero() or edge.multiplier.is_zero() { continue }
 
-    (from, to, gain) = (Int(edge.from), Int(edge.to), edge.multiplier)
-    residual.add_arc(Arc { from, to, gain, edge: at, is_backward: false })
-    residual.add_arc(Arc {
-      from: to,
-      to: from,
-      gain: Fraction(1).div(gain),
-      edge: at,
-      is_backward: true,
-    })
+    (from, to) = (Int(edge.from), Int(edge.to))
+    inverse = Fraction(1).div(edge.multiplier)
+    @add_arc(Arc { from, to, gain: edge.multiplier, edge: at, is_backward: false })
+    @add_arc(Arc { from: to, to: from, gain: inverse, edge: at, is_backward: true })
   }
-
-  residual
 }
 
 fn Residual.add_arc(edit self, take arc: Arc) {

@@ -1,21 +1,58 @@
-// Finds a best flow, and the node values that prove it.
+// Finds a best flow, and the node values that prove it. It first runs every gaining loop until it's
+// full, and then sends the surplus and the supplies to the destination, best yield first.
 
+import graph
 import ./fraction { Fraction }
 import ./network { Network }
-import ./residual { Residual }
+import ./residual { ArcId, Residual }
 import ./routes { Routes }
 
 pub data Proposal { entering: List<Fraction>, values: List<Fraction> }
 
-// No loop in the network may gain.
 pub fn solve(network: Network, destination: Size) -> Proposal {
   var residual = Residual(network)
+  component = components_of(network)
+  residual.open(edge => component[Int(edge.from)] == component[Int(edge.to)])
+  run_gaining_loops(edit residual)
+
+  residual.open(edge => component[Int(edge.from)] != component[Int(edge.to)])
   var routes = Routes(residual, [destination])
   send_surpluses(edit residual, edit routes)
 
   // An extra unit would take the best route that's still open.
   values = List.filled_by(residual.node_count(), node => copy routes.yield_from(node))
   Proposal { entering: residual.entering, values }
+}
+
+// Numbers the nodes so that an edge is on a loop just when its two ends have the same number.
+fn components_of(network: Network) -> List<u32> {
+  var successors = List.filled(network.supplies.size, List<Int>())
+  for edge in network.edges { successors[Int(edge.from)].push(Int(edge.to)) }
+  graph.Graph.of_lists(successors).strongly_connected_components().labels
+}
+
+// Leaves no gaining loop with room, and its surplus in the nodes' balances.
+//
+// Filling one loop at a time can make room in another, over and over. So this fills every edge that
+// gains, which blocks all the loops at once, and lets the nodes that feed those edges go into debt.
+// The debts are then paid from surpluses, along best routes, which unblocks no loop. A payment
+// either goes on round a loop and completes it, or takes back what its edge couldn't be fed. Taking
+// back everything would clear every debt, so none is ever left unpaid.
+fn run_gaining_loops(edit residual: Residual) {
+  for at in 0..residual.arcs.size {
+    arc = ArcId(at)
+    if not arc.is_backward and arc.gain.exceeds(Fraction(1)) {
+      residual.send([arc], residual.room_along([arc]))
+    }
+  }
+
+  var debtors = List<Size>()
+  for node, balance in residual.balances {
+    if balance.is_negative() { debtors.push(node) }
+  }
+
+  var routes = Routes(residual, debtors)
+  send_surpluses(edit residual, edit routes)
 }
 
 // A node with a surplus, and its yield when it joined the queue. That may have fallen since.
@@ -39,11 +76,18 @@ fn send_surpluses(edit residual: Residual, edit routes: Routes) {
   }
 }
 
-// Sends as much of a node's surplus as its best route can take.
+// Sends as much of a node's surplus as its best route can take. A target that's in debt takes only
+// what it owes, and then stops being a target.
 fn send_once(edit residual: Residual, edit routes: Routes, sender: Size) {
   path = routes.path_from(residual, sender)
-  residual.send(path, residual.balances[sender].min(residual.room_along(path)))
+  target = path[path.size - 1].to
+  debt = residual.balances[target].neg()
 
-  full_arcs = path.filter(arc => not residual.has_room(arc))
-  routes.reroute(residual, full_arcs.map(arc => arc.from))
+  var amount = residual.balances[sender].min(residual.room_along(path))
+  if debt.is_positive() { amount = amount.min(debt.div(routes.yield_from(sender))) }
+  residual.send(path, amount)
+
+  var cut_off = path.filter(arc => not residual.has_room(arc)).map(arc => arc.from)
+  if residual.balances[target].is_zero() { cut_off.push(target) }
+  routes.reroute(residual, cut_off)
 }
