@@ -100,5 +100,23 @@ test "of two loops that share an edge, the one that gains more gets it" {
   expect entering(found) == fractions("10 2 8 8.5")
 }
 
+test "a loop makes no more surplus than can be delivered" {
+  found = solved("0 0 0", [(0, 1, "1000 1.5"), (1, 0, "1000 0.8"), (1, 2, "1 1")])
+  expect entering(found) == fractions("4 5 1")
+  expect found.balances == fractions("0 0 1")
+}
+
+test "a loop that can't reach the destination stays idle, and its supplies stay put" {
+  found = solved("3 4 0", [(0, 1, "10 2"), (1, 0, "10 2")])
+  expect entering(found) == fractions("0 0")
+  expect found.balances == fractions("3 4 0")
+}
+
+test "nothing is converted just to be converted back" {
+  found = solved("1 0", [(0, 1, "10 2"), (1, 0, "100 0.5")])
+  expect entering(found) == fractions("1 0")
+  expect entering(solved("1 0", [(1, 0, "100 0.5"), (0, 1, "10 2")])) == fractions("0 1")
+}
+
 expect solved("7", []).delivered() == Fraction(7)
 expect maximize(Network(), NodeId(0)) fails :unknown_node(_)

@@ -67,6 +67,12 @@ fn Residual.room(self, id: ArcId) -> Fraction {
   if id.is_backward { entering.mul(edge.multiplier) } else { edge.capacity.sub(entering) }
 }
 
+pub fn Residual.gain_along(self, path: [ArcId]) -> Fraction {
+  var gain = Fraction(1)
+  for id in path { gain = gain.mul(id.gain) }
+  gain
+}
+
 // The most that can enter a path without overfilling any of its arcs.
 pub fn Residual.room_along(self, path: [ArcId]) -> Fraction {
   require not path.is_empty()

@@ -6,6 +6,7 @@ import ./fraction { Fraction }
 import ./network { Network }
 import ./residual { ArcId, Residual }
 import ./routes { Routes }
+import ./trim
 
 pub data Proposal { entering: List<Fraction>, values: List<Fraction> }
 
@@ -21,6 +22,7 @@ pub fn solve(network: Network, destination: Size) -> Proposal {
 
   // An extra unit would take the best route that's still open.
   values = List.filled_by(residual.node_count(), node => copy routes.yield_from(node))
+  trim.remove_pointless_flow(edit residual, destination)
   Proposal { entering: residual.entering, values }
 }
 

@@ -83,3 +83,45 @@ test "every edge multiplies exactly and keeps to its capacity, and no node overd
     expect not balances.any(balance => balance.is_negative())
   }
 }
+
+test "nothing is sent to a node that leaves something unused" (seed: u64) {
+  for sample in samples(seed, 20) {
+    best = sample.solved()
+    for at, link in sample.links {
+      has_unused = link.to != sample.destination and best.balances[link.to].is_positive()
+      expect not has_unused or best.flows[at].entering.is_zero()
+    }
+  }
+}
+
+// Every loop that carries flow, as its links in order from the lowest, found by trying all paths.
+fn Sample.running_loops(self, best: Best) -> List<List<Int>> {
+  used =
+    List.filled_by(@links.size, at => Int(at)).filter(at => best.flows[at].entering.is_positive())
+  var paths: List<List<Int>> = used.map(at => [at]), loops = List<List<Int>>()
+  while paths.pop() is some(path) {
+    end = @links[path[path.size - 1]].to
+    if end == @links[path[0]].from {
+      loops.push(path)
+    } else if not path.any(at => @links[at].from == end) {
+      for next in used {
+        if next > path[0] and @links[next].from == end { paths.push(path + [next]) }
+      }
+    }
+  }
+
+  loops
+}
+
+fn Sample.gain_along(self, path: [Int]) -> Fraction {
+  var product = 1
+  for at in path { product *= @links[at].sixths }
+  Fraction(product, 6.pow(path.size))
+}
+
+test "every loop that carries flow gains" (seed: u64) {
+  for sample in samples(seed, 20) {
+    loops = sample.running_loops(sample.solved())
+    expect loops.all(path => sample.gain_along(path).exceeds(Fraction(1)))
+  }
+}
