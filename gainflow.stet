@@ -4,6 +4,7 @@ pub module
 
 import ./src/best
 import ./src/fraction
+import ./src/loops
 import ./src/network as networks
 import ./src/solver
 
@@ -15,6 +16,7 @@ pub type Edge = networks.Edge
 pub type InputError = networks.InputError
 pub type Best = best.Best
 pub type Flow = best.Flow
+pub type Loop = loops.Loop
 
 // Finds a flow that leaves the destination with as much as any can. It fails only if the
 // destination isn't one of the network's nodes.
@@ -26,3 +28,7 @@ pub fn maximize(network: Network, destination: NodeId) -> Best fails InputError 
     panic("the solver's answer failed its check: {flaw}")
   }
 }
+
+// Lists gaining loops that a result sends flow round. Where loops overlap there can be too many to
+// list, but each one that's left out shares an edge with one that's listed.
+pub fn gaining_loops(found: Best) -> List<Loop> { loops.running_in(found) }

@@ -118,5 +118,20 @@ test "nothing is converted just to be converted back" {
   expect entering(solved("1 0", [(1, 0, "100 0.5"), (0, 1, "10 2")])) == fractions("0 1")
 }
 
+test "the loops that run are listed in order, with their gains" {
+  edges = [
+    (1, 2, "9 1"),
+    (0, 1, "9 3"),
+    (2, 0, "9 0.5"),
+    (2, 4, "1 1"),
+    (3, 3, "1 2"),
+    (4, 4, "1 2"),
+  ]
+  expect gaining_loops(solved("0 0 0 0 0", edges)) == [
+    Loop { edges: [EdgeId(0), EdgeId(2), EdgeId(1)], gain: Fraction(3, 2) },
+    Loop { edges: [EdgeId(5)], gain: Fraction(2) },
+  ]
+}
+
 expect solved("7", []).delivered() == Fraction(7)
 expect maximize(Network(), NodeId(0)) fails :unknown_node(_)

@@ -55,6 +55,10 @@ fn Residual.add_arc(edit self, take arc: Arc) {
 
 pub fn Residual.node_count(self) -> Size { @balances.size }
 
+pub fn Residual.forward_arcs(self) -> List<ArcId> {
+  List.filled_by(@arcs.size, at => ArcId(at)).filter(id => not id.is_backward)
+}
+
 pub fn Residual.has_room(self, id: ArcId) -> Bool {
   entering = @entering[id.edge]
   if id.is_backward { not entering.is_zero() } else { entering != @edges[id.edge].capacity }

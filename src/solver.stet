@@ -41,11 +41,8 @@ fn components_of(network: Network) -> List<u32> {
 // either goes on round a loop and completes it, or takes back what its edge couldn't be fed. Taking
 // back everything would clear every debt, so none is ever left unpaid.
 fn run_gaining_loops(edit residual: Residual) {
-  for at in 0..residual.arcs.size {
-    arc = ArcId(at)
-    if not arc.is_backward and arc.gain.exceeds(Fraction(1)) {
-      residual.send([arc], residual.room_along([arc]))
-    }
+  for arc in residual.forward_arcs() {
+    if arc.gain.exceeds(Fraction(1)) { residual.send([arc], residual.room_along([arc])) }
   }
 
   var debtors = List<Size>()

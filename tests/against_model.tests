@@ -125,3 +125,18 @@ test "every loop that carries flow gains" (seed: u64) {
     expect loops.all(path => sample.gain_along(path).exceeds(Fraction(1)))
   }
 }
+
+test "the listed loops are running, and share an edge with each that isn't listed" (seed: u64) {
+  for sample in samples(seed, 10) {
+    best = sample.solved()
+    running = sample.running_loops(best)
+    var covered = Set<Int>()
+    for listed in gainflow.gaining_loops(best) {
+      path = listed.edges.map(edge => Int(edge))
+      expect running.has(path) and listed.gain == sample.gain_along(path)
+      covered.extend(path)
+    }
+
+    expect running.all(path => path.any(at => covered.has(at)))
+  }
+}
