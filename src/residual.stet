@@ -2,11 +2,12 @@
 
 import ./fraction { Fraction }
 import ./network { Edge, Network }
+import ./score as scores
 
 // A way to move something from one node to another. A forward arc adds to what its edge carries. A
 // backward one takes some of that back, which uses it up at the edge's end and frees it at the
 // start.
-pub data Arc { from: Size, to: Size, gain: Fraction, edge: Size, is_backward: Bool }
+pub data Arc { from: Size, to: Size, gain: Fraction, score: Int, edge: Size, is_backward: Bool }
 
 pub type ArcId = index of Residual.arcs
 
@@ -40,9 +41,9 @@ pub fn Residual.open(edit self, is_chosen: fn(Edge) -> Bool) {
     if not is_chosen(edge) or edge.capacity.is_zero() or edge.multiplier.is_zero() { continue }
 
     (from, to) = (Int(edge.from), Int(edge.to))
-    inverse = Fraction(1).div(edge.multiplier)
-    @add_arc(Arc { from, to, gain: edge.multiplier, edge: at, is_backward: false })
-    @add_arc(Arc { from: to, to: from, gain: inverse, edge: at, is_backward: true })
+    (inverse, score) = (Fraction(1).div(edge.multiplier), scores.of(edge.multiplier))
+    @add_arc(Arc { from, to, gain: edge.multiplier, score, edge: at, is_backward: false })
+    @add_arc(Arc { from: to, to: from, gain: inverse, score: -score, edge: at, is_backward: true })
   }
 }
 

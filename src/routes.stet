@@ -1,5 +1,5 @@
 // The route with the best yield from each node to any of some targets, kept up to date as arcs
-// fill.
+// fill. A route's yield is how much of a unit reaches its end.
 //
 // No loop of arcs with room may gain, or there would be no best route. Sending along a best route
 // never makes such a loop, and never improves any node's route.
@@ -7,33 +7,39 @@
 import ./fraction { Fraction }
 import ./residual { ArcId, Residual }
 
-// `yield` is how much of a unit reaches the target, and is 0 if nothing can. Of two routes with the
-// same yield, the one with fewer hops wins. Without that, ties could send ever smaller amounts
-// back and forth without end.
-data Route { yield: Fraction, hops: Size = 0, first_arc: ArcId? = none }
+// A route is its first arc, followed by the next node's route. A target's has no arcs. The score is
+// the sum of the arcs' scores, so it's off by at most one for each hop.
+data Route { first_arc: ArcId?, hops: Size, score: Int }
 
-fn Route.beats(self, other: Route) -> Bool {
-  order = @yield.compare(other.yield)
-  order > 0 or (order == 0 and @hops < other.hops)
+pub type Routes {
+  best: List<Route?>,
+  // Exact yields are long, so one is only worked out when it's needed, and kept while its route is.
+  yields: List<Fraction?>,
 }
 
-pub type Routes { best: List<Route> }
-
 pub fn Routes.new(residual: Residual, targets: [Size]) -> Routes {
-  var routes = Routes { best: List.filled(residual.node_count(), Route { yield: Fraction(0) }) }
-  for target in targets { routes.best[target] = Route { yield: Fraction(1) } }
+  count = residual.node_count()
+  var routes = Routes { best: List.filled(count, none), yields: List.filled(count, none) }
+  for target in targets {
+    routes.best[target] = Route { first_arc: none, hops: 0, score: 0 }
+    routes.yields[target] = Fraction(1)
+  }
+
   routes.spread(residual, targets)
   routes
 }
 
-pub fn Routes.yield_from(self, node: Size) -> read Fraction { @best[node].yield }
+fn Routes.first_arc(self, node: Size) -> ArcId? { (try @best[node]).first_arc }
 
-// A node has no path if it's a target, or can't reach one.
-pub fn Routes.has_path(self, node: Size) -> Bool { @best[node].first_arc is not none }
+// The score of a node's path. It has none if it's a target, or can't reach one.
+pub fn Routes.score_from(self, node: Size) -> Int? {
+  route = try @best[node]
+  if route.hops == 0 { none } else { route.score }
+}
 
 pub fn Routes.path_from(self, residual: Residual, start: Size) -> List<ArcId> {
   var path = List<ArcId>(), node = start
-  while @best[node].first_arc is some(arc) {
+  while @first_arc(node) is some(arc) {
     path.push(arc)
     node = arc.to
   }
@@ -41,25 +47,52 @@ pub fn Routes.path_from(self, residual: Residual, start: Size) -> List<ArcId> {
   path
 }
 
+// The exact yield of a node's route, or 0 if it has none.
+pub fn Routes.yield_from(edit self, residual: Residual, start: Size) -> Fraction {
+  if @best[start] is none { return Fraction(0) }
+
+  var unknown = List<ArcId>(), node = start
+  while @yields[node] is none and @first_arc(node) is some(arc) {
+    unknown.push(arc)
+    node = arc.to
+  }
+
+  var yield = @yields[node] else panic("a route ends at a target, whose yield is known")
+  for arc in reverse unknown {
+    yield = yield.mul(arc.gain)
+    @yields[arc.from] = yield
+  }
+
+  yield
+}
+
 // Finds new routes for the nodes in `cut_off`, and for all whose routes led through them.
 pub fn Routes.reroute(edit self, residual: Residual, cut_off: [Size]) {
   lost = @forget_routes_through(residual, cut_off)
   for node in lost {
-    for arc in residual.arcs_from[node] { _ = @try_arc(residual, arc) }
+    for arc in residual.arcs_from[node] {
+      if @better_route(residual, arc) is some(route) { @set_route(node, route) }
+    }
   }
 
   @spread(residual, lost)
 }
 
+// No other node's route may lead through this one, unless it's about to be forgotten.
+fn Routes.set_route(edit self, node: Size, route: Route?) {
+  @best[node] = route
+  @yields[node] = none
+}
+
 // Returns the nodes that lost their routes.
 fn Routes.forget_routes_through(edit self, residual: Residual, nodes: [Size]) -> List<Size> {
-  for node in nodes { @best[node] = Route { yield: Fraction(0) } }
+  for node in nodes { @set_route(node, none) }
 
   var lost = copy nodes, done = 0
   while done < lost.size {
     for arc in residual.arcs_to[lost[done]] {
-      if @best[arc.from].first_arc != arc { continue }
-      @best[arc.from] = Route { yield: Fraction(0) }
+      if @first_arc(arc.from) != arc { continue }
+      @set_route(arc.from, none)
       lost.push(arc.from)
     }
 
@@ -69,25 +102,41 @@ fn Routes.forget_routes_through(edit self, residual: Residual, nodes: [Size]) ->
   lost
 }
 
-// Offers these nodes' routes to their neighbors, and so on until none improves (Bellman-Ford).
+// Offers these nodes' routes to their neighbors, and so on until none improves. This is
+// Bellman-Ford, with Tarjan's rule that a route is dropped as soon as a part of it is out of date.
 fn Routes.spread(edit self, residual: Residual, nodes: [Size]) {
   var improved = Set.of(nodes)
   while not improved.is_empty() {
     for node in replace(edit improved, Set()) {
       for arc in residual.arcs_to[node] {
-        if @try_arc(residual, arc) { improved.add(arc.from) }
+        route = @better_route(residual, arc) else continue
+        if @best[arc.from] is not none { _ = @forget_routes_through(residual, [arc.from]) }
+        @set_route(arc.from, route)
+        improved.add(arc.from)
       }
     }
   }
 }
 
-// Makes an arc the start of its node's route, and returns true, if that's an improvement.
-fn Routes.try_arc(edit self, residual: Residual, arc: ArcId) -> Bool {
-  onward = @best[arc.to]
-  if onward.yield.is_zero() or not residual.has_room(arc) { return false }
+// Returns the route that starts with an arc, if it beats the one that the arc's node has now.
+fn Routes.better_route(edit self, residual: Residual, arc: ArcId) -> Route? {
+  onward = try @best[arc.to]
+  if not residual.has_room(arc) { return none }
 
-  route = Route { yield: onward.yield.mul(arc.gain), hops: onward.hops + 1, first_arc: arc }
-  if not route.beats(@best[arc.from]) { return false }
-  @best[arc.from] = route
-  true
+  route = Route { first_arc: arc, hops: onward.hops + 1, score: onward.score + arc.score }
+  current = @best[arc.from] else return route
+  lead = route.score - current.score
+  if lead.abs() > route.hops + current.hops {
+    return if lead > 0 { route } else { none }
+  }
+
+  // These two ties are so common that they're worth settling without arithmetic.
+  if current.first_arc == arc { return none }
+  if onward.first_arc is some(next) and next.edge == arc.edge { return none }
+
+  // Of two routes with the same yield, the one with fewer hops wins. Without that, ties could send
+  // ever smaller amounts back and forth without end.
+  yield = @yield_from(residual, arc.to).mul(arc.gain)
+  order = yield.compare(@yield_from(residual, arc.from))
+  if order > 0 or (order == 0 and route.hops < current.hops) { route } else { none }
 }

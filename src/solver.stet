@@ -21,7 +21,7 @@ pub fn solve(network: Network, destination: Size) -> Proposal {
   send_surpluses(edit residual, edit routes)
 
   // An extra unit would take the best route that's still open.
-  values = List.filled_by(residual.node_count(), node => copy routes.yield_from(node))
+  values = List.filled_by(residual.node_count(), node => routes.yield_from(residual, node))
   trim.remove_pointless_flow(edit residual, destination)
   Proposal { entering: residual.entering, values }
 }
@@ -54,24 +54,25 @@ fn run_gaining_loops(edit residual: Residual) {
   send_surpluses(edit residual, edit routes)
 }
 
-// A node with a surplus, and its yield when it joined the queue. That may have fallen since.
-data Sender { node: Size, yield: Fraction }
+// A node with a surplus, and its route's score when it joined the queue. That may have fallen
+// since.
+data Sender { node: Size, score: Int }
 
-fn yields_more(a: Sender, b: Sender) -> Bool { a.yield.exceeds(b.yield) }
+fn scores_higher(a: Sender, b: Sender) -> Bool { a.score > b.score }
 
-// Sends what nodes have left to the targets, best yield first, until no more can get there.
+// Sends what nodes have left to the targets, until no more can get there. Any order of senders
+// gives a best flow, but starting with the best yields leaves less to take back.
 fn send_surpluses(edit residual: Residual, edit routes: Routes) {
   var queue = Heap<Sender>()
-  for node, balance in residual.balances {
-    if balance.is_positive() {
-      queue.push(Sender { node, yield: routes.yield_from(node) }, yields_more)
-    }
+  for node in 0..residual.node_count() {
+    if routes.score_from(node) is some(score) { queue.push(Sender { node, score }, scores_higher) }
   }
 
-  while queue.pop(yields_more) is some(Sender { node, yield }) {
-    if not residual.balances[node].is_positive() or not routes.has_path(node) { continue }
-    if yield == routes.yield_from(node) { send_once(edit residual, edit routes, node) }
-    queue.push(Sender { node, yield: routes.yield_from(node) }, yields_more)
+  while queue.pop(scores_higher) is some(sender) {
+    if not residual.balances[sender.node].is_positive() { continue }
+    score = routes.score_from(sender.node) else continue
+    if score == sender.score { send_once(edit residual, edit routes, sender.node) }
+    queue.push(Sender { node: sender.node, score }, scores_higher)
   }
 }
 
@@ -83,7 +84,10 @@ fn send_once(edit residual: Residual, edit routes: Routes, sender: Size) {
   debt = residual.balances[target].neg()
 
   var amount = residual.balances[sender].min(residual.room_along(path))
-  if debt.is_positive() { amount = amount.min(debt.div(routes.yield_from(sender))) }
+  if debt.is_positive() {
+    amount = amount.min(debt.div(routes.yield_from(residual, sender)))
+  }
+
   residual.send(path, amount)
 
   var cut_off = path.filter(arc => not residual.has_room(arc)).map(arc => arc.from)

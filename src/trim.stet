@@ -22,10 +22,10 @@ pub fn remove_pointless_flow(edit residual: Residual, destination: Size) {
 fn stop_loops_that_break_even(edit residual: Residual) {
   // With every node a target, each has a yield, and no arc with room improves on it. A loop then
   // breaks even just when each of its arcs matches its node's yield.
-  routes = Routes(residual, List.filled_by(residual.node_count(), node => node))
-  _ = upstream.unwind_loops(edit residual, arc => {
-    routes.yield_from(arc.to).mul(arc.gain) == routes.yield_from(arc.from)
-  })
+  nodes = List<Size>.filled_by(residual.node_count(), node => node)
+  var routes = Routes(residual, nodes)
+  yields = nodes.map(node => routes.yield_from(residual, node))
+  _ = upstream.unwind_loops(edit residual, arc => yields[arc.to].mul(arc.gain) == yields[arc.from])
 }
 
 // Takes back what reaches a node, until it has nothing left over or nothing reaches it.
