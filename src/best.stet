@@ -139,6 +139,7 @@ fn check_values_are_earned(network: Network, destination: NodeId, flows: [Flow],
     if flows[at].entering.is_positive() { feeders[from].push(to) }
   }
 
+  // allow(slow-guard): it checks just the one start.
   has_route = graph.Graph.of_lists(feeders).reached([Int(destination)])
   for at, value in values {
     if value.is_positive() and not has_route[at] { fail :wrong_value(NodeId(at)) }

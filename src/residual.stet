@@ -56,6 +56,8 @@ fn Residual.add_arc(edit self, take arc: Arc) {
 
 pub fn Residual.node_count(self) -> Size { @balances.size }
 
+pub fn Residual.nodes(self) -> List<Size> { List.filled_by(@node_count(), node => node) }
+
 pub fn Residual.forward_arcs(self) -> List<ArcId> {
   List.filled_by(@arcs.size, at => ArcId(at)).filter(id => not id.is_backward)
 }

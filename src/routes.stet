@@ -15,17 +15,25 @@ pub type Routes {
   best: List<Route?>,
   // Exact yields are long, so one is only worked out when it's needed, and kept while its route is.
   yields: List<Fraction?>,
+  // Each node's score when the last search ended.
+  former_scores: List<Int?>,
 }
 
 pub fn Routes.new(residual: Residual, targets: [Size]) -> Routes {
   count = residual.node_count()
-  var routes = Routes { best: List.filled(count, none), yields: List.filled(count, none) }
+  var routes = Routes {
+    best: List.filled(count, none),
+    yields: List.filled(count, none),
+    former_scores: List.filled(count, none),
+  }
+
   for target in targets {
     routes.best[target] = Route { first_arc: none, hops: 0, score: 0 }
     routes.yields[target] = Fraction(1)
   }
 
   routes.spread(residual, targets)
+  routes.former_scores = routes.best.map(route => route?.score)
   routes
 }
 
@@ -76,6 +84,7 @@ pub fn Routes.reroute(edit self, residual: Residual, cut_off: [Size]) {
   }
 
   @spread(residual, lost)
+  for node in lost { @former_scores[node] = @best[node]?.score }
 }
 
 // No other node's route may lead through this one, unless it's about to be forgotten.
@@ -102,20 +111,37 @@ fn Routes.forget_routes_through(edit self, residual: Residual, nodes: [Size]) ->
   lost
 }
 
-// Offers these nodes' routes to their neighbors, and so on until none improves. This is
-// Bellman-Ford, with Tarjan's rule that a route is dropped as soon as a part of it is out of date.
+// A node whose new route has yet to be offered to its neighbors.
+data Pending { node: Size, score_lost: Int, hops: Size }
+
+fn is_sooner(a: Pending, b: Pending) -> Bool { (a.score_lost, a.hops) < (b.score_lost, b.hops) }
+
+fn Routes.pending(self, node: Size) -> Pending? {
+  route = try @best[node]
+  score_lost = if @former_scores[node] is some(former) { former - route.score } else { 0 }
+  Pending { node, score_lost, hops: route.hops }
+}
+
+// Offers these nodes' routes to their neighbors, and so on until none improves.
+//
+// The order only affects the speed. The first search goes by hops, as Bellman-Ford does. Later ones
+// start with the node that has lost the least, as Dijkstra's does, and so seldom visit one twice.
 fn Routes.spread(edit self, residual: Residual, nodes: [Size]) {
-  var improved = Set.of(nodes)
-  while not improved.is_empty() {
-    for node in replace(edit improved, Set()) {
-      for arc in residual.arcs_to[node] {
-        route = @better_route(residual, arc) else continue
-        if @best[arc.from] is not none { _ = @forget_routes_through(residual, [arc.from]) }
-        @set_route(arc.from, route)
-        improved.add(arc.from)
-      }
+  var queue = Heap.of(nodes.filter_map(node => @pending(node)), is_sooner)
+  while queue.pop(is_sooner) is some(next) {
+    if @pending(next.node) != next { continue }
+
+    for arc in residual.arcs_to[next.node] {
+      route = @better_route(residual, arc) else continue
+      if @is_passed_through(residual, arc.from) { _ = @forget_routes_through(residual, [arc.from]) }
+      @set_route(arc.from, route)
+      queue.push(@pending(arc.from) else panic("it was just given a route"), is_sooner)
     }
   }
+}
+
+fn Routes.is_passed_through(self, residual: Residual, node: Size) -> Bool {
+  @best[node] is not none and residual.arcs_to[node].any(arc => @first_arc(arc.from) == arc)
 }
 
 // Returns the route that starts with an arc, if it beats the one that the arc's node has now.

@@ -45,52 +45,49 @@ fn run_gaining_loops(edit residual: Residual) {
     if arc.gain.exceeds(Fraction(1)) { residual.send([arc], residual.room_along([arc])) }
   }
 
-  var debtors = List<Size>()
-  for node, balance in residual.balances {
-    if balance.is_negative() { debtors.push(node) }
-  }
-
+  debtors = residual.nodes().filter(node => residual.balances[node].is_negative())
   var routes = Routes(residual, debtors)
   send_surpluses(edit residual, edit routes)
 }
 
-// A node with a surplus, and its route's score when it joined the queue. That may have fallen
-// since.
-data Sender { node: Size, score: Int }
-
-fn scores_higher(a: Sender, b: Sender) -> Bool { a.score > b.score }
-
-// Sends what nodes have left to the targets, until no more can get there. Any order of senders
-// gives a best flow, but starting with the best yields leaves less to take back.
+// Sends what nodes have left to the targets, until no more can get there.
+//
+// A route stays the best for as long as it's open, so each round uses every open one before it
+// looks for more. Any order of senders gives a best flow, but the best yields go first so that less
+// has to be taken back.
 fn send_surpluses(edit residual: Residual, edit routes: Routes) {
-  var queue = Heap<Sender>()
-  for node in 0..residual.node_count() {
-    if routes.score_from(node) is some(score) { queue.push(Sender { node, score }, scores_higher) }
-  }
+  var senders = residual.nodes()
+  while not senders.is_empty() {
+    senders = ranked_senders(residual, routes, senders)
+    var cut_off = Set<Size>()
+    for sender in senders {
+      path = routes.path_from(residual, sender)
+      if path.any(arc => cut_off.has(arc.from) or cut_off.has(arc.to)) { continue }
+      cut_off.extend(send_once(edit residual, path))
+    }
 
-  while queue.pop(scores_higher) is some(sender) {
-    if not residual.balances[sender.node].is_positive() { continue }
-    score = routes.score_from(sender.node) else continue
-    if score == sender.score { send_once(edit residual, edit routes, sender.node) }
-    queue.push(Sender { node: sender.node, score }, scores_higher)
+    routes.reroute(residual, cut_off.keys())
   }
 }
 
-// Sends as much of a node's surplus as its best route can take. A target that's in debt takes only
-// what it owes, and then stops being a target.
-fn send_once(edit residual: Residual, edit routes: Routes, sender: Size) {
-  path = routes.path_from(residual, sender)
-  target = path[path.size - 1].to
+// The nodes that have a surplus and a path for it, best yield first.
+fn ranked_senders(residual: Residual, routes: Routes, nodes: [Size]) -> List<Size> {
+  with_surplus = nodes.filter(node => residual.balances[node].is_positive())
+  scored = with_surplus.filter_map(node => routes.score_from(node).map(score => (-score, node)))
+  scored.sorted().map(((_, node)) => node)
+}
+
+// Sends as much of a surplus as a path can take, and returns the nodes whose routes that ends. A
+// target that's in debt takes only what it owes, and then stops being a target.
+fn send_once(edit residual: Residual, path: [ArcId]) -> List<Size> {
+  (sender, target) = (path[0].from, path[path.size - 1].to)
   debt = residual.balances[target].neg()
 
   var amount = residual.balances[sender].min(residual.room_along(path))
-  if debt.is_positive() {
-    amount = amount.min(debt.div(routes.yield_from(residual, sender)))
-  }
-
+  if debt.is_positive() { amount = amount.min(debt.div(residual.gain_along(path))) }
   residual.send(path, amount)
 
   var cut_off = path.filter(arc => not residual.has_room(arc)).map(arc => arc.from)
   if residual.balances[target].is_zero() { cut_off.push(target) }
-  routes.reroute(residual, cut_off)
+  cut_off
 }

@@ -22,7 +22,7 @@ pub fn remove_pointless_flow(edit residual: Residual, destination: Size) {
 fn stop_loops_that_break_even(edit residual: Residual) {
   // With every node a target, each has a yield, and no arc with room improves on it. A loop then
   // breaks even just when each of its arcs matches its node's yield.
-  nodes = List<Size>.filled_by(residual.node_count(), node => node)
+  nodes = residual.nodes()
   var routes = Routes(residual, nodes)
   yields = nodes.map(node => routes.yield_from(residual, node))
   _ = upstream.unwind_loops(edit residual, arc => yields[arc.to].mul(arc.gain) == yields[arc.from])
