@@ -1,0 +1,29 @@
+import system { FakeLog, FakeStdout }
+
+const expected = """
+  Power: the city gets 599/5 MW
+    dam -> hub: 50 in, 48 out
+    wind -> hub: 40 in, 36 out
+    hub -> city: 84 in, 399/5 out
+    dam -> city: 50 in, 40 out
+    an extra unit at dam is worth 4/5
+    an extra unit at wind is worth 3/4
+    an extra unit at hub is worth 5/6
+    an extra unit at city is worth 1
+  Trades: the profit is 8 dollars
+    dollars -> euros: 1000 in, 900 out
+    euros -> pounds: 900 in, 720 out
+    pounds -> dollars: 720 in, 1008 out
+    the loop dollars, euros, pounds multiplies by 126/125
+    an extra unit at dollars is worth 1
+    an extra unit at euros is worth 10/9
+    an extra unit at pounds is worth 7/5
+
+  """
+
+test "the demo prints both results" {
+  var stdout = FakeStdout.new()
+  code = with Console = edit stdout, Log = FakeLog.new() { main() }
+  expect code == 0
+  expect stdout.out.utf8_lossy() == expected
+}
