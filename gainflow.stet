@@ -6,6 +6,7 @@ import ./src/best
 import ./src/fraction
 import ./src/loops
 import ./src/network as networks
+import ./src/rational
 import ./src/solver
 
 pub type Fraction = fraction.Fraction
@@ -17,6 +18,9 @@ pub type InputError = networks.InputError
 pub type Best = best.Best
 pub type Flow = best.Flow
 pub type Loop = loops.Loop
+
+// A Fraction's value in a claim.
+pub type Rational = rational.Rational
 
 // Finds a flow that leaves the destination with as much as any can. It fails only if the
 // destination isn't one of the network's nodes.
