@@ -25,6 +25,11 @@ pub type Rational = rational.Rational
 // Finds a flow that leaves the destination with as much as any can. It fails only if the
 // destination isn't one of the network's nodes.
 pub fn maximize(network: Network, destination: NodeId) -> Best fails InputError {
+  claim succeeds == network.has_node(destination)
+  claim if succeeds {
+    result.network == network and result.destination == destination
+  }
+
   if not network.has_node(destination) { fail :unknown_node(destination) }
 
   proposal = solver.solve(network, Int(destination))

@@ -4,6 +4,8 @@
 import graph
 import ./fraction { Fraction }
 import ./network { Edge, EdgeId, Network, NodeId }
+import ./rational { Rational, zero }
+import ./rules { exact }
 
 pub data Flow { entering: Fraction, leaving: Fraction }
 
@@ -16,9 +18,39 @@ pub type Best {
   pub readonly values: List<Fraction>,
   pub readonly balances: List<Fraction>,
 }
+  claim @flows.size == @network.edges.size and Int(@destination) < @network.supplies.size
+  claim @values.size == @network.supplies.size and @balances.size == @network.supplies.size
+  // What leaves an edge is exactly what entered it times its multiplier.
+  claim multiply_exactly(@network.edges, @flows)
+  // Capacities hold, and no node sends more than it has.
+  claim rules.is_allowed(@network.edges, exact(@network.supplies), amounts_entering(@flows))
+  // The balances are what the flow really leaves at the nodes.
+  claim exact(@balances)
+    == rules.balances(@network.edges, exact(@network.supplies), amounts_entering(@flows))
+  // The values agree with the flow, at every edge and every node.
+  claim every at, edge in @network.edges {
+    rules.edge_agrees(edge, @flows[at].entering.value(), exact(@values))
+  }
+  claim every at, value in @values {
+    rules.node_agrees(at == Int(@destination), @balances[at].value(), value.value())
+  }
+
+pub spec fn amounts_entering(flows: [Flow]) -> List<Rational> {
+  flows.map(flow => flow.entering.value())
+}
+
+spec fn multiply_exactly(edges: [Edge], flows: [Flow]) -> Bool {
+  flows.size <= edges.size and every at, flow in flows {
+    flow.leaving.value() == flow.entering.value().times(edges[at].multiplier.value())
+  }
+}
 
 // What the destination ends up with, counting any supply of its own.
-pub fn Best.delivered(self) -> Fraction { @balance(@destination) }
+pub fn Best.delivered(self) -> Fraction {
+  claim result == @balances[Int(@destination)]
+
+  @balance(@destination)
+}
 
 // What enters and leaves an edge.
 pub fn Best.flow(self, edge: EdgeId) -> Flow {
@@ -59,6 +91,9 @@ pub fn certify(
   values: [Fraction],
 ) -> Best fails Flaw {
   require network.has_node(destination)
+  claim if succeeds {
+    result.network == network and result.destination == destination
+  }
 
   if entering.size != network.edges.size or values.size != network.supplies.size {
     fail :wrong_size
@@ -73,8 +108,12 @@ pub fn certify(
 }
 
 fn flows_from(edges: [Edge], entering: [Fraction]) -> List<Flow> {
+  claim result.size == edges.size and multiply_exactly(edges, result)
+
   var flows = List<Flow>()
   for at, edge in edges {
+    invariant flows.size == at and multiply_exactly(edges, flows)
+
     flows.push(Flow { entering: entering[at], leaving: entering[at].mul(edge.multiplier) })
   }
 
@@ -82,14 +121,29 @@ fn flows_from(edges: [Edge], entering: [Fraction]) -> List<Flow> {
 }
 
 fn balances_after(network: Network, flows: [Flow]) -> List<Fraction> {
+  spec supplies = exact(network.supplies)
+  spec entering = amounts_entering(flows)
+
+  proved require flows.size == network.edges.size and multiply_exactly(network.edges, flows)
+  claim result.size == network.supplies.size
+  claim exact(result) == rules.balances(network.edges, supplies, entering)
+
   var balances = network.supplies
   for at, edge in network.edges {
-    (from, to) = (Int(edge.from), Int(edge.to))
-    balances[from] = balances[from].sub(flows[at].entering)
-    balances[to] = balances[to].add(flows[at].leaving)
+    invariant exact(balances) == rules.balances(network.edges, supplies, entering[..at])
+
+    credit(edit balances, edge.from, flows[at].entering.neg())
+    credit(edit balances, edge.to, flows[at].leaving)
+    prove entering[..at + 1][..at] == entering[..at]
   }
 
   balances
+}
+
+fn credit(edit balances: List<Fraction>, node: NodeId, change: Fraction) {
+  claim exact(balances) == rules.credited(exact(old balances), Int(node), change.value())
+
+  balances[Int(node)] = balances[Int(node)].add(change)
 }
 
 // Returns 1 if a unit is worth more after it crosses the edge, -1 if it's worth less, or else 0.
@@ -99,6 +153,14 @@ fn profit_sign(edge: Edge, values: [Fraction]) -> Int {
 
 // An edge that adds value has to be full, and one that loses value has to be empty.
 fn check_edges(network: Network, flows: [Flow], values: [Fraction]) fails Flaw {
+  require flows.size == network.edges.size
+  claim if succeeds {
+    every at, edge in network.edges {
+      rules.fits(edge, flows[at].entering.value())
+        and rules.edge_agrees(edge, flows[at].entering.value(), exact(values))
+    }
+  }
+
   for at, edge in network.edges {
     entering = flows[at].entering
     if entering.is_negative() or entering.exceeds(edge.capacity) {
@@ -113,6 +175,15 @@ fn check_edges(network: Network, flows: [Flow], values: [Fraction]) fails Flaw {
 
 // A unit at the destination is worth 1, and nothing that's worth anything may be left elsewhere.
 fn check_nodes(destination: NodeId, balances: [Fraction], values: [Fraction]) fails Flaw {
+  require balances.size == values.size
+  claim if succeeds {
+    every at, balance in balances {
+      zero().at_most(balance.value())
+        and rules.node_agrees(at == Int(destination), balance.value(), values[at].value())
+    }
+  }
+
+  proof rational.is_a_ratio(rational.one())
   for at, value in values {
     node = NodeId(at)
     if balances[at].is_negative() { fail :overdrawn(node) }

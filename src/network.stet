@@ -32,6 +32,11 @@ pub fn Network.new() -> Network { Network { supplies: [], edges: [] } }
 
 // Adds a node that has `supply` to start with. It doesn't have to use it all.
 pub fn Network.add_node(edit self, supply: Fraction = Fraction(0)) -> NodeId fails InputError {
+  claim fails == supply.is_negative()
+  claim @supplies == if succeeds { old @supplies + [supply] } else { old @supplies }
+  claim @edges == old @edges
+  claim if succeeds { Int(result) == old @supplies.size }
+
   if supply.is_negative() { fail :negative_supply }
 
   node = NodeId(@supplies.size)
@@ -47,6 +52,16 @@ pub fn Network.add_edge(
   capacity: Fraction,
   multiplier: Fraction,
 ) -> EdgeId fails InputError {
+  claim succeeds
+    == (@has_node(from)
+      and @has_node(to)
+      and not capacity.is_negative()
+      and not multiplier.is_negative())
+  claim @edges
+    == if succeeds { old @edges + [Edge { from, to, capacity, multiplier }] } else { old @edges }
+  claim @supplies == old @supplies
+  claim if succeeds { Int(result) == old @edges.size }
+
   if not @has_node(from) { fail :unknown_node(from) }
   if not @has_node(to) { fail :unknown_node(to) }
   if capacity.is_negative() { fail :negative_capacity }

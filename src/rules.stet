@@ -1,0 +1,55 @@
+// SPEC.md's rules, in the terms that the claims use. Nothing here is compiled.
+
+import ./fraction { Fraction }
+import ./network { Edge }
+import ./rational { Rational, one, zero }
+
+pub spec fn exact(fractions: [Fraction]) -> List<Rational> { fractions.map(each => each.value()) }
+
+// What each node has, once `change` is added to one of them.
+pub spec fn credited(amounts: [Rational], node: Int, change: Rational) -> List<Rational> {
+  claim result.size == amounts.size
+
+  if 0 <= node < amounts.size {
+    amounts.with_item_at(node, amounts[node].plus(change))
+  } else {
+    amounts
+  }
+}
+
+// What each node ends up with, if these amounts enter the first `entering.size` edges.
+pub spec fn balances(edges: [Edge], supplies: [Rational], entering: [Rational]) -> List<Rational> {
+  claim result.size == supplies.size
+
+  last = entering.size - 1
+  edge = edges.get(last) else return supplies
+  before = balances(edges, supplies, entering[..last])
+  sent = credited(before, Int(edge.from), entering[last].negated())
+  credited(sent, Int(edge.to), entering[last].times(edge.multiplier.value()))
+}
+
+pub spec fn fits(edge: Edge, entering: Rational) -> Bool {
+  zero().at_most(entering) and entering.at_most(edge.capacity.value())
+}
+
+// Every edge keeps to its capacity, and no node sends more than it has.
+pub spec fn is_allowed(edges: [Edge], supplies: [Rational], entering: [Rational]) -> Bool {
+  entering.size == edges.size
+    and (every at in 0..edges.size { fits(edges[at], entering[at]) })
+    and every balance in balances(edges, supplies, entering) { zero().at_most(balance) }
+}
+
+// An edge that adds value is full, and one that loses value is empty.
+pub spec fn edge_agrees(edge: Edge, entering: Rational, values: [Rational]) -> Bool {
+  before = values.get(Int(edge.from)) else return false
+  at_end = values.get(Int(edge.to)) else return false
+  after = edge.multiplier.value().times(at_end)
+  (after.at_most(before) or edge.capacity.value().at_most(entering))
+    and (before.at_most(after) or entering == zero())
+}
+
+// A unit at the destination is worth 1, and nothing that's worth anything is left elsewhere.
+pub spec fn node_agrees(is_destination: Bool, balance: Rational, value: Rational) -> Bool {
+  zero().at_most(value)
+    and if is_destination { value == one() } else { value == zero() or balance == zero() }
+}
