@@ -1,7 +1,7 @@
 // The rational numbers, for claims. Nothing here is compiled. Each number has just one form, so
 // `==` compares values.
 
-pub spec type Rational { top: Int, bottom: Int }
+pub spec type Rational { pub readonly top: Int, pub readonly bottom: Int }
   claim @bottom > 0 and gcd(@top, @bottom) == 1
 
 // Euclid's algorithm.

@@ -1,0 +1,109 @@
+// The laws of arithmetic on rational numbers that duality.stet uses.
+
+import ./rational { Rational, add_ratios, compare_ratios, is_a_ratio, multiply_ratios, one, zero }
+
+pub proof fn zero_and_one(x: Rational) {
+  claim x.plus(zero()) == x and zero().plus(x) == x
+  claim x.times(one()) == x and x.times(zero()) == zero()
+
+  is_a_ratio(x)
+  is_a_ratio(zero())
+  compare_ratios(0, x.bottom, 0, 1)
+}
+
+pub proof fn sum_regroups(x: Rational, y: Rational, z: Rational) {
+  claim x.plus(y).plus(z) == x.plus(y.plus(z))
+
+  is_a_ratio(x)
+  is_a_ratio(z)
+  add_ratios(x.top * y.bottom + y.top * x.bottom, x.bottom * y.bottom, z.top, z.bottom)
+  add_ratios(x.top, x.bottom, y.top * z.bottom + z.top * y.bottom, y.bottom * z.bottom)
+}
+
+pub proof fn sum_reorders(x: Rational, y: Rational, z: Rational) {
+  claim x.plus(y).plus(z) == x.plus(z).plus(y)
+
+  prove y.plus(z) == z.plus(y)
+
+  sum_regroups(x, y, z)
+  sum_regroups(x, z, y)
+}
+
+pub proof fn product_regroups(x: Rational, y: Rational, z: Rational) {
+  claim x.times(y).times(z) == x.times(y.times(z))
+
+  is_a_ratio(x)
+  is_a_ratio(z)
+  multiply_ratios(x.top * y.top, x.bottom * y.bottom, z.top, z.bottom)
+  multiply_ratios(x.top, x.bottom, y.top * z.top, y.bottom * z.bottom)
+}
+
+pub proof fn product_commutes(x: Rational, y: Rational) { claim x.times(y) == y.times(x) }
+
+pub proof fn product_distributes(x: Rational, y: Rational, z: Rational) {
+  claim x.times(y.plus(z)) == x.times(y).plus(x.times(z))
+
+  (top, bottom) = (y.top * z.bottom + z.top * y.bottom, y.bottom * z.bottom)
+  (a, b, c, d) = (x.top * y.top, x.bottom * y.bottom, x.top * z.top, x.bottom * z.bottom)
+  is_a_ratio(x)
+  multiply_ratios(x.top, x.bottom, top, bottom)
+  add_ratios(a, b, c, d)
+  compare_ratios(x.top * top, x.bottom * bottom, a * d + c * b, b * d)
+}
+
+pub proof fn minus_sign_moves(x: Rational, y: Rational) {
+  claim x.negated().times(y) == x.times(y.negated())
+
+  is_a_ratio(x)
+  is_a_ratio(y)
+  multiply_ratios(-x.top, x.bottom, y.top, y.bottom)
+  multiply_ratios(x.top, x.bottom, -y.top, y.bottom)
+}
+
+pub proof fn order_is_transitive(x: Rational, y: Rational, z: Rational) {
+  require x.at_most(y), y.at_most(z)
+  claim x.at_most(z)
+
+  mul_monotonic(x.top * y.bottom, y.top * x.bottom, z.bottom)
+  mul_monotonic(y.top * z.bottom, z.top * y.bottom, x.bottom)
+}
+
+pub proof fn sum_keeps_order(x: Rational, more_x: Rational, y: Rational, more_y: Rational) {
+  require x.at_most(more_x), y.at_most(more_y)
+  claim x.plus(y).at_most(more_x.plus(more_y))
+
+  mul_monotonic(x.top * more_x.bottom, more_x.top * x.bottom, y.bottom * more_y.bottom)
+  mul_monotonic(y.top * more_y.bottom, more_y.top * y.bottom, x.bottom * more_x.bottom)
+  compare_ratios(
+    x.top * y.bottom + y.top * x.bottom,
+    x.bottom * y.bottom,
+    more_x.top * more_y.bottom + more_y.top * more_x.bottom,
+    more_x.bottom * more_y.bottom,
+  )
+}
+
+pub proof fn product_keeps_or_flips_order(x: Rational, y: Rational, factor: Rational) {
+  require x.at_most(y)
+  claim if zero().at_most(factor) { x.times(factor).at_most(y.times(factor)) }
+  claim if factor.at_most(zero()) { y.times(factor).at_most(x.times(factor)) }
+
+  (a, b) = (x.top * factor.top, x.bottom * factor.bottom)
+  (c, d) = (y.top * factor.top, y.bottom * factor.bottom)
+  compare_ratios(a, b, c, d)
+  compare_ratios(c, d, a, b)
+  mul_monotonic(x.top * y.bottom, y.top * x.bottom, max(factor.top, -factor.top) * factor.bottom)
+}
+
+pub proof fn sign_of_difference(x: Rational, y: Rational) {
+  claim x.minus(y).at_most(zero()) == x.at_most(y)
+  claim zero().at_most(x.minus(y)) == y.at_most(x)
+  claim (x.minus(y) == zero()) == (x.at_most(y) and y.at_most(x))
+  claim x.at_most(y) or y.at_most(x)
+
+  (top, bottom) = (x.top * y.bottom - y.top * x.bottom, x.bottom * y.bottom)
+  is_a_ratio(x)
+  is_a_ratio(zero())
+  add_ratios(x.top, x.bottom, -y.top, y.bottom)
+  compare_ratios(top, bottom, 0, 1)
+  compare_ratios(0, 1, top, bottom)
+}

@@ -1,0 +1,228 @@
+// Why node values prove that a flow is best. This file is only here for its proofs.
+//
+// Price all that the nodes end up with at their values. No flow ends up with more worth than one
+// that fills each edge that adds value and empties each that loses it. All of that one's worth is
+// at the destination, and a rival can't have more there than it has in all.
+
+import ./algebra
+import ./best { Best, amounts_entering }
+import ./network { Edge }
+import ./rational { Rational, zero }
+import ./rules { balances, credited, edge_agrees, exact, fits, is_allowed, node_agrees }
+
+// No flow that keeps the rules delivers more than a result that's called best.
+pub proof fn nothing_delivers_more(best: Best, rival: [Rational]) {
+  spec supplies = exact(best.network.supplies)
+  spec destination = Int(best.destination)
+
+  require is_allowed(best.network.edges, supplies, rival)
+
+  claim balances(best.network.edges, supplies, rival)[destination]
+    .at_most(best.balances[destination].value())
+
+  algebra.zero_and_one(worth(supplies, exact(best.values)))
+  algebra.zero_and_one(best.balances[destination].value())
+  bound_on_rival(best, supplies, rival, zero())
+}
+
+// Extra supply at a node never brings more than the node's value for each unit, however it's used.
+pub proof fn extra_supply_brings_at_most_its_value(
+  best: Best,
+  node: Int,
+  extra: Rational,
+  rival: [Rational],
+) {
+  spec supplies = credited(exact(best.network.supplies), node, extra)
+  spec destination = Int(best.destination)
+
+  require 0 <= node < best.values.size, is_allowed(best.network.edges, supplies, rival)
+
+  claim balances(best.network.edges, supplies, rival)[destination]
+    .at_most(best.balances[destination].value().plus(extra.times(best.values[node].value())))
+
+  worth_of_credit(exact(best.network.supplies), exact(best.values), node, extra)
+  bound_on_rival(best, supplies, rival, extra.times(best.values[node].value()))
+}
+
+// The sum of each node's amount times its value.
+spec fn worth(amounts: [Rational], values: [Rational]) -> Rational {
+  last = amounts.size - 1
+  value = values.get(last) else return zero()
+  worth(amounts[..last], values).plus(amounts[last].times(value))
+}
+
+// The worth that an edge adds, when this much enters it.
+spec fn profit(edge: Edge, entering: Rational, values: [Rational]) -> Rational {
+  require Int(edge.from) < values.size, Int(edge.to) < values.size
+
+  entering.times(edge.multiplier.value().times(values[Int(edge.to)]).minus(values[Int(edge.from)]))
+}
+
+// A rival whose supplies are worth `lead` more delivers at most that much more.
+proof fn bound_on_rival(best: Best, supplies: [Rational], rival: [Rational], lead: Rational) {
+  spec edges = best.network.edges
+  spec values = exact(best.values)
+  spec destination = Int(best.destination)
+
+  require supplies.size == values.size, is_allowed(edges, supplies, rival)
+  require worth(supplies, values) == worth(exact(best.network.supplies), values).plus(lead)
+
+  claim balances(edges, supplies, rival)[destination]
+    .at_most(best.balances[destination].value().plus(lead))
+
+  (ours, theirs) = (exact(best.balances), balances(edges, supplies, rival))
+  lead_never_grows(
+    edges,
+    values,
+    exact(best.network.supplies),
+    amounts_entering(best.flows),
+    supplies,
+    rival,
+    lead,
+  )
+  worth_at_destination(values, destination, ours, theirs)
+  algebra.order_is_transitive(
+    theirs[destination],
+    worth(theirs, values),
+    ours[destination].plus(lead),
+  )
+}
+
+proof fn worth_of_credit(amounts: [Rational], values: [Rational], node: Int, change: Rational) {
+  require 0 <= node < amounts.size <= values.size
+  claim worth(credited(amounts, node, change), values)
+    == worth(amounts, values).plus(change.times(values[node]))
+
+  last = amounts.size - 1
+  (earlier, amount, value) = (worth(amounts[..last], values), amounts[last], values[last])
+  if node == last {
+    prove credited(amounts, node, change)[..last] == amounts[..last]
+    algebra.product_commutes(amount.plus(change), value)
+    algebra.product_commutes(amount, value)
+    algebra.product_commutes(change, value)
+    algebra.product_distributes(value, amount, change)
+    algebra.sum_regroups(earlier, amount.times(value), change.times(value))
+  } else {
+    prove credited(amounts, node, change)[..last] == credited(amounts[..last], node, change)
+    worth_of_credit(amounts[..last], values, node, change)
+    algebra.sum_reorders(earlier, change.times(values[node]), amount.times(value))
+  }
+}
+
+proof fn worth_of_last_edge(
+  edges: [Edge],
+  values: [Rational],
+  supplies: [Rational],
+  entering: [Rational],
+) {
+  spec last = entering.size - 1
+
+  require supplies.size == values.size, 0 <= last < edges.size
+  require Int(edges[last].from) < values.size, Int(edges[last].to) < values.size
+
+  claim worth(balances(edges, supplies, entering), values)
+    == worth(balances(edges, supplies, entering[..last]), values)
+      .plus(profit(edges[last], entering[last], values))
+
+  (from, to) = (Int(edges[last].from), Int(edges[last].to))
+  (amount, gain) = (entering[last], edges[last].multiplier.value())
+  before = balances(edges, supplies, entering[..last])
+  worth_of_credit(before, values, from, amount.negated())
+  worth_of_credit(credited(before, from, amount.negated()), values, to, amount.times(gain))
+
+  algebra.minus_sign_moves(amount, values[from])
+  algebra.product_regroups(amount, gain, values[to])
+  (earned, spent) = (gain.times(values[to]), values[from].negated())
+  algebra.product_distributes(amount, earned, spent)
+  algebra.sum_reorders(worth(before, values), amount.times(spent), amount.times(earned))
+  algebra.sum_regroups(worth(before, values), amount.times(earned), amount.times(spent))
+}
+
+proof fn no_amount_profits_more(edge: Edge, values: [Rational], ours: Rational, theirs: Rational) {
+  require edge_agrees(edge, ours, values), fits(edge, theirs)
+  claim profit(edge, theirs, values).at_most(profit(edge, ours, values))
+
+  (before, after) = (values[Int(edge.from)], edge.multiplier.value().times(values[Int(edge.to)]))
+  algebra.sign_of_difference(after, before)
+  if not after.at_most(before) {
+    algebra.order_is_transitive(theirs, edge.capacity.value(), ours)
+    algebra.product_keeps_or_flips_order(theirs, ours, after.minus(before))
+  } else if not before.at_most(after) {
+    algebra.product_keeps_or_flips_order(ours, theirs, after.minus(before))
+  } else {
+    algebra.zero_and_one(ours)
+    algebra.zero_and_one(theirs)
+  }
+}
+
+// A rival's lead in worth doesn't grow as one edge after another is counted.
+proof fn lead_never_grows(
+  edges: [Edge],
+  values: [Rational],
+  our_supplies: [Rational],
+  ours: [Rational],
+  their_supplies: [Rational],
+  theirs: [Rational],
+  lead: Rational,
+) {
+  require our_supplies.size == values.size, their_supplies.size == values.size
+  require ours.size == theirs.size, ours.size <= edges.size
+  require every at in 0..ours.size {
+    edge_agrees(edges[at], ours[at], values) and fits(edges[at], theirs[at])
+  }
+
+  require worth(their_supplies, values) == worth(our_supplies, values).plus(lead)
+  decreases ours.size
+  claim worth(balances(edges, their_supplies, theirs), values)
+    .at_most(worth(balances(edges, our_supplies, ours), values).plus(lead))
+
+  if ours.size == 0 { return }
+  last = ours.size - 1
+  lead_never_grows(edges, values, our_supplies, ours[..last], their_supplies, theirs[..last], lead)
+  no_amount_profits_more(edges[last], values, ours[last], theirs[last])
+  worth_of_last_edge(edges, values, our_supplies, ours)
+  worth_of_last_edge(edges, values, their_supplies, theirs)
+
+  our_worth = worth(balances(edges, our_supplies, ours[..last]), values)
+  their_worth = worth(balances(edges, their_supplies, theirs[..last]), values)
+  our_profit = profit(edges[last], ours[last], values)
+  their_profit = profit(edges[last], theirs[last], values)
+  algebra.sum_keeps_order(their_worth, our_worth.plus(lead), their_profit, our_profit)
+  algebra.sum_reorders(our_worth, lead, our_profit)
+}
+
+// `ours` and `theirs` are the balances of the first few nodes.
+proof fn worth_at_destination(
+  values: [Rational],
+  destination: Int,
+  ours: [Rational],
+  theirs: [Rational],
+) {
+  require ours.size == theirs.size, ours.size <= values.size
+  require every at in 0..ours.size {
+    node_agrees(at == destination, ours[at], values[at]) and zero().at_most(theirs[at])
+  }
+
+  decreases ours.size
+  claim worth(ours, values) == (ours.get(destination) else zero())
+  claim (theirs.get(destination) else zero()).at_most(worth(theirs, values))
+
+  if ours.size == 0 { return }
+  last = ours.size - 1
+  worth_at_destination(values, destination, ours[..last], theirs[..last])
+  algebra.zero_and_one(ours[last])
+  algebra.zero_and_one(theirs[last])
+
+  their_worth = worth(theirs[..last], values)
+  if last == destination {
+    algebra.sum_keeps_order(zero(), their_worth, theirs[last], theirs[last])
+  } else {
+    delivered = theirs.get(destination) else zero()
+    algebra.zero_and_one(delivered)
+    algebra.zero_and_one(values[last])
+    algebra.zero_and_one(worth(ours[..last], values))
+    algebra.product_commutes(zero(), values[last])
+    algebra.product_keeps_or_flips_order(zero(), theirs[last], values[last])
+    algebra.sum_keeps_order(delivered, their_worth, zero(), theirs[last].times(values[last]))
+  }
+}
