@@ -7,7 +7,6 @@ pub proof fn zero_and_one(x: Rational) {
   claim x.times(one()) == x and x.times(zero()) == zero()
 
   is_a_ratio(x)
-  is_a_ratio(zero())
   compare_ratios(0, x.bottom, 0, 1)
 }
 
@@ -15,7 +14,6 @@ pub proof fn sum_regroups(x: Rational, y: Rational, z: Rational) {
   claim x.plus(y).plus(z) == x.plus(y.plus(z))
 
   is_a_ratio(x)
-  is_a_ratio(z)
   add_ratios(x.top * y.bottom + y.top * x.bottom, x.bottom * y.bottom, z.top, z.bottom)
   add_ratios(x.top, x.bottom, y.top * z.bottom + z.top * y.bottom, y.bottom * z.bottom)
 }
@@ -26,7 +24,6 @@ pub proof fn sum_reorders(x: Rational, y: Rational, z: Rational) {
   prove y.plus(z) == z.plus(y)
 
   sum_regroups(x, y, z)
-  sum_regroups(x, z, y)
 }
 
 pub proof fn product_regroups(x: Rational, y: Rational, z: Rational) {
@@ -55,7 +52,6 @@ pub proof fn minus_sign_moves(x: Rational, y: Rational) {
   claim x.negated().times(y) == x.times(y.negated())
 
   is_a_ratio(x)
-  is_a_ratio(y)
   multiply_ratios(-x.top, x.bottom, y.top, y.bottom)
   multiply_ratios(x.top, x.bottom, -y.top, y.bottom)
 }
@@ -63,9 +59,6 @@ pub proof fn minus_sign_moves(x: Rational, y: Rational) {
 pub proof fn order_is_transitive(x: Rational, y: Rational, z: Rational) {
   require x.at_most(y), y.at_most(z)
   claim x.at_most(z)
-
-  mul_monotonic(x.top * y.bottom, y.top * x.bottom, z.bottom)
-  mul_monotonic(y.top * z.bottom, z.top * y.bottom, x.bottom)
 }
 
 pub proof fn sum_keeps_order(x: Rational, more_x: Rational, y: Rational, more_y: Rational) {
@@ -102,8 +95,6 @@ pub proof fn sign_of_difference(x: Rational, y: Rational) {
 
   (top, bottom) = (x.top * y.bottom - y.top * x.bottom, x.bottom * y.bottom)
   is_a_ratio(x)
-  is_a_ratio(zero())
   add_ratios(x.top, x.bottom, -y.top, y.bottom)
   compare_ratios(top, bottom, 0, 1)
-  compare_ratios(0, 1, top, bottom)
 }

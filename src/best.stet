@@ -112,8 +112,6 @@ fn flows_from(edges: [Edge], entering: [Fraction]) -> List<Flow> {
 
   var flows = List<Flow>()
   for at, edge in edges {
-    invariant flows.size == at and multiply_exactly(edges, flows)
-
     flows.push(Flow { entering: entering[at], leaving: entering[at].mul(edge.multiplier) })
   }
 

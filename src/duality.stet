@@ -96,14 +96,10 @@ proof fn worth_of_credit(amounts: [Rational], values: [Rational], node: Int, cha
   last = amounts.size - 1
   (earlier, amount, value) = (worth(amounts[..last], values), amounts[last], values[last])
   if node == last {
-    prove credited(amounts, node, change)[..last] == amounts[..last]
     algebra.product_commutes(amount.plus(change), value)
-    algebra.product_commutes(amount, value)
-    algebra.product_commutes(change, value)
     algebra.product_distributes(value, amount, change)
     algebra.sum_regroups(earlier, amount.times(value), change.times(value))
   } else {
-    prove credited(amounts, node, change)[..last] == credited(amounts[..last], node, change)
     worth_of_credit(amounts[..last], values, node, change)
     algebra.sum_reorders(earlier, change.times(values[node]), amount.times(value))
   }
@@ -145,13 +141,13 @@ proof fn no_amount_profits_more(edge: Edge, values: [Rational], ours: Rational, 
   (before, after) = (values[Int(edge.from)], edge.multiplier.value().times(values[Int(edge.to)]))
   algebra.sign_of_difference(after, before)
   if not after.at_most(before) {
+    // The edge adds value, so ours fills it, and theirs can't be more.
     algebra.order_is_transitive(theirs, edge.capacity.value(), ours)
     algebra.product_keeps_or_flips_order(theirs, ours, after.minus(before))
   } else if not before.at_most(after) {
     algebra.product_keeps_or_flips_order(ours, theirs, after.minus(before))
   } else {
     algebra.zero_and_one(ours)
-    algebra.zero_and_one(theirs)
   }
 }
 
@@ -221,7 +217,6 @@ proof fn worth_at_destination(
     algebra.zero_and_one(delivered)
     algebra.zero_and_one(values[last])
     algebra.zero_and_one(worth(ours[..last], values))
-    algebra.product_commutes(zero(), values[last])
     algebra.product_keeps_or_flips_order(zero(), theirs[last], values[last])
     algebra.sum_keeps_order(delivered, their_worth, zero(), theirs[last].times(values[last]))
   }

@@ -48,13 +48,13 @@ pub fn Fraction.from_big(numerator: Integer, denominator: Integer) -> Fraction {
 }
 
 pub fn Fraction.is_zero(self) -> Bool {
-  claim result == (@value() == zero()) by { sign_is_on_top(self) }
+  claim result == (@value() == zero())
 
   @numerator.is_zero()
 }
 
 pub fn Fraction.is_negative(self) -> Bool {
-  claim result == not zero().at_most(@value()) by { sign_is_on_top(self) }
+  claim result == not zero().at_most(@value())
 
   prove @numerator.is_zero() == (@top() == 0)
   @numerator.negative
@@ -171,14 +171,6 @@ fn divide_exactly(number: Integer, factor: Integer) -> Integer {
   division = number.div_rem_truncated(factor) else panic("a denominator is never 0")
   if not division.remainder.is_zero() { panic("a common divisor leaves no remainder") }
   division.quotient
-}
-
-proof fn sign_is_on_top(x: Fraction) {
-  claim (x.value() == zero()) == (x.top() == 0)
-  claim zero().at_most(x.value()) == (x.top() >= 0)
-
-  rational.is_a_ratio(zero())
-  rational.compare_ratios(0, 1, x.top(), x.bottom())
 }
 
 proof fn is_sum(sum: Fraction, x: Fraction, y: Fraction) {

@@ -61,8 +61,6 @@ proof fn gcd_divides(a: Int, b: Int) {
   if rest > 0 {
     gcd_divides(b, rest)
     divides_multiple(a, common, a.floor_div(b) * (b / common) + rest / common)
-  } else {
-    divides_multiple(a, b, a.floor_div(b))
   }
 }
 
@@ -76,10 +74,7 @@ proof fn gcd_scales(a: Int, b: Int, factor: Int) {
   decreases b
   claim gcd(a * factor, b * factor) == gcd(a, b) * factor
 
-  if b > 0 {
-    prove (a * factor).floor_mod(b * factor) == a.floor_mod(b) * factor
-    gcd_scales(b, a.floor_mod(b), factor)
-  }
+  if b > 0 { gcd_scales(b, a.floor_mod(b), factor) }
 }
 
 proof fn form_is_unique(x: Rational, y: Rational) {
@@ -89,11 +84,7 @@ proof fn form_is_unique(x: Rational, y: Rational) {
   gcd_scales(y.top, y.bottom, x.bottom)
 }
 
-pub proof fn is_a_ratio(x: Rational) {
-  claim x == ratio(x.top, x.bottom)
-
-  form_is_unique(x, ratio(x.top, x.bottom))
-}
+pub proof fn is_a_ratio(x: Rational) { claim x == ratio(x.top, x.bottom) }
 
 // The schoolbook formulas hold whether or not the ratios are in lowest terms.
 
@@ -104,12 +95,6 @@ pub proof fn compare_ratios(a: Int, b: Int, c: Int, d: Int) {
 
   (x, y) = (ratio(a, b), ratio(c, d))
   form_is_unique(x, y)
-  same_sign(x.top * y.bottom - y.top * x.bottom, b * d, a * d - c * b, x.bottom * y.bottom)
-}
-
-proof fn same_sign(a: Int, a_scale: Int, b: Int, b_scale: Int) {
-  require a_scale > 0, b_scale > 0, a * a_scale == b * b_scale
-  claim (a < 0) == (b < 0) and (a > 0) == (b > 0)
 }
 
 pub proof fn add_ratios(a: Int, b: Int, c: Int, d: Int) {
