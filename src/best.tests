@@ -50,3 +50,9 @@ test "no values can pass off a gaining loop that's left idle" {
   value = each("0", "1", "1.5", "2", "3")
   expect verdict(idle_loop, "0 0", "{value} 1").starts_with("should_carry_more")
 }
+
+test "an edge that loses everything is no route back to the destination" {
+  dump = network_of("0 0 1", [(2, 0, "1 0"), (2, 1, "1 0")])
+  expect verdict(dump, "1 0", "0 1 0") == "best"
+  expect verdict(dump, "1 0", "5 1 0") == "wrong_value(0)"
+}

@@ -23,3 +23,12 @@ test "bad input is refused, and changes nothing" {
   expect network.add_edge(node, stranger, one, one) fails :unknown_node(_)
   expect network.supplies.size == 1 and network.edges.is_empty()
 }
+
+fn message(error: InputError) -> Text { "{error}" }
+
+test message {
+  :unknown_node(NodeId(7)) => "the network has no node 7"
+  :negative_supply         => "a supply can't be negative"
+  :negative_capacity       => "a capacity can't be negative"
+  :negative_multiplier     => "a multiplier can't be negative"
+}
