@@ -1,4 +1,4 @@
-// The laws of arithmetic on rational numbers that duality.stet uses.
+// The laws of arithmetic on rational numbers that proved.stet uses.
 
 import ./rational { Rational, add_ratios, compare_ratios, is_a_ratio, multiply_ratios, one, zero }
 

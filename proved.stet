@@ -4,11 +4,11 @@
 // that fills each edge that adds value and empties each that loses it. All of that one's worth is
 // at the destination, and a rival can't have more there than it has in all.
 
-import ./algebra
-import ./best { Best, amounts_entering }
-import ./network { Edge }
-import ./rational { Rational, zero }
-import ./rules { balances, credited, edge_agrees, exact, fits, is_allowed, node_agrees }
+import ./src/algebra
+import ./src/best { Best, amounts_entering }
+import ./src/network { Edge }
+import ./src/rational { Rational, zero }
+import ./src/rules { balances, credited, edge_agrees, exact, fits, is_allowed, node_agrees }
 
 // No flow that keeps the rules delivers more than a result that's called best.
 pub proof fn nothing_delivers_more(best: Best, rival: [Rational]) {
