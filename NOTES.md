@@ -16,3 +16,16 @@
 4. A result is called best only when its node values prove that no other flow delivers more.
 5. A node's value is what an extra unit there is really worth, no more and no less.
 6. Every network that was accepted gets an answer.
+
+## Other rules that a user would notice
+- No flow is pointless. Apart from the destination, a node that has something left over receives
+  nothing, and a loop carries flow only if it gains. So no loop makes more than can be used.
+- If several flows are best, the same network always gets the same one, but adding its edges in
+  another order may give another. The amount delivered and the values stay the same.
+- Supply that's worth nothing isn't saved: where there's more than can get through, it may take a
+  path that loses more than another would.
+- The destination's value is 1. Another node's may be more, and is 0 if nothing more can get from
+  there to the destination.
+- Parallel edges, an edge from a node to itself, and a capacity or a multiplier of 0 are all accepted.
+- An id is just a position, so one from another network means whatever has that position here.
+  Asking a result about an id that's out of range panics.
