@@ -4,7 +4,7 @@
 import graph
 import ./fraction { Fraction }
 import ./network { Edge, EdgeId, Network, NodeId }
-import ./rational { Rational, zero }
+import ./rational { Rational, one, zero }
 import ./rules { exact }
 
 pub data Flow { entering: Fraction, leaving: Fraction }
@@ -55,6 +55,10 @@ pub fn Best.delivered(self) -> Fraction {
 // What enters and leaves an edge.
 pub fn Best.flow(self, edge: EdgeId) -> Flow {
   require Int(edge) < @flows.size
+  claim result == @flows[Int(edge)]
+  claim rules.fits(@network.edges[Int(edge)], result.entering.value())
+  claim result.leaving.value()
+    == result.entering.value().times(@network.edges[Int(edge)].multiplier.value())
 
   @flows[Int(edge)]
 }
@@ -62,13 +66,20 @@ pub fn Best.flow(self, edge: EdgeId) -> Flow {
 // How much more could be delivered, per unit, if this node had a little more supply.
 pub fn Best.value(self, node: NodeId) -> Fraction {
   require Int(node) < @values.size
+  claim result == @values[Int(node)]
+  claim zero().at_most(result.value())
+  claim if node == @destination { result.value() == one() }
 
   @values[Int(node)]
 }
 
 // What a node ends up with: its supply, plus what reaches it, minus what it sends.
 pub fn Best.balance(self, node: NodeId) -> Fraction {
+  spec left = rules.balances(@network.edges, exact(@network.supplies), amounts_entering(@flows))
+
   require Int(node) < @balances.size
+  claim result == @balances[Int(node)]
+  claim result.value() == left[Int(node)] and zero().at_most(result.value())
 
   @balances[Int(node)]
 }
@@ -181,7 +192,7 @@ fn check_nodes(destination: NodeId, balances: [Fraction], values: [Fraction]) fa
     }
   }
 
-  proof rational.is_a_ratio(rational.one())
+  proof rational.is_a_ratio(one())
   for at, value in values {
     node = NodeId(at)
     if balances[at].is_negative() { fail :overdrawn(node) }

@@ -18,6 +18,7 @@ test "a proposal that passes gets its outflows and balances" {
   expect best.balances == fractions("0 6.6 3")
   expect best.delivered() == Fraction(33, 5)
   expect best.value(NodeId(0)) == Fraction(1, 2)
+  expect best.balance(NodeId(2)) == Fraction(3)
 }
 
 fn verdict_on_two_lines(entering: Str, values: Str) -> Text {

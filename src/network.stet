@@ -28,7 +28,11 @@ pub InputError is Shown {
   }
 }
 
-pub fn Network.new() -> Network { Network { supplies: [], edges: [] } }
+pub fn Network.new() -> Network {
+  claim result.supplies.is_empty() and result.edges.is_empty()
+
+  Network { supplies: [], edges: [] }
+}
 
 // Adds a node that has `supply` to start with. It doesn't have to use it all.
 pub fn Network.add_node(edit self, supply: Fraction = Fraction(0)) -> NodeId fails InputError {
@@ -72,4 +76,8 @@ pub fn Network.add_edge(
   edge
 }
 
-pub fn Network.has_node(self, node: NodeId) -> Bool { Int(node) < @supplies.size }
+pub fn Network.has_node(self, node: NodeId) -> Bool {
+  claim result == (0 <= Int(node) < @supplies.size)
+
+  Int(node) < @supplies.size
+}
