@@ -2,6 +2,7 @@
 // width would hold it.
 
 import big { Integer, Nat }
+import ./lehmer
 import ./rational { Rational, ratio, zero }
 
 // A fraction is always in lowest terms, so `==` compares values. That part is only tested.
@@ -160,7 +161,7 @@ fn cancel(a: Integer, b: Integer) -> (Integer, Integer, Integer) {
   claim a.value() == result.0.value() * result.2.value()
   claim b.value() == result.1.value() * result.2.value()
 
-  common = a.magnitude.gcd(b.magnitude).to_integer()
+  common = lehmer.greatest_common_divisor(a.magnitude, b.magnitude).to_integer()
   if common.to_int() == 1 { return (copy a, copy b, common) }
   (divide_exactly(a, common), divide_exactly(b, common), common)
 }

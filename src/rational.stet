@@ -1,16 +1,10 @@
 // The rational numbers, for claims. Nothing here is compiled. Each number has just one form, so
 // `==` compares values.
 
+import ./divisors { gcd, gcd_divides, gcd_scales }
+
 pub spec type Rational { pub readonly top: Int, pub readonly bottom: Int }
   claim @bottom > 0 and gcd(@top, @bottom) == 1
-
-// Euclid's algorithm.
-spec fn gcd(a: Int, b: Int) -> Int {
-  decreases max(b, 0)
-  claim if b > 0 or a > 0 { result > 0 }
-
-  if b <= 0 { a } else { gcd(b, a.floor_mod(b)) }
-}
 
 // `top` divided by `bottom`.
 pub spec fn ratio(top: Int, bottom: Int) -> Rational {
@@ -49,32 +43,6 @@ pub inline spec fn Rational.minus(self, other: Rational) -> Rational { @plus(oth
 pub spec fn Rational.at_most(self, other: Rational) -> Bool {
   opaque
   @top * other.bottom <= other.top * @bottom
-}
-
-proof fn gcd_divides(a: Int, b: Int) {
-  require b > 0
-  decreases b
-  claim a / gcd(a, b) * gcd(a, b) == a and b / gcd(a, b) * gcd(a, b) == b
-
-  rest = a.floor_mod(b)
-  common = gcd(a, b)
-  if rest > 0 {
-    gcd_divides(b, rest)
-    divides_multiple(a, common, a.floor_div(b) * (b / common) + rest / common)
-  }
-}
-
-proof fn divides_multiple(number: Int, factor: Int, count: Int) {
-  require factor > 0, number == count * factor
-  claim number / factor == count
-}
-
-proof fn gcd_scales(a: Int, b: Int, factor: Int) {
-  require b >= 0, factor > 0
-  decreases b
-  claim gcd(a * factor, b * factor) == gcd(a, b) * factor
-
-  if b > 0 { gcd_scales(b, a.floor_mod(b), factor) }
 }
 
 proof fn form_is_unique(x: Rational, y: Rational) {
