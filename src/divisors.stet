@@ -79,3 +79,54 @@ pub proof fn mixing_keeps_gcd(a: Int, b: Int, p: Int, q: Int, r: Int, s: Int) {
     gcd_is_least_sum(c, d, r * y - s * x, q * x - p * y)
   }
 }
+
+pub proof fn gcd_ignores_sign(a: Int, b: Int) {
+  require b > 0
+  claim gcd(-a, b) == gcd(a, b)
+
+  mixing_keeps_gcd(a, b, -1, 0, 0, 1)
+}
+
+pub proof fn gcd_commutes(a: Int, b: Int) {
+  require a >= 0, b >= 0
+  claim gcd(a, b) == gcd(b, a)
+
+  mixing_keeps_gcd(a, b, 0, 1, 1, 0)
+}
+
+// The rest are about numbers that share no factor.
+
+proof fn coprime_by_weights(a: Int, b: Int, x: Int, y: Int) {
+  require b > 0, a * x + b * y == 1
+  claim gcd(a, b) == 1
+
+  gcd_is_least_sum(a, b, x, y)
+}
+
+pub proof fn factors_are_coprime(a: Int, a_rest: Int, b: Int, b_rest: Int) {
+  require b > 0, gcd(a * a_rest, b * b_rest) == 1
+  claim gcd(a, b) == 1
+
+  (x, y) = weights(a * a_rest, b * b_rest)
+  coprime_by_weights(a, b, a_rest * x, b_rest * y)
+}
+
+pub proof fn product_is_coprime(a: Int, b: Int, c: Int) {
+  require c > 0, gcd(a, c) == 1, gcd(b, c) == 1
+  claim gcd(a * b, c) == 1
+
+  (x, y) = weights(a, c)
+  (u, v) = weights(b, c)
+  prove (a * x + c * y) * (b * u + c * v) == 1
+  coprime_by_weights(a * b, c, x * u, a * x * v + y * b * u + c * y * v)
+}
+
+pub proof fn coprime_to_product(a: Int, b: Int, c: Int) {
+  require b > 0, c > 0, gcd(a, b) == 1, gcd(a, c) == 1
+  claim gcd(a, b * c) == 1
+
+  (x, y) = weights(a, b)
+  (u, v) = weights(a, c)
+  prove (a * x + b * y) * (a * u + c * v) == 1
+  coprime_by_weights(a, b * c, a * x * u + x * c * v + b * y * u, y * v)
+}

@@ -2,17 +2,29 @@
 // width would hold it.
 
 import big { Integer, Nat }
+import ./algebra
+import ./divisors { gcd }
 import ./lehmer
-import ./rational { Rational, ratio, zero }
+import ./rational { Rational, one, ratio, zero }
 
-// A fraction is always in lowest terms, so `==` compares values. That part is only tested.
+// A fraction is always in lowest terms, so `==` compares values.
 pub type Fraction { pub readonly numerator: Integer, pub readonly denominator: Integer }
-  claim @denominator.value() > 0
+  claim @denominator.value() > 0 and gcd(@numerator.value(), @denominator.value()) == 1
 
 Fraction is Equal
 
 // The number that a fraction stands for.
 pub spec fn Fraction.value(self) -> Rational { ratio(@top(), @bottom()) }
+
+pub proof fn equal_just_when_values_are(x: Fraction, y: Fraction) {
+  claim (x == y) == (x.value() == y.value())
+
+  prove x.value().top == x.top() and x.value().bottom == x.bottom()
+  prove y.value().top == y.top() and y.value().bottom == y.bottom()
+
+  x.numerator.equals_by_value(y.numerator)
+  x.denominator.equals_by_value(y.denominator)
+}
 
 inline spec fn Fraction.top(self) -> Int { @numerator.value() }
 
@@ -40,12 +52,13 @@ pub fn Fraction.from_big(numerator: Integer, denominator: Integer) -> Fraction {
     )
   }
 
-  (top, bottom, _) = cancel(numerator, denominator)
-  if bottom.negative {
-    Fraction { numerator: top.neg(), denominator: bottom.neg() }
+  (top, bottom, _) = if denominator.negative {
+    cancel(numerator.neg(), denominator.neg())
   } else {
-    Fraction { numerator: top, denominator: bottom }
+    cancel(numerator, denominator)
   }
+
+  Fraction { numerator: top, denominator: bottom }
 }
 
 pub fn Fraction.is_zero(self) -> Bool {
@@ -61,10 +74,15 @@ pub fn Fraction.is_negative(self) -> Bool {
   @numerator.negative
 }
 
-pub fn Fraction.is_positive(self) -> Bool { not @is_negative() and not @is_zero() }
+pub fn Fraction.is_positive(self) -> Bool {
+  claim result == not @value().at_most(zero())
+
+  not @is_negative() and not @is_zero()
+}
 
 // Returns -1, 0 or 1, as this fraction is less than, equal to or greater than `other`.
 pub fn Fraction.compare(self, other: Fraction) -> Int {
+  claim -1 <= result <= 1
   claim (result <= 0) == @value().at_most(other.value())
   claim (result >= 0) == other.value().at_most(@value())
   claim (result == 0) == (@value() == other.value())
@@ -74,15 +92,23 @@ pub fn Fraction.compare(self, other: Fraction) -> Int {
   @numerator.mul(other.denominator).compare(other.numerator.mul(@denominator))
 }
 
-pub fn Fraction.exceeds(self, other: Fraction) -> Bool { @compare(other) > 0 }
+pub fn Fraction.exceeds(self, other: Fraction) -> Bool {
+  claim result == not @value().at_most(other.value())
+
+  @compare(other) > 0
+}
 
 pub fn Fraction.min(self, other: Fraction) -> Fraction {
+  claim result == self or result == other
+  claim result.value().at_most(@value()) and result.value().at_most(other.value())
+
   if @exceeds(other) { other } else { self }
 }
 
 pub fn Fraction.neg(self) -> Fraction {
   claim result.value() == @value().negated() by { rational.negate_ratio(@top(), @bottom()) }
 
+  proof divisors.gcd_ignores_sign(@top(), @bottom())
   Fraction { numerator: @numerator.neg(), denominator: @denominator }
 }
 
@@ -93,7 +119,14 @@ pub fn Fraction.add(self, other: Fraction) -> Fraction {
   sum = @numerator.mul(other_part).add(other.numerator.mul(own_part))
 
   // Both are in lowest terms, so only a factor that their denominators share can cancel.
-  (numerator, rest, _) = cancel(sum, common)
+  (numerator, rest, canceled) = cancel(sum, common)
+  spec parts = own_part.value() * other_part.value()
+  prove gcd(numerator.value(), parts * rest.value()) == 1 by {
+    sum_is_coprime(self, other, own_part.value(), other_part.value(), common.value())
+    divisors.factors_are_coprime(numerator.value(), canceled.value(), parts, 1)
+    divisors.coprime_to_product(numerator.value(), parts, rest.value())
+  }
+
   Fraction { numerator, denominator: own_part.mul(other_part).mul(rest) }
 }
 
@@ -107,19 +140,47 @@ pub fn Fraction.mul(self, other: Fraction) -> Fraction {
   claim result.value() == @value().times(other.value()) by { is_product(result, self, other) }
 
   // Canceling first is much cheaper when one side is short, as a multiplier usually is.
-  (own_top, other_bottom, _) = cancel(@numerator, other.denominator)
-  (other_top, own_bottom, _) = cancel(other.numerator, @denominator)
+  (own_top, other_bottom, first) = cancel(@numerator, other.denominator)
+  (other_top, own_bottom, second) = cancel(other.numerator, @denominator)
+  spec (a, b) = (own_top.value(), own_bottom.value())
+  spec (c, d) = (other_top.value(), other_bottom.value())
+  prove gcd(a * c, b * d) == 1 by {
+    divisors.factors_are_coprime(a, first.value(), b, second.value())
+    divisors.factors_are_coprime(c, second.value(), d, first.value())
+    divisors.product_is_coprime(a, c, b)
+    divisors.product_is_coprime(a, c, d)
+    divisors.coprime_to_product(a * c, b, d)
+  }
+
   Fraction { numerator: own_top.mul(other_top), denominator: own_bottom.mul(other_bottom) }
 }
 
 pub fn Fraction.div(self, divisor: Fraction) -> Fraction {
   require not divisor.is_zero()
+  claim result.value().times(divisor.value()) == @value() by {
+    algebra.product_regroups(@value(), divisor.inverse().value(), divisor.value())
+    algebra.zero_and_one(@value())
+  }
 
-  (top, bottom) = (divisor.denominator, divisor.numerator)
-  @mul(Fraction {
-    numerator: if bottom.negative { top.neg() } else { top },
-    denominator: bottom.abs(),
-  })
+  @mul(divisor.inverse())
+}
+
+fn Fraction.inverse(self) -> Fraction {
+  require not @is_zero()
+  claim result.value().times(@value()) == one() by {
+    rational.multiply_ratios(result.top(), result.bottom(), @top(), @bottom())
+    rational.compare_ratios(result.top() * @top(), result.bottom() * @bottom(), 1, 1)
+    rational.is_a_ratio(one())
+  }
+
+  spec size = max(@top(), -@top())
+  proof divisors.gcd_ignores_sign(@top(), @bottom())
+  proof divisors.gcd_commutes(size, @bottom())
+  proof divisors.gcd_ignores_sign(@bottom(), size)
+  Fraction {
+    numerator: if @numerator.negative { @denominator.neg() } else { @denominator },
+    denominator: @numerator.abs(),
+  }
 }
 
 // Returns the nearest float, or none if the fraction is too large for one.
@@ -157,9 +218,14 @@ fn read_digits(digits: Str) -> Integer? {
 
 // Divides two numbers by their greatest common divisor, which is returned third.
 fn cancel(a: Integer, b: Integer) -> (Integer, Integer, Integer) {
-  claim result.2.value() > 0
+  proved require b.value() > 0
+  claim result.1.value() > 0 and result.2.value() > 0
   claim a.value() == result.0.value() * result.2.value()
   claim b.value() == result.1.value() * result.2.value()
+  claim gcd(result.0.value(), result.1.value()) == 1 by {
+    divisors.gcd_ignores_sign(a.value(), b.value())
+    divisors.gcd_scales(result.0.value(), result.1.value(), result.2.value())
+  }
 
   common = lehmer.greatest_common_divisor(a.magnitude, b.magnitude).to_integer()
   if common.to_int() == 1 { return (copy a, copy b, common) }
@@ -183,6 +249,25 @@ proof fn is_sum(sum: Fraction, x: Fraction, y: Fraction) {
 
   rational.add_ratios(x.top(), x.bottom(), y.top(), y.bottom())
   rational.compare_ratios(sum.top(), sum.bottom(), top, x.bottom() * y.bottom())
+}
+
+// Before it's reduced, a sum's numerator shares no factor with the parts of the two denominators
+// that they don't have in common.
+proof fn sum_is_coprime(x: Fraction, y: Fraction, x_part: Int, y_part: Int, common: Int) {
+  require x_part > 0, y_part > 0, gcd(x_part, y_part) == 1
+  require x.bottom() == x_part * common, y.bottom() == y_part * common
+  claim gcd(x.top() * y_part + y.top() * x_part, x_part * y_part) == 1
+
+  divisors.gcd_commutes(x_part, y_part)
+  divisors.factors_are_coprime(x.top(), 1, x_part, common)
+  divisors.product_is_coprime(x.top(), y_part, x_part)
+  divisors.mixing_keeps_gcd(x.top() * y_part, x_part, 1, y.top(), 0, 1)
+
+  divisors.factors_are_coprime(y.top(), 1, y_part, common)
+  divisors.product_is_coprime(y.top(), x_part, y_part)
+  divisors.mixing_keeps_gcd(y.top() * x_part, y_part, 1, x.top(), 0, 1)
+
+  divisors.coprime_to_product(x.top() * y_part + y.top() * x_part, x_part, y_part)
 }
 
 proof fn is_product(product: Fraction, x: Fraction, y: Fraction) {

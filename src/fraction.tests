@@ -1,3 +1,5 @@
+import random
+
 type Denominator = i16 where it != 0
 
 fn reprinted(text: Str) -> Text? { "{try Fraction.read(text)}" }
@@ -53,6 +55,34 @@ test "arithmetic follows the schoolbook formulas" (x: (i16, Denominator), y: (i1
   expect c == 0 or left.div(right) == Fraction(a * d, b * c)
   expect left.compare(right) == (a * d - c * b).sign() * (b * d).sign()
   expect left.min(right) == if left.compare(right) < 0 { left } else { right }
+}
+
+// Long numbers made of a few factors, so that there's plenty to cancel.
+fn long_number(edit rng: random.Rng) -> Integer {
+  var product = Integer.from_int(2 * rng.below(2) - 1)
+  for factor in [2, 3, 10, (1 << 61) - 1, Int.max_value(), 1 + rng.below(1 << 62)] {
+    product = product.mul(Integer.from_int(factor).pow(rng.below(2) * rng.below(9)))
+  }
+
+  product
+}
+
+fn is_reduced_form(fraction: Fraction, top: Integer, bottom: Integer) -> Bool {
+  fraction.numerator.mul(bottom) == top.mul(fraction.denominator)
+    and fraction.numerator.magnitude.gcd(fraction.denominator.magnitude) == Nat.from_u64(1)
+    and fraction.denominator.sign() > 0
+}
+
+test "long fractions come out in lowest terms, and read back" (seed: u64) {
+  var rng = random.new(seed)
+  [a, b, c, d] = List.filled_by(4, _ => long_number(edit rng)) else panic("there are four")
+  (left, right) = (Fraction.from_big(a, b), Fraction.from_big(c, d))
+  expect is_reduced_form(left, a, b)
+  expect is_reduced_form(left.add(right), a.mul(d).add(c.mul(b)), b.mul(d))
+  expect is_reduced_form(left.sub(right), a.mul(d).sub(c.mul(b)), b.mul(d))
+  expect is_reduced_form(left.mul(right), a.mul(c), b.mul(d))
+  expect is_reduced_form(left.div(right), a.mul(d), b.mul(c))
+  expect Fraction.read("{left}") == left
 }
 
 test "a fraction of thousands of digits stays exact, and reads back" {

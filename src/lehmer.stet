@@ -9,7 +9,7 @@ pub fn greatest_common_divisor(a: Nat, b: Nat) -> Nat {
 
   if b.to_u64() is some(word) { return with_word(a, word) }
   if a.to_u64() is some(word) {
-    proof divisors.mixing_keeps_gcd(a.value(), b.value(), 0, 1, 1, 0)
+    proof divisors.gcd_commutes(a.value(), b.value())
     return with_word(b, word)
   }
 
