@@ -1,7 +1,7 @@
 // The result, and the check that's the only way to make one. The solver just proposes a flow and
 // node values, and nothing here relies on how it found them.
 
-import graph
+import ./exits { Exit }
 import ./fraction { Fraction }
 import ./network { Edge, EdgeId, Network, NodeId }
 import ./rational { Rational, one, zero }
@@ -17,6 +17,8 @@ pub type Best {
   pub readonly flows: List<Flow>,
   pub readonly values: List<Fraction>,
   pub readonly balances: List<Fraction>,
+  // Only proofs read this, but a Best would have no `==` if it were ProofOnly.
+  internal readonly exits: List<Exit>,
 }
   claim @flows.size == @network.edges.size and Int(@destination) < @network.supplies.size
   claim @values.size == @network.supplies.size and @balances.size == @network.supplies.size
@@ -34,6 +36,10 @@ pub type Best {
   claim every at, value in @values {
     rules.node_agrees(at == Int(@destination), @balances[at].value(), value.value())
   }
+  // Each node that's worth anything has a way to the destination that earns just that much.
+  claim values_are_earned(@network, @destination, @flows, @values, @exits)
+
+Best is Equal
 
 pub spec fn amounts_entering(flows: [Flow]) -> List<Rational> {
   flows.map(flow => flow.entering.value())
@@ -42,6 +48,20 @@ pub spec fn amounts_entering(flows: [Flow]) -> List<Rational> {
 spec fn multiply_exactly(edges: [Edge], flows: [Flow]) -> Bool {
   flows.size <= edges.size and every at, flow in flows {
     flow.leaving.value() == flow.entering.value().times(edges[at].multiplier.value())
+  }
+}
+
+spec fn values_are_earned(
+  network: Network,
+  destination: NodeId,
+  flows: [Flow],
+  values: [Fraction],
+  ways_out: [Exit],
+) -> Bool {
+  ways_out.size == values.size and every at, value in values {
+    at == Int(destination)
+      or value.value() == zero()
+      or rules.exit_is_open(network.edges, amounts_entering(flows), exact(values), ways_out, at)
   }
 }
 
@@ -114,8 +134,9 @@ pub fn certify(
   check_edges(network, flows, values)
   balances = balances_after(network, flows)
   check_nodes(destination, balances, values)
-  check_values_are_earned(network, destination, flows, values)
-  Best { network, destination, flows, values, balances }
+  ways_out = exits.find(network, Int(destination), entering, values)
+  check_values_are_earned(network, destination, flows, values, ways_out)
+  Best { network, destination, flows, values, balances, exits: ways_out }
 }
 
 fn flows_from(edges: [Edge], entering: [Fraction]) -> List<Flow> {
@@ -157,6 +178,13 @@ fn credit(edit balances: List<Fraction>, node: NodeId, change: Fraction) {
 
 // Returns 1 if a unit is worth more after it crosses the edge, -1 if it's worth less, or else 0.
 fn profit_sign(edge: Edge, values: [Fraction]) -> Int {
+  spec before = values[Int(edge.from)].value()
+  spec after = edge.multiplier.value().times(values[Int(edge.to)].value())
+
+  require Int(edge.from) < values.size, Int(edge.to) < values.size
+  claim (result <= 0) == after.at_most(before) and (result >= 0) == before.at_most(after)
+  claim (result == 0) == (before == after)
+
   edge.multiplier.mul(values[Int(edge.to)]).compare(values[Int(edge.from)])
 }
 
@@ -208,20 +236,43 @@ fn check_nodes(destination: NodeId, balances: [Fraction], values: [Fraction]) fa
 // Values that are too high can still prove a flow best, as when a supply exactly fills its only
 // edge. So each node that's worth anything also needs a route that earns just that much: one that
 // reaches the destination without losing value, by adding to edges or taking back from them.
-fn check_values_are_earned(network: Network, destination: NodeId, flows: [Flow], values: [Fraction])
-    fails Flaw {
-  var feeders = List.filled(values.size, List<Int>())
-  for at, edge in network.edges {
-    // Nothing can be taken back from an edge that loses everything.
-    if edge.multiplier.is_zero() or profit_sign(edge, values) != 0 { continue }
-    (from, to) = (Int(edge.from), Int(edge.to))
-    if edge.capacity.exceeds(flows[at].entering) { feeders[to].push(from) }
-    if flows[at].entering.is_positive() { feeders[from].push(to) }
+fn check_values_are_earned(
+  network: Network,
+  destination: NodeId,
+  flows: [Flow],
+  values: [Fraction],
+  ways_out: [Exit],
+) fails Flaw {
+  require flows.size == network.edges.size, ways_out.size == values.size
+  claim if succeeds {
+    values_are_earned(network, destination, flows, values, ways_out)
   }
 
-  // allow(slow-guard): it checks just the one start.
-  has_route = graph.Graph.of_lists(feeders).reached([Int(destination)])
   for at, value in values {
-    if value.is_positive() and not has_route[at] { fail :wrong_value(NodeId(at)) }
+    invariant every node in 0..at {
+      node == Int(destination)
+        or values[node].value() == zero()
+        or rules.exit_is_open(network.edges, amounts_entering(flows), exact(values), ways_out, node)
+    }
+
+    if at == Int(destination) or value.is_zero() { continue }
+    if not is_open(network.edges, flows, values, ways_out, at) { fail :wrong_value(NodeId(at)) }
+  }
+}
+
+fn is_open(edges: [Edge], flows: [Flow], values: [Fraction], ways_out: [Exit], node: Size) -> Bool {
+  claim result == rules.exit_is_open(edges, amounts_entering(flows), exact(values), ways_out, node)
+
+  exit = ways_out[node]
+  edge = edges.get(exit.edge) else return false
+  entering = flows[exit.edge].entering
+  (from, to) = (Int(edge.from), Int(edge.to))
+
+  // Nothing can be taken back from an edge that loses everything.
+  if not edge.multiplier.is_positive() or profit_sign(edge, values) != 0 { return false }
+  if from == node {
+    ways_out[to].hops < exit.hops and edge.capacity.exceeds(entering)
+  } else {
+    ways_out[from].hops < exit.hops and to == node and entering.is_positive()
   }
 }

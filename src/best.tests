@@ -57,3 +57,23 @@ test "an edge that loses everything is no route back to the destination" {
   expect verdict(dump, "1 0", "0 1 0") == "best"
   expect verdict(dump, "1 0", "5 1 0") == "wrong_value(0)"
 }
+
+test "two nodes can't earn their values by passing a unit to each other" {
+  stranded = network_of("0 0 0", [(0, 2, "1 1"), (2, 0, "1 1")])
+  expect verdict(stranded, "0 0", "1 1 1") == "wrong_value(0)"
+
+  flows = flows_from(stranded.edges, fractions("0 0"))
+  (first, second) = (each(0..3), each(0..3))
+  ways_out = [
+    Exit { edge: 0, hops: first },
+    Exit { edge: 0, hops: 0 },
+    Exit { edge: 1, hops: second },
+  ]
+  expect check_values_are_earned(
+    stranded,
+    NodeId(1),
+    flows,
+    fractions("1 1 1"),
+    ways_out,
+  ) fails :wrong_value(_)
+}

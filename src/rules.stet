@@ -1,5 +1,6 @@
 // SPEC.md's rules, in the terms that the claims use. Nothing here is compiled.
 
+import ./exits { Exit }
 import ./fraction { Fraction }
 import ./network { Edge }
 import ./rational { Rational, one, zero }
@@ -52,4 +53,35 @@ pub spec fn edge_agrees(edge: Edge, entering: Rational, values: [Rational]) -> B
 pub spec fn node_agrees(is_destination: Bool, balance: Rational, value: Rational) -> Bool {
   zero().at_most(value)
     and if is_destination { value == one() } else { value == zero() or balance == zero() }
+}
+
+pub spec fn other_end(edge: Edge, node: Int) -> Int {
+  if Int(edge.from) == node { Int(edge.to) } else { Int(edge.from) }
+}
+
+// A little more at a node can cross its exit, and is then nearer the destination and worth just as
+// much. Either the edge leaves the node and has room, or it feeds the node and can carry less.
+pub spec fn exit_is_open(
+  edges: [Edge],
+  entering: [Rational],
+  values: [Rational],
+  exits: [Exit],
+  node: Int,
+) -> Bool {
+  opaque
+
+  exit = exits.get(node) else return false
+  edge = edges.get(exit.edge) else return false
+  amount = entering.get(exit.edge) else return false
+  onward = exits.get(other_end(edge, node)) else return false
+  before = values.get(Int(edge.from)) else return false
+  at_end = values.get(Int(edge.to)) else return false
+  onward.hops < exit.hops
+    and not edge.multiplier.value().at_most(zero())
+    and before == edge.multiplier.value().times(at_end)
+    and if Int(edge.from) == node {
+      not edge.capacity.value().at_most(amount)
+    } else {
+      Int(edge.to) == node and not amount.at_most(zero())
+    }
 }

@@ -44,6 +44,11 @@ test "near ties give the same answer whichever order the edges come in" (seed: u
   }
 }
 
+test "the same network always gets the same result" (seed: u64) {
+  (network, twin) = (near_break_even(seed, 10, 1), near_break_even(seed, 10, 1))
+  expect gainflow.maximize(network, NodeId(0)) == gainflow.maximize(twin, NodeId(0))
+}
+
 test "a thousand edges that are full of loops get an answer" {
   best = gainflow.maximize(near_break_even(1, 250, 2), NodeId(0))
   expect best.delivered().is_positive()
