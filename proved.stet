@@ -6,7 +6,8 @@
 
 import ./src/algebra
 import ./src/best { Best, amounts_entering }
-import ./src/network { Edge }
+import ./src/earning { flow_with_extra, room_for_extra }
+import ./src/network { Edge, NodeId }
 import ./src/rational { Rational, zero }
 import ./src/rules { balances, credited, edge_agrees, exact, fits, is_allowed, node_agrees }
 
@@ -42,6 +43,51 @@ pub proof fn extra_supply_brings_at_most_its_value(
 
   worth_of_credit(exact(best.network.supplies), exact(best.values), node, extra)
   bound_on_rival(best, supplies, rival, extra.times(best.values[node].value()))
+}
+
+// Up to some amount that's more than 0, extra supply at a node earns the node's whole value:
+// there's a flow that keeps the rules and delivers just that much more.
+pub proof fn a_little_extra_earns_its_value(best: Best, node: Int, extra: Rational) {
+  spec supplies = credited(exact(best.network.supplies), node, extra)
+  spec flow = flow_with_extra(best, node, extra)
+  spec destination = Int(best.destination)
+
+  require 0 <= node < best.values.size
+
+  claim not room_for_extra(best, node).at_most(zero())
+  claim if zero().at_most(extra) and extra.at_most(room_for_extra(best, node)) {
+    is_allowed(best.network.edges, supplies, flow)
+      and balances(best.network.edges, supplies, flow)[destination]
+        == best.balances[destination].value().plus(extra.times(best.values[node].value()))
+  }
+
+  earning.there_is_room(best, node)
+  if zero().at_most(extra) and extra.at_most(room_for_extra(best, node)) {
+    earning.extra_arrives(best, node, extra)
+  }
+}
+
+// So a caller who adds that little and solves again gets what the value promised, no more or less.
+pub proof fn solving_again_brings_the_value(
+  best: Best,
+  richer: Best,
+  node: NodeId,
+  extra: Rational,
+) {
+  spec supplies = credited(exact(best.network.supplies), Int(node), extra)
+  spec promised = best.delivered().value().plus(extra.times(best.value(node).value()))
+
+  require best.network.has_node(node)
+  require zero().at_most(extra), extra.at_most(room_for_extra(best, Int(node)))
+  require richer.network.edges == best.network.edges, richer.destination == best.destination
+  require exact(richer.network.supplies) == supplies
+
+  claim richer.delivered().value() == promised
+
+  a_little_extra_earns_its_value(best, Int(node), extra)
+  nothing_delivers_more(richer, flow_with_extra(best, Int(node), extra))
+  extra_supply_brings_at_most_its_value(best, Int(node), extra, amounts_entering(richer.flows))
+  algebra.order_is_antisymmetric(richer.delivered().value(), promised)
 }
 
 // The sum of each node's amount times its value.

@@ -1,6 +1,8 @@
-// The laws of arithmetic on rational numbers that proved.stet uses.
+// The laws of arithmetic on rational numbers that the proofs use.
 
-import ./rational { Rational, add_ratios, compare_ratios, is_a_ratio, multiply_ratios, one, zero }
+import ./rational {
+  Rational, add_ratios, compare_ratios, is_a_ratio, multiply_ratios, negate_ratio, one, zero,
+}
 
 pub proof fn zero_and_one(x: Rational) {
   claim x.plus(zero()) == x and zero().plus(x) == x
@@ -61,6 +63,14 @@ pub proof fn order_is_transitive(x: Rational, y: Rational, z: Rational) {
   claim x.at_most(z)
 }
 
+pub proof fn order_is_antisymmetric(x: Rational, y: Rational) {
+  claim (x.at_most(y) and y.at_most(x)) == (x == y)
+
+  is_a_ratio(x)
+  is_a_ratio(y)
+  compare_ratios(x.top, x.bottom, y.top, y.bottom)
+}
+
 pub proof fn sum_keeps_order(x: Rational, more_x: Rational, y: Rational, more_y: Rational) {
   require x.at_most(more_x), y.at_most(more_y)
   claim x.plus(y).at_most(more_x.plus(more_y))
@@ -97,4 +107,60 @@ pub proof fn sign_of_difference(x: Rational, y: Rational) {
   is_a_ratio(x)
   add_ratios(x.top, x.bottom, -y.top, y.bottom)
   compare_ratios(top, bottom, 0, 1)
+}
+
+pub proof fn negation_cancels(x: Rational) {
+  claim x.negated().plus(x) == zero() and x.plus(x.negated()) == zero()
+  claim x.negated().negated() == x
+
+  is_a_ratio(x)
+  is_a_ratio(zero())
+  negate_ratio(-x.top, x.bottom)
+  sign_of_difference(x, x)
+}
+
+pub proof fn negation_distributes(x: Rational, y: Rational) {
+  claim x.plus(y).negated() == x.negated().plus(y.negated())
+
+  negate_ratio(x.top * y.bottom + y.top * x.bottom, x.bottom * y.bottom)
+  add_ratios(-x.top, x.bottom, -y.top, y.bottom)
+}
+
+pub proof fn product_negates(x: Rational, y: Rational) {
+  claim x.times(y).negated() == x.negated().times(y)
+
+  is_a_ratio(y)
+  negate_ratio(x.top * y.top, x.bottom * y.bottom)
+  multiply_ratios(-x.top, x.bottom, y.top, y.bottom)
+}
+
+pub proof fn difference_adds_back(x: Rational, y: Rational) {
+  claim y.plus(x.minus(y)) == x
+
+  prove y.plus(x.minus(y)) == x.minus(y).plus(y)
+
+  sum_regroups(x, y.negated(), y)
+  negation_cancels(y)
+  zero_and_one(x)
+}
+
+pub proof fn product_is_positive(x: Rational, y: Rational) {
+  require not x.at_most(zero()), not y.at_most(zero())
+  claim not x.times(y).at_most(zero())
+}
+
+pub proof fn inverse_undoes(factor: Rational, x: Rational) {
+  require not factor.at_most(zero())
+  claim not factor.inverse().at_most(zero()) and factor.inverse().times(factor) == one()
+  claim x.times(factor).times(factor.inverse()) == x
+  claim x.times(factor.inverse()).times(factor) == x
+
+  is_a_ratio(factor)
+  is_a_ratio(one())
+  multiply_ratios(factor.bottom, factor.top, factor.top, factor.bottom)
+  compare_ratios(factor.bottom * factor.top, factor.top * factor.bottom, 1, 1)
+  product_commutes(factor, factor.inverse())
+  product_regroups(x, factor, factor.inverse())
+  product_regroups(x, factor.inverse(), factor)
+  zero_and_one(x)
 }

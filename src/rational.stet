@@ -38,6 +38,12 @@ pub spec fn Rational.negated(self) -> Rational {
   ratio(-@top, @bottom)
 }
 
+// This means nothing unless the number is positive.
+pub spec fn Rational.inverse(self) -> Rational {
+  opaque
+  ratio(@bottom, max(@top, 1))
+}
+
 pub inline spec fn Rational.minus(self, other: Rational) -> Rational { @plus(other.negated()) }
 
 pub spec fn Rational.at_most(self, other: Rational) -> Bool {

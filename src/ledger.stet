@@ -1,0 +1,103 @@
+// How the nodes' balances change when one supply or one edge's flow does. This file is only here
+// for its proofs.
+
+import ./algebra
+import ./network { Edge }
+import ./rational { Rational }
+import ./rules { balances, credited }
+
+// What each node has, once `amount` more has crossed an edge.
+pub spec fn moved(amounts: [Rational], edge: Edge, amount: Rational) -> List<Rational> {
+  sent = credited(amounts, Int(edge.from), amount.negated())
+  credited(sent, Int(edge.to), amount.times(edge.multiplier.value()))
+}
+
+pub proof fn credits_commute(amounts: [Rational], a: Int, x: Rational, b: Int, y: Rational) {
+  claim credited(credited(amounts, a, x), b, y) == credited(credited(amounts, b, y), a, x)
+
+  if 0 <= a < amounts.size { algebra.sum_reorders(amounts[a], x, y) }
+}
+
+proof fn credits_add(amounts: [Rational], node: Int, x: Rational, y: Rational) {
+  claim credited(credited(amounts, node, x), node, y) == credited(amounts, node, x.plus(y))
+
+  if 0 <= node < amounts.size { algebra.sum_regroups(amounts[node], x, y) }
+}
+
+pub proof fn credits_cancel(amounts: [Rational], node: Int, x: Rational) {
+  claim credited(credited(amounts, node, x.negated()), node, x) == amounts
+
+  credits_add(amounts, node, x.negated(), x)
+  algebra.negation_cancels(x)
+  if 0 <= node < amounts.size { algebra.zero_and_one(amounts[node]) }
+}
+
+proof fn credit_passes_move(amounts: [Rational], node: Int, x: Rational, edge: Edge, y: Rational) {
+  claim moved(credited(amounts, node, x), edge, y) == credited(moved(amounts, edge, y), node, x)
+
+  sent = credited(amounts, Int(edge.from), y.negated())
+  credits_commute(amounts, node, x, Int(edge.from), y.negated())
+  credits_commute(sent, node, x, Int(edge.to), y.times(edge.multiplier.value()))
+}
+
+proof fn moves_add(amounts: [Rational], edge: Edge, x: Rational, y: Rational) {
+  claim moved(moved(amounts, edge, x), edge, y) == moved(amounts, edge, x.plus(y))
+
+  (from, to, gain) = (Int(edge.from), Int(edge.to), edge.multiplier.value())
+  credits_commute(credited(amounts, from, x.negated()), to, x.times(gain), from, y.negated())
+  credits_add(amounts, from, x.negated(), y.negated())
+  algebra.negation_distributes(x, y)
+  credits_add(credited(amounts, from, x.plus(y).negated()), to, x.times(gain), y.times(gain))
+  algebra.product_distributes(gain, x, y)
+  algebra.product_commutes(gain, x)
+  algebra.product_commutes(gain, y)
+  algebra.product_commutes(gain, x.plus(y))
+}
+
+pub proof fn more_supply(
+  edges: [Edge],
+  supplies: [Rational],
+  entering: [Rational],
+  node: Int,
+  extra: Rational,
+) {
+  decreases entering.size
+  claim balances(edges, credited(supplies, node, extra), entering)
+    == credited(balances(edges, supplies, entering), node, extra)
+
+  last = entering.size - 1
+  edge = edges.get(last) else return
+  more_supply(edges, supplies, entering[..last], node, extra)
+  credit_passes_move(balances(edges, supplies, entering[..last]), node, extra, edge, entering[last])
+}
+
+pub proof fn more_flow(
+  edges: [Edge],
+  supplies: [Rational],
+  entering: [Rational],
+  at: Int,
+  change: Rational,
+) {
+  require 0 <= at < entering.size <= edges.size
+  decreases entering.size
+  claim balances(edges, supplies, credited(entering, at, change))
+    == moved(balances(edges, supplies, entering), edges[at], change)
+
+  last = entering.size - 1
+  (before, changed) = (balances(edges, supplies, entering[..last]), credited(entering, at, change))
+  prove balances(edges, supplies, entering) == moved(before, edges[last], entering[last])
+  prove balances(edges, supplies, changed)
+    == moved(balances(edges, supplies, changed[..last]), edges[last], changed[last])
+  if at == last {
+    prove changed[..last] == entering[..last]
+    moves_add(before, edges[at], entering[at], change)
+  } else {
+    prove changed[..last] == credited(entering[..last], at, change)
+    more_flow(edges, supplies, entering[..last], at, change)
+
+    (from, to) = (Int(edges[at].from), Int(edges[at].to))
+    (sent, arriving) = (change.negated(), change.times(edges[at].multiplier.value()))
+    credit_passes_move(credited(before, from, sent), to, arriving, edges[last], entering[last])
+    credit_passes_move(before, from, sent, edges[last], entering[last])
+  }
+}
