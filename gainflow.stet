@@ -8,6 +8,7 @@ import ./src/loops
 import ./src/network as networks
 import ./src/rational
 import ./src/solver
+import ./src/waste
 
 pub type Fraction = fraction.Fraction
 pub type Network = networks.Network
@@ -30,12 +31,22 @@ pub fn maximize(network: Network, destination: NodeId) -> Best fails InputError 
     result.network == network and result.destination == destination
   }
 
+  // No flow is pointless.
+  claim if succeeds { waste.all_that_is_sent_is_used(result) }
+  claim if succeeds { waste.every_running_loop_gains(result) }
+
   if not network.has_node(destination) { fail :unknown_node(destination) }
 
   proposal = solver.solve(network, Int(destination))
-  best.certify(network, destination, proposal.entering, proposal.values) catch flaw {
+  found = best.certify(network, destination, proposal.entering, proposal.values) catch flaw {
     panic("the solver's answer failed its check: {flaw}")
   }
+
+  waste.check(found, proposal.prices) catch flaw {
+    panic("the solver's answer has pointless flow: {flaw}")
+  }
+
+  found
 }
 
 // Lists gaining loops that a result sends flow round. Where loops overlap there can be too many to

@@ -164,3 +164,17 @@ pub proof fn inverse_undoes(factor: Rational, x: Rational) {
   product_regroups(x, factor.inverse(), factor)
   zero_and_one(x)
 }
+
+pub proof fn positive_factor_keeps_order(factor: Rational, x: Rational, y: Rational) {
+  require not factor.at_most(zero())
+  claim factor.times(x).at_most(factor.times(y)) == x.at_most(y)
+
+  product_commutes(factor, x)
+  product_commutes(factor, y)
+  inverse_undoes(factor, x)
+  inverse_undoes(factor, y)
+  if x.at_most(y) { product_keeps_or_flips_order(x, y, factor) }
+  if x.times(factor).at_most(y.times(factor)) {
+    product_keeps_or_flips_order(x.times(factor), y.times(factor), factor.inverse())
+  }
+}

@@ -2,7 +2,7 @@
 
 import ./exits { Exit }
 import ./fraction { Fraction }
-import ./network { Edge }
+import ./network { Edge, EdgeId }
 import ./rational { Rational, one, zero }
 
 pub spec fn exact(fractions: [Fraction]) -> List<Rational> { fractions.map(each => each.value()) }
@@ -84,4 +84,24 @@ pub spec fn exit_is_open(
     } else {
       Int(edge.to) == node and not amount.at_most(zero())
     }
+}
+
+// Each edge carries something, and starts where the one before it ends.
+pub spec fn is_running_path(edges: [Edge], entering: [Rational], path: [EdgeId]) -> Bool {
+  (every id in path {
+    Int(id) < edges.size and Int(id) < entering.size and entering[Int(id)] != zero()
+  }) and every at in 1..path.size { edges[Int(path[at - 1])].to == edges[Int(path[at])].from }
+}
+
+pub spec fn is_running_loop(edges: [Edge], entering: [Rational], path: [EdgeId]) -> Bool {
+  path.size > 0
+    and is_running_path(edges, entering, path)
+    and edges[Int(path[path.size - 1])].to == edges[Int(path[0])].from
+}
+
+// The product of a path's multipliers.
+pub spec fn gain_along(edges: [Edge], path: [EdgeId]) -> Rational {
+  last = path.last() else return one()
+  edge = edges.get(Int(last)) else return zero()
+  gain_along(edges, path[..path.size - 1]).times(edge.multiplier.value())
 }

@@ -8,7 +8,8 @@ import ./residual { ArcId, Residual }
 import ./routes { Routes }
 import ./trim
 
-pub data Proposal { entering: List<Fraction>, values: List<Fraction> }
+// The values are evidence that the flow is best, and the prices that all of its loops gain.
+pub data Proposal { entering: List<Fraction>, values: List<Fraction>, prices: List<Fraction> }
 
 pub fn solve(network: Network, destination: Size) -> Proposal {
   var residual = Residual(network)
@@ -22,8 +23,8 @@ pub fn solve(network: Network, destination: Size) -> Proposal {
 
   // An extra unit would take the best route that's still open.
   values = List.filled_by(residual.node_count(), node => routes.yield_from(residual, node))
-  trim.remove_pointless_flow(edit residual, destination)
-  Proposal { entering: residual.entering, values }
+  prices = trim.remove_pointless_flow(edit residual, destination)
+  Proposal { entering: residual.entering, values, prices }
 }
 
 // Numbers the nodes so that an edge is on a loop just when its two ends have the same number.
