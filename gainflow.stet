@@ -4,6 +4,7 @@ pub module
 
 import ./src/best
 import ./src/fraction
+import ./src/listing
 import ./src/loops
 import ./src/network as networks
 import ./src/rational
@@ -51,4 +52,11 @@ pub fn maximize(network: Network, destination: NodeId) -> Best fails InputError 
 
 // Lists gaining loops that a result sends flow round. Where loops overlap there can be too many to
 // list, but each one that's left out shares an edge with one that's listed.
-pub fn gaining_loops(found: Best) -> List<Loop> { loops.running_in(found) }
+pub fn gaining_loops(found: Best) -> List<Loop> {
+  claim result.all(listed => listing.is_true_of(found, listed))
+  claim listing.leaves_none_out(found, result)
+
+  list = loops.running_in(found)
+  listing.check(found, list) catch mistake { panic("the list of loops is wrong: {mistake}") }
+  list
+}
