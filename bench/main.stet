@@ -3,7 +3,7 @@
 import gainflow { Fraction, Network, NodeId }
 import random
 
-type Shape = power | market | factory | tangle | lossless | chain
+type Shape = power | market | factory | tangle | lossless | chain | ties
 
 fn main() -> u8 {
   [shape_name, size] = Env.args() else return usage()
@@ -26,7 +26,7 @@ fn main() -> u8 {
 }
 
 fn usage() -> u8 {
-  Log.line("usage: bench power|market|factory|tangle|lossless|chain NODES")
+  Log.line("usage: bench power|market|factory|tangle|lossless|chain|ties NODES")
   2
 }
 
@@ -47,6 +47,7 @@ fn made_up(shape: Shape, node_count: Int) -> Network {
         :market | :factory => rate.mul(Fraction(970 + rng.below(40), 1000))
         :tangle => Fraction(500 + rng.below(1000), 1000)
         :lossless => Fraction(1)
+        :ties => rate.mul(Fraction(10.pow(15) + rng.between(-3, 3), 10.pow(15)))
       }
 
       _ = network.add_edge(NodeId(from), NodeId(to), Fraction(1 + rng.below(100)), multiplier)
@@ -64,7 +65,7 @@ fn made_up(shape: Shape, node_count: Int) -> Network {
 fn neighbors(shape: Shape, node: Int, node_count: Int, edit rng: random.Rng) -> List<Int> {
   match shape {
     :power | :lossless => [node - 1, node + 1, node - node_count.isqrt(), node + node_count.isqrt()]
-    :market | :tangle => List.filled_by(4, _ => rng.below(node_count))
+    :market | :tangle | :ties => List.filled_by(4, _ => rng.below(node_count))
     :factory => List.filled_by(4, _ => node + 1 + rng.below(100))
     :chain => [node + 1]
   }

@@ -116,10 +116,14 @@ data Pending { node: Size, score_lost: Int, hops: Size }
 
 fn is_sooner(a: Pending, b: Pending) -> Bool { (a.score_lost, a.hops) < (b.score_lost, b.hops) }
 
+// Losses smaller than this may be mostly rounding. Ordering nodes by them can make a search visit
+// each one thousands of times, so they count as ties, and hops decide.
+const score_noise = 1024
+
 fn Routes.pending(self, node: Size) -> Pending? {
   route = try @best[node]
   score_lost = if @former_scores[node] is some(former) { former - route.score } else { 0 }
-  Pending { node, score_lost, hops: route.hops }
+  Pending { node, score_lost: score_lost / score_noise, hops: route.hops }
 }
 
 // Offers these nodes' routes to their neighbors, and so on until none improves.
