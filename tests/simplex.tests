@@ -3,38 +3,41 @@
 
 import big { Integer }
 
-// A multiplier is a whole number of sixths, which keeps the program in integers and makes ties and
-// loops that break even common.
-pub data Link { from: Int, to: Int, capacity: Int, sixths: Int }
+// Every number is a count of parts, and `whole` of them make 1. That keeps the program in integers.
+pub data Problem { whole: Integer, supplies: List<Integer>, links: List<Link>, destination: Int }
+
+pub data Link { from: Int, to: Int, capacity: Integer, multiplier: Integer }
 
 // The most that the destination can end up with, as a numerator and a denominator.
-pub fn most_delivered(supplies: [Int], links: [Link], destination: Int) -> (Integer, Integer) {
+pub fn most_delivered(problem: Problem) -> (Integer, Integer) {
   // A row is a limit, followed by how much each link's flow counts toward it.
-  var rows = List<List<Int>>()
-  for node, supply in supplies { rows.push(sending_row(node, supply, links)) }
+  links = problem.links
+  var rows = List.filled_by(problem.supplies.size, node => sending_row(problem, node))
   for at, link in links {
-    var row = List.filled(1 + links.size, 0)
-    (row[0], row[1 + at]) = (link.capacity, 1)
+    var row = List.filled(1 + links.size, Integer.from_int(0))
+    (row[0], row[1 + at]) = (link.capacity, problem.whole)
     rows.push(row)
   }
 
   // The last row is the goal, which is to stay as far as possible below the destination's limit.
-  rows.push(sending_row(destination, supplies[destination], links))
+  rows.push(sending_row(problem, problem.destination))
 
   var table = Table {
-    rows: rows.map(row => row.map(Integer.from_int)),
+    rows,
     scale: Integer.from_int(1),
     column_names: List.filled_by(1 + links.size, at => at),
     row_names: List.filled_by(rows.size - 1, at => 1 + links.size + at),
   }
 
   while table.improving_column() is some(column) { table.pivot(table.tightest_row(column), column) }
-  (table.rows[rows.size - 1][0], table.scale.mul_int(6))
+  (table.rows[rows.size - 1][0], table.scale.mul(problem.whole))
 }
 
 // What a node sends, less what reaches it, is at most its supply.
-fn sending_row(node: Int, supply: Int, links: [Link]) -> List<Int> {
-  [6 * supply] + links.map(link => 6 * Int(link.from == node) - link.sixths * Int(link.to == node))
+fn sending_row(problem: Problem, node: Int) -> List<Integer> {
+  [problem.supplies[node]] + problem.links.map(link => {
+    problem.whole.mul_int(Int(link.from == node)).sub(link.multiplier.mul_int(Int(link.to == node)))
+  })
 }
 
 // Each cell stands for itself divided by `scale`. The names number the variables, and choosing the
@@ -80,10 +83,15 @@ fn Table.pivot(edit self, pivot_at: Int, column: Int) {
 }
 
 test "the model solves a loop that was worked by hand" {
-  links = [
-    Link { from: 0, to: 1, capacity: 10, sixths: 12 },
-    Link { from: 1, to: 0, capacity: 9, sixths: 4 },
-  ]
-  (numerator, denominator) = most_delivered([0, 1], links, 1)
+  (numerator, denominator) = most_delivered(Problem {
+    whole: Integer.from_int(6),
+    supplies: [Integer.from_int(0), Integer.from_int(6)],
+    links: [
+      Link { from: 0, to: 1, capacity: Integer.from_int(60), multiplier: Integer.from_int(12) },
+      Link { from: 1, to: 0, capacity: Integer.from_int(54), multiplier: Integer.from_int(4) },
+    ],
+    destination: 1,
+  })
+
   expect numerator == denominator.mul_int(4)
 }
