@@ -66,8 +66,6 @@ pub proof fn order_is_transitive(x: Rational, y: Rational, z: Rational) {
 pub proof fn order_is_antisymmetric(x: Rational, y: Rational) {
   claim (x.at_most(y) and y.at_most(x)) == (x == y)
 
-  is_a_ratio(x)
-  is_a_ratio(y)
   compare_ratios(x.top, x.bottom, y.top, y.bottom)
 }
 
@@ -114,7 +112,6 @@ pub proof fn negation_cancels(x: Rational) {
   claim x.negated().negated() == x
 
   is_a_ratio(x)
-  is_a_ratio(zero())
   negate_ratio(-x.top, x.bottom)
   sign_of_difference(x, x)
 }
@@ -137,8 +134,6 @@ pub proof fn product_negates(x: Rational, y: Rational) {
 pub proof fn difference_adds_back(x: Rational, y: Rational) {
   claim y.plus(x.minus(y)) == x
 
-  prove y.plus(x.minus(y)) == x.minus(y).plus(y)
-
   sum_regroups(x, y.negated(), y)
   negation_cancels(y)
   zero_and_one(x)
@@ -156,12 +151,9 @@ pub proof fn inverse_undoes(factor: Rational, x: Rational) {
   claim x.times(factor.inverse()).times(factor) == x
 
   is_a_ratio(factor)
-  is_a_ratio(one())
   multiply_ratios(factor.bottom, factor.top, factor.top, factor.bottom)
   compare_ratios(factor.bottom * factor.top, factor.top * factor.bottom, 1, 1)
-  product_commutes(factor, factor.inverse())
   product_regroups(x, factor, factor.inverse())
-  product_regroups(x, factor.inverse(), factor)
   zero_and_one(x)
 }
 
@@ -169,8 +161,6 @@ pub proof fn positive_factor_keeps_order(factor: Rational, x: Rational, y: Ratio
   require not factor.at_most(zero())
   claim factor.times(x).at_most(factor.times(y)) == x.at_most(y)
 
-  product_commutes(factor, x)
-  product_commutes(factor, y)
   inverse_undoes(factor, x)
   inverse_undoes(factor, y)
   if x.at_most(y) { product_keeps_or_flips_order(x, y, factor) }

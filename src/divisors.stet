@@ -72,10 +72,8 @@ pub proof fn mixing_keeps_gcd(a: Int, b: Int, p: Int, q: Int, r: Int, s: Int) {
   (u, v) = weights(c, d)
   gcd_is_least_sum(a, b, p * u + r * v, q * u + s * v)
   if sign == 1 {
-    prove c * (s * x - r * y) + d * (p * y - q * x) == (a * x + b * y) * sign
     gcd_is_least_sum(c, d, s * x - r * y, p * y - q * x)
   } else {
-    prove c * (r * y - s * x) + d * (q * x - p * y) == (a * x + b * y) * -sign
     gcd_is_least_sum(c, d, r * y - s * x, q * x - p * y)
   }
 }
@@ -90,8 +88,6 @@ pub proof fn gcd_ignores_sign(a: Int, b: Int) {
 pub proof fn gcd_commutes(a: Int, b: Int) {
   require a >= 0, b >= 0
   claim gcd(a, b) == gcd(b, a)
-
-  mixing_keeps_gcd(a, b, 0, 1, 1, 0)
 }
 
 // The rest are about numbers that share no factor.
@@ -117,7 +113,6 @@ pub proof fn product_is_coprime(a: Int, b: Int, c: Int) {
 
   (x, y) = weights(a, c)
   (u, v) = weights(b, c)
-  prove (a * x + c * y) * (b * u + c * v) == 1
   coprime_by_weights(a * b, c, x * u, a * x * v + y * b * u + c * y * v)
 }
 
@@ -127,6 +122,5 @@ pub proof fn coprime_to_product(a: Int, b: Int, c: Int) {
 
   (x, y) = weights(a, b)
   (u, v) = weights(a, c)
-  prove (a * x + b * y) * (a * u + c * v) == 1
   coprime_by_weights(a, b * c, a * x * u + x * c * v + b * y * u, y * v)
 }

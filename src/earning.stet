@@ -118,7 +118,6 @@ proof fn step_is_sound(best: Best, node: Int, step: Step) {
     algebra.inverse_undoes(multiplier, best.values[node].value())
     algebra.product_is_positive(entering, multiplier)
     algebra.product_commutes(multiplier, best.values[node].value())
-    algebra.product_commutes(step.gain, best.values[step.next].value())
   }
 }
 
@@ -162,20 +161,15 @@ proof fn step_fits(best: Best, node: Int, step: Step, extra: Rational) {
   step_is_sound(best, node, step)
   prove fits(edge, entering)
   onward = room_for_extra(best, step.next).times(step.gain.inverse())
-  algebra.sign_of_difference(step.room, onward)
   algebra.order_is_transitive(extra, room_for_extra(best, node), step.room)
-  algebra.order_is_transitive(extra, room_for_extra(best, node), onward)
 
-  algebra.sign_of_difference(step.gain, zero())
   algebra.inverse_undoes(step.gain, room_for_extra(best, step.next))
   algebra.zero_and_one(step.gain)
-  algebra.product_commutes(zero(), step.gain)
   algebra.product_keeps_or_flips_order(zero(), extra, step.gain)
   algebra.product_keeps_or_flips_order(extra, onward, step.gain)
 
   algebra.zero_and_one(zero())
   if step.is_forward {
-    algebra.sum_keeps_order(zero(), entering, zero(), extra)
     algebra.sum_keeps_order(entering, entering, extra, step.room)
   } else {
     taken_back = extra.times(step.gain)
@@ -209,7 +203,6 @@ proof fn step_moves_extra(best: Best, node: Int, step: Step, flow: [Rational], e
     multiplier = edges[step.edge].multiplier.value()
     algebra.negation_cancels(arriving)
     prove arriving.negated().times(multiplier) == extra.negated() by {
-      algebra.minus_sign_moves(extra, step.gain)
       algebra.product_negates(extra, step.gain)
       algebra.product_regroups(extra.negated(), step.gain, multiplier)
       algebra.zero_and_one(extra.negated())
@@ -233,7 +226,6 @@ pub proof fn extra_arrives(best: Best, node: Int, extra: Rational) {
   if first_step(best, node) is some(step) {
     arriving = extra.times(step.gain)
     onward = flow_with_extra(best, step.next, arriving)
-    prove flow == credited(onward, step.edge, step.change(extra))
     step_is_sound(best, node, step)
     step_fits(best, node, step, extra)
     extra_arrives(best, step.next, arriving)

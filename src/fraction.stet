@@ -19,9 +19,6 @@ pub spec fn Fraction.value(self) -> Rational { ratio(@top(), @bottom()) }
 pub proof fn equal_just_when_values_are(x: Fraction, y: Fraction) {
   claim (x == y) == (x.value() == y.value())
 
-  prove x.value().top == x.top() and x.value().bottom == x.bottom()
-  prove y.value().top == y.top() and y.value().bottom == y.bottom()
-
   x.numerator.equals_by_value(y.numerator)
   x.denominator.equals_by_value(y.denominator)
 }
@@ -88,7 +85,6 @@ pub fn Fraction.compare(self, other: Fraction) -> Int {
   claim (result == 0) == (@value() == other.value())
 
   proof rational.compare_ratios(@top(), @bottom(), other.top(), other.bottom())
-  proof rational.compare_ratios(other.top(), other.bottom(), @top(), @bottom())
   @numerator.mul(other.denominator).compare(other.numerator.mul(@denominator))
 }
 
@@ -147,7 +143,11 @@ pub fn Fraction.mul(self, other: Fraction) -> Fraction {
   prove gcd(a * c, b * d) == 1 by {
     divisors.factors_are_coprime(a, first.value(), b, second.value())
     divisors.factors_are_coprime(c, second.value(), d, first.value())
+
+    // The top shares nothing with either factor of the bottom.
     divisors.product_is_coprime(a, c, b)
+
+    // This is the other factor.
     divisors.product_is_coprime(a, c, d)
     divisors.coprime_to_product(a * c, b, d)
   }
@@ -170,11 +170,9 @@ fn Fraction.inverse(self) -> Fraction {
   claim result.value().times(@value()) == one() by {
     rational.multiply_ratios(result.top(), result.bottom(), @top(), @bottom())
     rational.compare_ratios(result.top() * @top(), result.bottom() * @bottom(), 1, 1)
-    rational.is_a_ratio(one())
   }
 
   spec size = max(@top(), -@top())
-  proof divisors.gcd_ignores_sign(@top(), @bottom())
   proof divisors.gcd_commutes(size, @bottom())
   proof divisors.gcd_ignores_sign(@bottom(), size)
   Fraction {
@@ -258,12 +256,13 @@ proof fn sum_is_coprime(x: Fraction, y: Fraction, x_part: Int, y_part: Int, comm
   require x.bottom() == x_part * common, y.bottom() == y_part * common
   claim gcd(x.top() * y_part + y.top() * x_part, x_part * y_part) == 1
 
-  divisors.gcd_commutes(x_part, y_part)
   divisors.factors_are_coprime(x.top(), 1, x_part, common)
   divisors.product_is_coprime(x.top(), y_part, x_part)
   divisors.mixing_keeps_gcd(x.top() * y_part, x_part, 1, y.top(), 0, 1)
 
   divisors.factors_are_coprime(y.top(), 1, y_part, common)
+
+  // The same goes for the other part.
   divisors.product_is_coprime(y.top(), x_part, y_part)
   divisors.mixing_keeps_gcd(y.top() * x_part, y_part, 1, x.top(), 0, 1)
 

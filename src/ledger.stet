@@ -36,7 +36,6 @@ proof fn credit_passes_move(amounts: [Rational], node: Int, x: Rational, edge: E
   claim moved(credited(amounts, node, x), edge, y) == credited(moved(amounts, edge, y), node, x)
 
   sent = credited(amounts, Int(edge.from), y.negated())
-  credits_commute(amounts, node, x, Int(edge.from), y.negated())
   credits_commute(sent, node, x, Int(edge.to), y.times(edge.multiplier.value()))
 }
 
@@ -45,13 +44,9 @@ proof fn moves_add(amounts: [Rational], edge: Edge, x: Rational, y: Rational) {
 
   (from, to, gain) = (Int(edge.from), Int(edge.to), edge.multiplier.value())
   credits_commute(credited(amounts, from, x.negated()), to, x.times(gain), from, y.negated())
-  credits_add(amounts, from, x.negated(), y.negated())
   algebra.negation_distributes(x, y)
   credits_add(credited(amounts, from, x.plus(y).negated()), to, x.times(gain), y.times(gain))
   algebra.product_distributes(gain, x, y)
-  algebra.product_commutes(gain, x)
-  algebra.product_commutes(gain, y)
-  algebra.product_commutes(gain, x.plus(y))
 }
 
 pub proof fn more_supply(
@@ -86,13 +81,9 @@ pub proof fn more_flow(
   last = entering.size - 1
   (before, changed) = (balances(edges, supplies, entering[..last]), credited(entering, at, change))
   prove balances(edges, supplies, entering) == moved(before, edges[last], entering[last])
-  prove balances(edges, supplies, changed)
-    == moved(balances(edges, supplies, changed[..last]), edges[last], changed[last])
   if at == last {
-    prove changed[..last] == entering[..last]
     moves_add(before, edges[at], entering[at], change)
   } else {
-    prove changed[..last] == credited(entering[..last], at, change)
     more_flow(edges, supplies, entering[..last], at, change)
 
     (from, to) = (Int(edges[at].from), Int(edges[at].to))

@@ -8,10 +8,7 @@ pub fn greatest_common_divisor(a: Nat, b: Nat) -> Nat {
   claim result.value() == gcd(a.value(), b.value())
 
   if b.to_u64() is some(word) { return with_word(a, word) }
-  if a.to_u64() is some(word) {
-    proof divisors.gcd_commutes(a.value(), b.value())
-    return with_word(b, word)
-  }
+  if a.to_u64() is some(word) { return with_word(b, word) }
 
   var pair = ((copy b).to_integer(), remainder(a, b).to_integer())
   loop {

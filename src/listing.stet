@@ -77,13 +77,11 @@ fn is_running(best: Best, path: [EdgeId]) -> Bool {
 fn product_along(edges: [Edge], path: [EdgeId]) -> Fraction {
   claim result.value() == gain_along(edges, path)
 
-  proof rational.is_a_ratio(one())
   var product = Fraction(1)
   for at, id in path {
     invariant product.value() == gain_along(edges, path[..at])
 
     product = product.mul(edges[Int(id)].multiplier)
-    prove path[..at + 1][..at] == path[..at]
   }
 
   product
@@ -97,8 +95,6 @@ fn is_simple(edges: [Edge], path: [EdgeId]) -> Bool {
     invariant every earlier in path[..at] {
       Int(earlier) < edges.size and passed.has(Int(edges[Int(earlier)].from))
     }
-
-    invariant passes_no_node_twice(edges, path[..at])
 
     node = Int(edges[Int(id)].from)
     if passed.has(node) { return false }

@@ -122,12 +122,9 @@ proof fn advances_join(
     advances(middle, end, second, prices, ranks)
   claim advances(start, end, first.times(second), prices, ranks)
 
-  (halfway, at_end) = (first.times(prices[middle]), first.times(second.times(prices[end])))
   algebra.product_is_positive(first, second)
   algebra.product_regroups(first, second, prices[end])
   algebra.positive_factor_keeps_order(first, second.times(prices[end]), prices[middle])
-  algebra.sign_of_difference(at_end, halfway)
-  if at_end.at_most(prices[start]) { algebra.order_is_transitive(halfway, at_end, prices[start]) }
 }
 
 proof fn path_advances(
@@ -147,11 +144,8 @@ proof fn path_advances(
   claim advances(start, end, gain_along(edges, path), prices, ranks)
 
   (middle, gain) = (Int(edges[Int(path[last])].from), edges[Int(path[last])].multiplier.value())
-  prove advances(middle, end, gain, prices, ranks)
   if last == 0 {
     algebra.zero_and_one(gain)
-    algebra.product_commutes(one(), gain)
-    prove gain_along(edges, path[..last]) == one()
   } else {
     path_advances(edges, entering, prices, ranks, path[..last])
     advances_join(start, middle, end, gain_along(edges, path[..last]), gain, prices, ranks)
