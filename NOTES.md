@@ -16,10 +16,13 @@
 4. A result is called best only when its node values prove that no other flow delivers more.
 5. A node's value is what an extra unit there is really worth, no more and no less.
 6. Every network that was accepted gets an answer.
+7. No flow is pointless. Nothing enters an edge that loses everything. Apart from the destination, a
+   node that has something left over receives nothing, and a loop carries flow only if it gains. So
+   no loop makes more than can be used.
+8. Two fractions are `==` just when their values are equal.
 
 ## Other rules that a user would notice
-- No flow is pointless. Apart from the destination, a node that has something left over receives
-  nothing, and a loop carries flow only if it gains. So no loop makes more than can be used.
+- A listed loop begins with the edge that was added first, and the list is sorted by its loops' edges.
 - If several flows are best, the same network always gets the same one, but adding its edges in
   another order may give another. The amount delivered and the values stay the same.
 - Supply that's worth nothing isn't saved: where there's more than can get through, it may take a

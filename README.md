@@ -49,28 +49,46 @@ Write a number as `Fraction(80)`, `Fraction(9, 10)` or `Fraction.read("0.97")`. 
 
 ## What's proved
 
+**Of every result:**
 - What leaves an edge is exactly what entered it times its multiplier.
 - No node sends more than its supply plus what reaches it, and the balances are what's left.
 - What enters each edge is between 0 and its capacity, on a loop or not.
 - No flow that keeps those rules delivers more than a `Best` does. The proof goes by its node values.
-- Extra supply at a node never brings more than that node's value for each unit.
+- A node's value is exact. Extra supply there never brings more than the value for each unit, and up
+  to some amount that's more than 0, adding it and solving again brings just that much.
+- No flow is pointless. Nothing enters an edge that loses everything, or one to a node that has
+  something left over, other than the destination. Every loop that carries flow gains.
+- Each listed loop carries flow, passes no node twice, and has the gain that it states, which is more
+  than 1. Every loop that carries flow shares an edge with a listed one.
+
+These hold because the answer is **checked on every call**. What's proved is that any answer which
+passes the checks has those properties, and that `maximize` and `gaining_loops` return no other. If
+the solver were ever wrong, they would panic.
+
+**Of the code itself:**
 - A `Best` is for the network and the destination that were given. Input is refused just when a
   number is negative or a node is unknown, and a refusal changes nothing.
-- Fractions add, subtract, multiply and compare exactly, given the claims of Stet's `big`.
+- `flow`, `value`, `balance` and `delivered` return the result's own entry for the edge or node that
+  was asked about, so all of the above holds of them.
+- Fractions add, subtract, multiply, divide and compare exactly. They're always in lowest terms, so
+  two are `==` just when their values are equal. This relies on the claims of Stet's `big`.
 
-The first five hold because the solver's answer is **checked on every call**. What's proved is that
-any answer which passes the check has those properties, and that there's no other way to make a
-`Best`. If the solver were ever wrong, `maximize` would panic.
+Each proof is about the calls that return. None says that a call ends, or that it doesn't panic.
 
 ## What's only checked or tested
 
-- That a little extra supply really *earns* a node's whole value is checked on every call too, but
-  that part of the check is only tested.
-- That the solver always ends, with an answer that passes, is only tested. Deliveries and values are
-  compared with a separate simplex solver on thousands of small networks, and larger ones have to
-  pass the check.
-- So are the list of loops, the absence of pointless flow (see NOTES.md), looking up one edge or node
-  of a result, and dividing, reducing, reading and printing fractions.
+- **That every accepted network gets an answer** is only tested: that the solver and the search for
+  loops end, with answers that pass the checks.
+  - Deliveries are compared with a separate simplex solver on thousands of networks of up to 12
+    nodes, and values on up to 7. Those include fractional amounts and near ties.
+  - Pointless flow and the list of loops are compared with a search of every path, on up to 25 nodes.
+  - Near ties in five layouts have to get answers on up to 120 nodes, and test/large.sh adds one of
+    600 nodes, and ordinary networks of 20,000 edges.
+- That the same network gets the same flow, and that the order of its edges doesn't change the
+  delivery or the values, is only tested.
+- That the list of loops is sorted, with no loop twice, is checked on every call but not proved.
+- That arithmetic on fractions always returns is only tested, on numbers of up to thousands of
+  digits. So are reading and printing them, and `to_float`.
 
 ## Speed
 
@@ -83,6 +101,10 @@ networks that bench/main.stet makes up, on one core.
 | `tangle`: random gains and losses | 0.2 s | 2.2 s |
 | `factory`: conversions, with no loops | 0.3 s | 9 s |
 | `market`: conversions whose loops nearly break even | 1 s | 25 s |
+| `ties`: the same, but within 3 parts in 10^15 | 50 s | not measured |
+
+Yields that differ by less than about a part in 10^8 have to be compared as exact fractions, which is
+why `ties` is so slow.
 
     stet build bench/main.stet -o tmp/bench && tmp/bench power 1000
 
@@ -90,10 +112,13 @@ networks that bench/main.stet makes up, on one core.
 
 | In src/ | |
 |-|-|
-| fraction, network | The input |
+| fraction, lehmer, network | The input, and reducing fractions |
 | solver, residual, routes, score | Finding a best flow |
 | upstream, trim, loops | Taking back pointless flow, and listing loops |
-| best | The result, its claims and the check |
-| rules, rational, algebra | The rules and the numbers that claims speak of |
+| best | The result, its claims and the check that it's best |
+| waste, listing | The checks for pointless flow, and of the list of loops |
+| exits, ranks | Finding evidence for the checks |
+| rules, rational, algebra, divisors | The rules and the numbers that claims speak of |
+| earning, ledger | Why a little extra supply earns a node's value |
 
-proved.stet shows why a flow that passes the check is best.
+proved.stet shows why a flow that passes the check is best, and why its values are exact.
