@@ -98,7 +98,7 @@ networks that bench/main.stet makes up, on one core.
 | Network | 4,000 edges | 20,000 edges |
 |-|-:|-:|
 | `power`: a grid with losses | 0.04 s | 1.3 s |
-| `tangle`: random gains and losses | 0.2 s | 2.2 s |
+| `tangle`: random gains and losses | 0.2 s | 2.4 s |
 | `factory`: conversions, with no loops | 0.3 s | 9 s |
 | `market`: conversions whose loops nearly break even | 1 s | 25 s |
 | `ties`: the same, but within 3 parts in 10^15 | 50 s | not measured |

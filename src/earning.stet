@@ -178,7 +178,6 @@ proof fn step_fits(best: Best, node: Int, step: Step, extra: Rational) {
     algebra.sign_of_difference(zero(), taken_back)
     algebra.zero_and_one(taken_back.negated())
     algebra.zero_and_one(edge.capacity.value())
-    algebra.sum_keeps_order(entering, edge.capacity.value(), taken_back.negated(), zero())
   }
 }
 

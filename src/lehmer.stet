@@ -63,8 +63,6 @@ fn Steps.applied_to(self, take x: Nat, take y: Nat) -> (Nat, Nat) {
 
   var first = take x.limbs, second = take y.limbs
   while second.size < first.size {
-    invariant limbs_value(second) == old y.value()
-
     proof one_more_limb(second, 0)
     second.push(0)
   }
@@ -87,7 +85,6 @@ fn mix(edit x: [u64], edit y: [u64], p: Factor, q: Factor, r: Factor, s: Factor)
 
   var x_carry = 0, y_carry = 0
   for at in 0..x.size {
-    invariant x[at..] == (old x)[at..] and y[at..] == (old y)[at..]
     invariant limbs_value(x[..at]) + x_carry * place(at)
       == limbs_value((old x)[..at]) * p + limbs_value((old y)[..at]) * q
     invariant limbs_value(y[..at]) + y_carry * place(at)
@@ -123,8 +120,6 @@ fn trimmed(take limbs: List<u64>) -> Nat {
   claim result.value() == limbs_value(old limbs)
 
   while limbs.last() == 0 {
-    invariant limbs_value(limbs) == limbs_value(old limbs)
-
     proof one_more_limb(limbs[..limbs.size - 1], 0)
     _ = limbs.pop()
   }

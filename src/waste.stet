@@ -144,9 +144,7 @@ proof fn path_advances(
   claim advances(start, end, gain_along(edges, path), prices, ranks)
 
   (middle, gain) = (Int(edges[Int(path[last])].from), edges[Int(path[last])].multiplier.value())
-  if last == 0 {
-    algebra.zero_and_one(gain)
-  } else {
+  if last > 0 {
     path_advances(edges, entering, prices, ranks, path[..last])
     advances_join(start, middle, end, gain_along(edges, path[..last]), gain, prices, ranks)
   }
