@@ -29,6 +29,11 @@ test "the path with the best yield fills first" {
   expect found.values == fractions("0.5 1")
 }
 
+test "a poor conversion isn't used while a better one stands empty" {
+  edges = [(0, 1, "9 2"), (0, 1, "9 10"), (1, 0, "9 0.05"), (1, 2, "10 1")]
+  expect entering(solved("20 0 0", edges)) == fractions("0 1 0 10")
+}
+
 test "flow is taken back when another supply has no other way" {
   found = solved("1 2 0 0", [(0, 2, "9 1"), (1, 2, "9 0.5"), (2, 3, "1 1"), (0, 3, "9 0.9")])
   expect entering(found) == fractions("0 2 1 1")
