@@ -1,0 +1,49 @@
+// Several flows may deliver the most, and the one that's returned should take the best paths.
+
+import gainflow { Best, Fraction, Network, NodeId }
+import random
+
+// Conversions between units, less a loss, so that edges may gain but no loop does. There's often
+// more supply than can get through.
+fn without_gaining_loops(edit rng: random.Rng) -> Network {
+  (node_count, unit_kinds) = (rng.between(2, 9), rng.choice([1, 2, 12]) else 1)
+  units = List.filled_by(node_count, _ => rng.between(1, unit_kinds))
+
+  var network = Network()
+  for _ in 0..node_count { _ = network.add_node(Fraction(rng.below(2) * rng.below(40))) }
+  for _ in 0..rng.between(node_count, 4 * node_count) {
+    (from, to) = (rng.below(node_count), rng.below(node_count))
+    multiplier = Fraction(units[from] * min(rng.between(1, 12), 10), units[to] * 10)
+    _ = network.add_edge(NodeId(from), NodeId(to), Fraction(rng.below(9)), multiplier)
+  }
+
+  network
+}
+
+// Whether moving some flow from one path to another could leave more over. Such a move is a round
+// trip that gains, forward along edges with room and backward along edges that carry flow.
+fn has_better_detour(best: Best) -> Bool {
+  var steps = List<(Int, Int, Fraction)>()
+  for at, edge in best.network.edges {
+    (from, to, entering) = (Int(edge.from), Int(edge.to), best.flows[at].entering)
+    if edge.capacity.exceeds(entering) { steps.push((from, to, edge.multiplier)) }
+    if entering.is_positive() { steps.push((to, from, Fraction(1).div(edge.multiplier))) }
+  }
+
+  // Without such a trip, the most that a unit can become settles within one pass for each node.
+  var most = List.filled(best.values.size, Fraction(1))
+  for _ in 0..most.size {
+    for (from, to, gain) in steps {
+      if most[from].mul(gain).exceeds(most[to]) { most[to] = most[from].mul(gain) }
+    }
+  }
+
+  steps.any(((from, to, gain)) => most[from].mul(gain).exceeds(most[to]))
+}
+
+test "where no loop gains, nothing takes a path while a better one has room" (seed: u64) {
+  var rng = random.new(seed)
+  for _ in 0..20 {
+    expect not has_better_detour(gainflow.maximize(without_gaining_loops(edit rng), NodeId(0)))
+  }
+}
