@@ -20,13 +20,13 @@
    node that has something left over receives nothing, and a loop carries flow only if it gains. So
    no loop makes more than can be used.
 8. Two fractions are `==` just when their values are equal.
+9. In a network where no loop gains, nothing takes a path while one with a better yield between the
+   same nodes has room, even if there's more supply than can get through.
 
 ## Other rules that a user would notice
 - A listed loop begins with the edge that was added first, and the list is sorted by its loops' edges.
 - If several flows are best, the same network always gets the same one, but adding its edges in
   another order may give another. The amount delivered and the values stay the same.
-- Supply that's worth nothing isn't saved: where there's more than can get through, it may take a
-  path that loses more than another would.
 - The destination's value is 1. Another node's may be more, and is 0 if nothing more can get from
   there to the destination.
 - Parallel edges, an edge from a node to itself, and a capacity or a multiplier of 0 are all accepted.

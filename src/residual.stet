@@ -22,7 +22,7 @@ pub type Residual {
   pub readonly balances: List<Fraction>,
 }
 
-// Starts with every edge empty and closed.
+// Starts with every edge empty and closed, and with no supplies.
 pub fn Residual.new(network: Network) -> Residual {
   Residual {
     edges: network.edges,
@@ -30,7 +30,7 @@ pub fn Residual.new(network: Network) -> Residual {
     arcs_from: List.filled(network.supplies.size, []),
     arcs_to: List.filled(network.supplies.size, []),
     entering: List.filled(network.edges.size, Fraction(0)),
-    balances: network.supplies,
+    balances: List.filled(network.supplies.size, Fraction(0)),
   }
 }
 
@@ -52,6 +52,10 @@ fn Residual.add_arc(edit self, take arc: Arc) {
   @arcs_from[arc.from].push(id)
   @arcs_to[arc.to].push(id)
   @arcs.push(arc)
+}
+
+pub fn Residual.add_supplies(edit self, supplies: [Fraction]) {
+  for node, edit balance in @balances { balance = balance.add(supplies[node]) }
 }
 
 pub fn Residual.node_count(self) -> Size { @balances.size }

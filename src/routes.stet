@@ -1,17 +1,21 @@
 // The route with the best yield from each node to any of some targets, kept up to date as arcs
-// fill. A route's yield is how much of a unit reaches its end.
+// fill. A route's yield is how much of a unit reaches its end, times what a unit is worth there.
 //
 // No loop of arcs with room may gain, or there would be no best route. Sending along a best route
 // never makes such a loop, and never improves any node's route.
 
 import ./fraction { Fraction }
 import ./residual { ArcId, Residual }
+import ./score as scores
 
-// A route is its first arc, followed by the next node's route. A target's has no arcs. The score is
-// the sum of the arcs' scores, so it's off by at most one for each hop.
+// A route is its first arc, followed by the next node's route. It has no arcs if a unit is best
+// left where it is, at a target. The score is a sum, so it's off by at most one for each hop, and
+// one for the target's worth.
 data Route { first_arc: ArcId?, hops: Size, score: Int }
 
 pub type Routes {
+  // What a unit that ends at each node is worth, if that node is a target.
+  worth: List<Fraction?>,
   best: List<Route?>,
   // Exact yields are long, so one is only worked out when it's needed, and kept while its route is.
   yields: List<Fraction?>,
@@ -19,27 +23,24 @@ pub type Routes {
   former_scores: List<Int?>,
 }
 
-pub fn Routes.new(residual: Residual, targets: [Size]) -> Routes {
+pub fn Routes.new(residual: Residual, worth_at: fn(Size) -> Fraction?) -> Routes {
   count = residual.node_count()
   var routes = Routes {
+    worth: List.filled_by(count, node => worth_at(node)),
     best: List.filled(count, none),
     yields: List.filled(count, none),
     former_scores: List.filled(count, none),
   }
 
-  for target in targets {
-    routes.best[target] = Route { first_arc: none, hops: 0, score: 0 }
-    routes.yields[target] = Fraction(1)
-  }
-
-  routes.spread(residual, targets)
+  for node in 0..count { routes.stay_if_target(node) }
+  routes.spread(residual, residual.nodes())
   routes.former_scores = routes.best.map(route => route?.score)
   routes
 }
 
 fn Routes.first_arc(self, node: Size) -> ArcId? { (try @best[node]).first_arc }
 
-// The score of a node's path. It has none if it's a target, or can't reach one.
+// The score of a node's path. It has none if its route has no arcs, or it has no route.
 pub fn Routes.score_from(self, node: Size) -> Int? {
   route = try @best[node]
   if route.hops == 0 { none } else { route.score }
@@ -55,8 +56,12 @@ pub fn Routes.path_from(self, residual: Residual, start: Size) -> List<ArcId> {
   path
 }
 
-// The exact yield of a node's route, or 0 if it has none.
-pub fn Routes.yield_from(edit self, residual: Residual, start: Size) -> Fraction {
+// The exact yield of each node's route, or 0 if it has none.
+pub fn Routes.all_yields(edit self, residual: Residual) -> List<Fraction> {
+  residual.nodes().map(node => @yield_from(residual, node))
+}
+
+fn Routes.yield_from(edit self, residual: Residual, start: Size) -> Fraction {
   if @best[start] is none { return Fraction(0) }
 
   var unknown = List<ArcId>(), node = start
@@ -74,10 +79,14 @@ pub fn Routes.yield_from(edit self, residual: Residual, start: Size) -> Fraction
   yield
 }
 
+// The node has to be among those that are cut off in the next `reroute`.
+pub fn Routes.drop_target(edit self, node: Size) { @worth[node] = none }
+
 // Finds new routes for the nodes in `cut_off`, and for all whose routes led through them.
 pub fn Routes.reroute(edit self, residual: Residual, cut_off: [Size]) {
   lost = @forget_routes_through(residual, cut_off)
   for node in lost {
+    @stay_if_target(node)
     for arc in residual.arcs_from[node] {
       if @better_route(residual, arc) is some(route) { @set_route(node, route) }
     }
@@ -91,6 +100,13 @@ pub fn Routes.reroute(edit self, residual: Residual, cut_off: [Size]) {
 fn Routes.set_route(edit self, node: Size, route: Route?) {
   @best[node] = route
   @yields[node] = none
+}
+
+// Gives a target the route that has no arcs.
+fn Routes.stay_if_target(edit self, node: Size) {
+  worth = @worth[node] else return
+  @best[node] = Route { first_arc: none, hops: 0, score: scores.of(worth) }
+  @yields[node] = worth
 }
 
 // Returns the nodes that lost their routes.
@@ -156,7 +172,7 @@ fn Routes.better_route(edit self, residual: Residual, arc: ArcId) -> Route? {
   route = Route { first_arc: arc, hops: onward.hops + 1, score: onward.score + arc.score }
   current = @best[arc.from] else return route
   lead = route.score - current.score
-  if lead.abs() > route.hops + current.hops {
+  if lead.abs() > route.hops + current.hops + 2 {
     return if lead > 0 { route } else { none }
   }
 

@@ -4,32 +4,22 @@
 
 import ./fraction { Fraction }
 import ./residual { ArcId, Residual }
-import ./routes { Routes }
 import ./upstream { Walk }
 
-// The flow has to be a best one, in which no gaining loop has room. This returns a price for each
-// node, by which no edge that still carries flow loses.
-pub fn remove_pointless_flow(edit residual: Residual, destination: Size) -> List<Fraction> {
-  prices = stop_loops_that_break_even(edit residual)
+// The flow has to be a best one, and no arc with room may gain by the prices.
+pub fn remove_pointless_flow(edit residual: Residual, destination: Size, prices: [Fraction]) {
+  stop_loops_that_break_even(edit residual, prices)
 
   var walk = Walk(residual, _ => true)
   for node in 0..residual.node_count() {
     if node != destination { take_back_surplus(edit residual, edit walk, node) }
   }
-
-  prices
 }
 
 // No loop that loses carries flow, since taking that back would gain. So after this, all of them
-// gain. It returns the yields that show that.
-fn stop_loops_that_break_even(edit residual: Residual) -> List<Fraction> {
-  // With every node a target, each has a yield, and no arc with room improves on it. A loop then
-  // breaks even just when each of its arcs matches its node's yield.
-  nodes = residual.nodes()
-  var routes = Routes(residual, nodes)
-  yields = nodes.map(node => routes.yield_from(residual, node))
-  _ = upstream.unwind_loops(edit residual, arc => yields[arc.to].mul(arc.gain) == yields[arc.from])
-  yields
+// gain. A loop breaks even just when each of its arcs does, by the prices.
+fn stop_loops_that_break_even(edit residual: Residual, prices: [Fraction]) {
+  _ = upstream.unwind_loops(edit residual, arc => prices[arc.to].mul(arc.gain) == prices[arc.from])
 }
 
 // Takes back what reaches a node, until it has nothing left over or nothing reaches it.
