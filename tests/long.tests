@@ -24,3 +24,45 @@ test "a long gaining loop that can't reach the destination stays idle" {
   destination = network.add_node()
   expect gainflow.maximize(network, destination).flows.all(flow => flow.entering.is_zero())
 }
+
+type Layout = line | ring | two_way
+type Widths = wide | narrowing | widening
+
+const length = 600
+
+fn long_network(
+  layout: Layout,
+  widths: Widths,
+  multiplier: Fraction,
+  is_supplied_all_along: Bool,
+) -> Network {
+  var network = Network()
+  nodes = List.filled_by(length, at => {
+    network.add_node(
+      Fraction(if is_supplied_all_along { 1 } else if at == 0 { 1 << 40 } else { 0 })
+    )
+  })
+
+  for at in 0..if layout == :ring { length } else { length - 1 } {
+    (from, to) = (nodes[at], nodes[(at + 1) % length])
+    capacity = Fraction(match widths {
+      :wide => 100 * length
+      :narrowing => 100 * (length - at)
+      :widening => 100 * (at + 1)
+    })
+
+    _ = network.add_edge(from, to, capacity, multiplier)
+    if layout == :two_way { _ = network.add_edge(to, from, capacity, multiplier) }
+  }
+
+  network
+}
+
+// `maximize` checks each answer itself.
+test "a long network gets an answer in time, wherever its surplus arises or gets stuck" {
+  multiplier = Fraction(each(997, 1003), 1000)
+  var network = long_network(each(Layout.all), each(Widths.all), multiplier, each(false, true))
+  destination = network.add_node()
+  _ = network.add_edge(NodeId(length - 1), destination, Fraction(each(1, 1 << 40)), Fraction(1))
+  expect gainflow.maximize(network, destination).delivered().is_positive()
+}
