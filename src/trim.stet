@@ -2,6 +2,7 @@
 // value, but nobody wants to pay for moving goods in a circle, or for a surplus that can't go
 // anywhere.
 
+import graph
 import ./fraction { Fraction }
 import ./residual { ArcId, Residual }
 import ./upstream { Walk }
@@ -10,10 +11,26 @@ import ./upstream { Walk }
 pub fn remove_pointless_flow(edit residual: Residual, destination: Size, prices: [Fraction]) {
   stop_loops_that_break_even(edit residual, prices)
 
+  // This is used as a stack, so each node goes before those that feed it, except round a loop.
+  var waiting = Set.of(downstream_first(residual).reversed())
   var walk = Walk(residual, _ => true)
-  for node in 0..residual.node_count() {
-    if node != destination { take_back_surplus(edit residual, edit walk, node) }
+  while not waiting.is_empty() {
+    node = waiting.key_at(waiting.size - 1)
+    waiting.swap_remove(node)
+    if node != destination {
+      take_back_surplus(edit residual, edit walk, edit waiting, node)
+    }
   }
+}
+
+fn downstream_first(residual: Residual) -> List<Size> {
+  var fed = List.filled(residual.node_count(), List<Int>())
+  for at, arc in residual.arcs {
+    if arc.is_backward and residual.has_room(ArcId(at)) { fed[arc.to].push(arc.from) }
+  }
+
+  starts = List.filled_by(fed.size, node => Int(node))
+  graph.Graph.of_lists(fed).postorder(starts).map(node => Size(node))
 }
 
 // No loop that loses carries flow, since taking that back would gain. So after this, all of them
@@ -23,32 +40,33 @@ fn stop_loops_that_break_even(edit residual: Residual, prices: [Fraction]) {
 }
 
 // Takes back what reaches a node, until it has nothing left over or nothing reaches it.
-fn take_back_surplus(edit residual: Residual, edit walk: Walk, node: Size) {
+//
+// A surplus only goes back one edge, to a node that then waits its turn, so that the surpluses
+// along a line travel together. The walk looks further, since one could go round a loop without
+// end.
+fn take_back_surplus(
+  edit residual: Residual,
+  edit walk: Walk,
+  edit waiting: Set<Size>,
+  node: Size,
+) {
   while residual.balances[node].is_positive() {
     walk.restart(residual, node)
-    source_loop = walk.advance(residual)
-    path = walk.path
+    source_loop = walk.advance(residual, reached => waiting.has(reached))
 
-    var amount = residual.balances[node]
-    if not path.is_empty() { amount = amount.min(residual.room_along(path)) }
-
-    if source_loop is some(cycle) {
-      slow_loop(edit residual, path, cycle, amount)
-    } else if path.is_empty() {
-      return
+    if walk.path.first() is some(first) {
+      residual.send([first], residual.balances[node].min(residual.room_along([first])))
+      for arc in reverse walk.path { waiting.add(arc.to) }
+    } else if source_loop is some(cycle) {
+      slow_loop(edit residual, cycle, residual.balances[node])
     } else {
-      residual.send(path, amount)
+      return
     }
   }
 }
 
-// Sends up to `most` back along a path to the loop that made it, and has the loop make that much
-// less.
-fn slow_loop(edit residual: Residual, path: [ArcId], cycle: [ArcId], most: Fraction) {
+// Has a loop make less at the node where it starts, by up to `most`.
+fn slow_loop(edit residual: Residual, cycle: [ArcId], most: Fraction) {
   lost_per_unit = Fraction(1).sub(residual.gain_along(cycle))
-  circled_per_unit = residual.gain_along(path).div(lost_per_unit)
-  circled = most.mul(circled_per_unit).min(residual.room_along(cycle))
-
-  if not path.is_empty() { residual.send(path, circled.div(circled_per_unit)) }
-  residual.send(cycle, circled)
+  residual.send(cycle, most.div(lost_per_unit).min(residual.room_along(cycle)))
 }

@@ -26,10 +26,10 @@ pub fn Walk.restart(edit self, residual: Residual, start: Size) {
   @node = start
 }
 
-// Walks on until nothing flows into its node, or until it comes back to a node of its path. In that
-// case it takes the loop off the path, and returns it.
-pub fn Walk.advance(edit self, residual: Residual) -> List<ArcId>? {
-  while @untried[@node].last() is some(arc) {
+// Walks on until it reaches a node to stop at, or one that nothing flows into, or until it comes
+// back to a node of its path. In that last case it takes the loop off the path, and returns it.
+pub fn Walk.advance(edit self, residual: Residual, stops_at: fn(Size) -> Bool) -> List<ArcId>? {
+  while not stops_at(@node) and @untried[@node].last() is some(arc) {
     if not residual.has_room(arc) {
       _ = @untried[@node].pop()
       continue
@@ -66,7 +66,7 @@ pub fn unwind_loops(edit residual: Residual, may_follow: fn(Arc) -> Bool) -> Lis
   for start in 0..residual.node_count() {
     walk.restart(residual, start)
     loop {
-      if walk.advance(residual) is some(cycle) {
+      if walk.advance(residual, _ => false) is some(cycle) {
         residual.send(cycle, residual.room_along(cycle))
         unwound.push(cycle)
       } else if not walk.retreat(residual) {
