@@ -109,3 +109,8 @@ pub fn Residual.send(edit self, path: [ArcId], amount: Fraction) {
   @balances[first] = @balances[first].sub(amount)
   @balances[last] = @balances[last].add(carried)
 }
+
+// Sends as much of what an arc's first node has left as the arc has room for.
+pub fn Residual.send_surplus(edit self, id: ArcId) {
+  @send([id], @balances[id.from].min(@room(id)))
+}

@@ -38,23 +38,9 @@ pub fn Routes.new(residual: Residual, worth_at: fn(Size) -> Fraction?) -> Routes
   routes
 }
 
-fn Routes.first_arc(self, node: Size) -> ArcId? { (try @best[node]).first_arc }
+pub fn Routes.first_arc(self, node: Size) -> ArcId? { (try @best[node]).first_arc }
 
-// The score of a node's path. It has none if its route has no arcs, or it has no route.
-pub fn Routes.score_from(self, node: Size) -> Int? {
-  route = try @best[node]
-  if route.hops == 0 { none } else { route.score }
-}
-
-pub fn Routes.path_from(self, residual: Residual, start: Size) -> List<ArcId> {
-  var path = List<ArcId>(), node = start
-  while @first_arc(node) is some(arc) {
-    path.push(arc)
-    node = arc.to
-  }
-
-  path
-}
+pub fn Routes.hops_from(self, node: Size) -> Size? { (try @best[node]).hops }
 
 // The exact yield of each node's route, or 0 if it has none.
 pub fn Routes.all_yields(edit self, residual: Residual) -> List<Fraction> {

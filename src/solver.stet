@@ -5,7 +5,7 @@
 import graph
 import ./fraction { Fraction }
 import ./network { Network }
-import ./residual { ArcId, Residual }
+import ./residual { Residual }
 import ./routes { Routes }
 import ./trim
 
@@ -81,46 +81,46 @@ fn return_leftovers(
   routes.all_yields(residual)
 }
 
-// Sends what the senders have left to the targets, until no more can get there.
-//
-// A route stays the best for as long as it's open, so each round uses every open one before it
-// looks for more. Any order of senders gives a best flow, but the best yields go first so that less
-// has to be taken back.
+// Sends what the senders have left toward the targets, until no more can get there. After a round,
+// only the nodes that were cut off can have more to send.
 fn send_surpluses(edit residual: Residual, edit routes: Routes, take senders: List<Size>) {
   while not senders.is_empty() {
-    senders = ranked_senders(residual, routes, senders)
-    var cut_off = Set<Size>()
-    for sender in senders {
-      path = routes.path_from(residual, sender)
-      if path.any(arc => cut_off.has(arc.from) or cut_off.has(arc.to)) { continue }
-      cut_off.extend(send_once(edit residual, edit routes, path))
-    }
-
-    routes.reroute(residual, cut_off.keys())
+    senders = send_round(edit residual, edit routes, senders)
+    routes.reroute(residual, senders)
   }
 }
 
-// The nodes that have a surplus and a path for it, best yield first.
-fn ranked_senders(residual: Residual, routes: Routes, nodes: [Size]) -> List<Size> {
-  with_surplus = nodes.filter(node => residual.balances[node].is_positive())
-  scored = with_surplus.filter_map(node => routes.score_from(node).map(score => (-score, node)))
-  scored.sorted().map(((_, node)) => node)
-}
+data Sender { node: Size, hops: Size }
 
-// Sends as much of a surplus as a path can take, and returns the nodes whose routes that ends. A
-// target that's in debt takes only what it owes, and then stops being a target.
-fn send_once(edit residual: Residual, edit routes: Routes, path: [ArcId]) -> List<Size> {
-  (sender, target) = (path[0].from, path[path.size - 1].to)
-  debt = residual.balances[target].neg()
+fn is_farther(a: Sender, b: Sender) -> Bool { a.hops > b.hops }
 
-  var amount = residual.balances[sender].min(residual.room_along(path))
-  if debt.is_positive() { amount = amount.min(debt.div(residual.gain_along(path))) }
-  residual.send(path, amount)
+// Moves each surplus along its route as far as there's room, and returns the nodes that are cut
+// off: those whose first arc is now full, and the targets whose debt is now paid.
+//
+// The farthest go first, so surpluses that meet travel on together. Each arc takes all that it can,
+// even if it won't fit further on. Sending only what a whole path can take may need a number of
+// rounds that's exponential in the size of the network.
+fn send_round(edit residual: Residual, edit routes: Routes, senders: [Size]) -> List<Size> {
+  with_surplus = senders.filter(node => residual.balances[node].is_positive())
+  with_route = with_surplus.filter_map(node => Sender { node, hops: try routes.hops_from(node) })
 
-  var cut_off = path.filter(arc => not residual.has_room(arc)).map(arc => arc.from)
-  if residual.balances[target].is_zero() {
-    routes.drop_target(target)
-    cut_off.push(target)
+  var waiting = Heap.of(with_route, is_farther), cut_off = List<Size>()
+  while waiting.pop(is_farther) is some(sender) {
+    arc = routes.first_arc(sender.node) else continue
+    next = residual.arcs[arc].to
+    was_in_debt = residual.balances[next].is_negative()
+
+    // If the next node has a surplus, it's waiting already.
+    if residual.balances[next].is_zero() {
+      waiting.push(Sender { node: next, hops: sender.hops - 1 }, is_farther)
+    }
+
+    residual.send_surplus(arc)
+    if not residual.has_room(arc) { cut_off.push(sender.node) }
+    if was_in_debt and not residual.balances[next].is_negative() {
+      routes.drop_target(next)
+      cut_off.push(next)
+    }
   }
 
   cut_off

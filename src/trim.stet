@@ -55,7 +55,7 @@ fn take_back_surplus(
     source_loop = walk.advance(residual, reached => waiting.has(reached))
 
     if walk.path.first() is some(first) {
-      residual.send([first], residual.balances[node].min(residual.room_along([first])))
+      residual.send_surplus(first)
       for arc in reverse walk.path { waiting.add(arc.to) }
     } else if source_loop is some(cycle) {
       slow_loop(edit residual, cycle, residual.balances[node])
