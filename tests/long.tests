@@ -66,3 +66,12 @@ test "a long network gets an answer in time, wherever its surplus arises or gets
   _ = network.add_edge(NodeId(length - 1), destination, Fraction(each(1, 1 << 40)), Fraction(1))
   expect gainflow.maximize(network, destination).delivered().is_positive()
 }
+
+test "a long line in which each pair of neighbors makes a loop that barely gains" {
+  var network = long_network(:two_way, :wide, Fraction(100_003, 100_000), false)
+  destination = network.add_node()
+  _ = network.add_edge(NodeId(length - 1), destination, Fraction(1 << 40), Fraction(1))
+
+  // The last edge is filled, and nothing needs to go back along it.
+  expect gainflow.maximize(network, destination).delivered() == Fraction(600_018, 10)
+}
