@@ -2,7 +2,6 @@
 // value, but nobody wants to pay for moving goods in a circle, or for a surplus that can't go
 // anywhere.
 
-import graph
 import ./fraction { Fraction }
 import ./residual { ArcId, Residual }
 import ./upstream { Walk }
@@ -11,26 +10,9 @@ import ./upstream { Walk }
 pub fn remove_pointless_flow(edit residual: Residual, destination: Size, prices: [Fraction]) {
   stop_loops_that_break_even(edit residual, prices)
 
-  // This is used as a stack, so each node goes before those that feed it, except round a loop.
-  var waiting = Set.of(downstream_first(residual).reversed())
   var walk = Walk(residual, _ => true)
-  while not waiting.is_empty() {
-    node = waiting.key_at(waiting.size - 1)
-    waiting.swap_remove(node)
-    if node != destination {
-      take_back_surplus(edit residual, edit walk, edit waiting, node)
-    }
-  }
-}
-
-fn downstream_first(residual: Residual) -> List<Size> {
-  var fed = List.filled(residual.node_count(), List<Int>())
-  for at, arc in residual.arcs {
-    if arc.is_backward and residual.has_room(ArcId(at)) { fed[arc.to].push(arc.from) }
-  }
-
-  starts = List.filled_by(fed.size, node => Int(node))
-  graph.Graph.of_lists(fed).postorder(starts).map(node => Size(node))
+  var senders = residual.nodes().filter(node => node != destination)
+  while not senders.is_empty() { senders = take_back_round(edit residual, edit walk, senders) }
 }
 
 // No loop that loses carries flow, since taking that back would gain. So after this, all of them
@@ -39,34 +21,47 @@ fn stop_loops_that_break_even(edit residual: Residual, prices: [Fraction]) {
   _ = upstream.unwind_loops(edit residual, arc => prices[arc.to].mul(arc.gain) == prices[arc.from])
 }
 
-// Takes back what reaches a node, until it has nothing left over or nothing reaches it.
-//
-// A surplus only goes back one edge, to a node that then waits its turn, so that the surpluses
-// along a line travel together. The walk looks further, since one could go round a loop without
-// end.
-fn take_back_surplus(
-  edit residual: Residual,
-  edit walk: Walk,
-  edit waiting: Set<Size>,
-  node: Size,
-) {
-  while residual.balances[node].is_positive() {
-    walk.restart(residual, node)
-    source_loop = walk.advance(residual, reached => waiting.has(reached))
+// A way back from a surplus. It ends at a node that nothing reaches, at another trail, or by going
+// once round the loop that made the surplus.
+data Trail { arcs: List<ArcId>, source_loop: List<ArcId> }
 
-    if walk.path.first() is some(first) {
-      residual.send_surplus(first)
-      for arc in reverse walk.path { waiting.add(arc.to) }
-    } else if source_loop is some(cycle) {
-      slow_loop(edit residual, cycle, residual.balances[node])
-    } else {
-      return
+// Takes each surplus back along its trail as far as there's flow to take back, and returns the
+// nodes that it may be stuck at. A trail goes before any that it joins, so surpluses travel on
+// together. One only gets stuck if an edge on its trail is emptied, so the rounds come to an end.
+fn take_back_round(edit residual: Residual, edit walk: Walk, senders: [Size]) -> List<Size> {
+  var passed = List<Size>()
+  for trail in reverse trails_from(residual, edit walk, senders) {
+    for arc in trail.arcs {
+      residual.send_surplus(arc)
+      passed.push(arc.from)
     }
+
+    if not trail.source_loop.is_empty() { slow_loop(edit residual, trail.source_loop) }
   }
+
+  passed
 }
 
-// Has a loop make less at the node where it starts, by up to `most`.
-fn slow_loop(edit residual: Residual, cycle: [ArcId], most: Fraction) {
+// No two of the trails leave the same node.
+fn trails_from(residual: Residual, edit walk: Walk, senders: [Size]) -> List<Trail> {
+  var trails = List<Trail>(), passed = Set<Size>()
+  for sender in senders {
+    if not residual.balances[sender].is_positive() { continue }
+
+    walk.restart(residual, sender)
+    source_loop = walk.advance(residual, node => passed.has(node)) else []
+    var arcs = copy walk.path
+    arcs.extend(source_loop)
+    for arc in arcs { passed.add(arc.from) }
+    trails.push(Trail { arcs, source_loop })
+  }
+
+  trails
+}
+
+// Has a loop make less, until the node where it starts has no surplus or one of its edges is empty.
+fn slow_loop(edit residual: Residual, cycle: [ArcId]) {
   lost_per_unit = Fraction(1).sub(residual.gain_along(cycle))
-  residual.send(cycle, most.div(lost_per_unit).min(residual.room_along(cycle)))
+  surplus = residual.balances[cycle[0].from]
+  residual.send(cycle, surplus.div(lost_per_unit).min(residual.room_along(cycle)))
 }
