@@ -30,3 +30,11 @@ test "the loops among two thousand trades are listed" {
   var rng = random.new(1)
   expect gainflow.gaining_loops(solved_market(edit rng, 100, 20)).size > 1000
 }
+
+type NodeCount = Int where 1 <= it <= 200
+
+test "loops are listed in time, whether they're short or long" (seed: u64, node_count: NodeCount) {
+  var rng = random.new(seed)
+  best = solved_market(edit rng, node_count, 1600 / node_count)
+  expect 0 < gainflow.gaining_loops(best).size <= best.flows.size
+}
