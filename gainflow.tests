@@ -138,5 +138,10 @@ test "the loops that run are listed in order, with their gains" {
   ]
 }
 
+test "loops that share their widest edge are all listed" {
+  found = solved("0 0 0", [(0, 1, "10 1"), (1, 0, "8 1.25"), (1, 0, "8 2"), (0, 2, "99 1")])
+  expect gaining_loops(found).map(listed => listed.gain) == fractions("1.25 2")
+}
+
 expect solved("7", []).delivered() == Fraction(7)
 expect maximize(Network(), NodeId(0)) fails :unknown_node(_)

@@ -4,7 +4,8 @@ import ./best { Best }
 import ./fraction { Fraction }
 import ./network { EdgeId }
 import ./residual { ArcId, Residual }
-import ./upstream
+import ./score as scores
+import ./upstream { Walk }
 
 // The edges are in the order that the flow takes them, from the one that was added first. `gain` is
 // the product of their multipliers, and is more than 1.
@@ -18,8 +19,26 @@ pub fn running_in(best: Best) -> List<Loop> {
     residual.send([arc], best.flows[residual.arcs[arc].edge].entering)
   }
 
-  cycles = upstream.unwind_loops(edit residual, _ => true)
-  cycles.map(cycle => described(residual, cycle)).sorted_by(found => found.edges[..])
+  // Taking each loop's flow back would leave amounts with the digits of all the loops before it.
+  var walk = Walk(residual, _ => true), list = List<Loop>()
+  while walk.next_loop(residual) is some(cycle) {
+    walk.avoid(residual, narrowest(residual, cycle))
+    list.push(described(residual, cycle))
+  }
+
+  list.sorted_by(found => found.edges[..])
+}
+
+// The arc that carries about the least, in the units of the loop's start. The others are likelier
+// to be shared with more loops.
+fn narrowest(residual: Residual, backward: [ArcId]) -> ArcId {
+  var widths = List<(Int, ArcId)>(), gained = 0
+  for arc in backward {
+    gained += arc.score
+    widths.push((scores.of(residual.entering[arc.edge]) - gained, arc))
+  }
+
+  (widths.min() else panic("a loop has an edge")).1
 }
 
 fn described(residual: Residual, backward: [ArcId]) -> Loop {

@@ -18,7 +18,8 @@ pub fn remove_pointless_flow(edit residual: Residual, destination: Size, prices:
 // No loop that loses carries flow, since taking that back would gain. So after this, all of them
 // gain. A loop breaks even just when each of its arcs does, by the prices.
 fn stop_loops_that_break_even(edit residual: Residual, prices: [Fraction]) {
-  _ = upstream.unwind_loops(edit residual, arc => prices[arc.to].mul(arc.gain) == prices[arc.from])
+  var walk = Walk(residual, arc => prices[arc.to].mul(arc.gain) == prices[arc.from])
+  while walk.next_loop(residual) is some(cycle) { residual.send(cycle, residual.room_along(cycle)) }
 }
 
 // A way back from a surplus. It ends at a node that nothing reaches, at another trail, or by going

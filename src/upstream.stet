@@ -6,6 +6,7 @@ import ./residual { Arc, ArcId, Residual }
 // retried.
 pub type Walk {
   untried: List<List<ArcId>>,
+  start: Size = 0,
   node: Size = 0,
   // The arcs that led from the start to `node`, and the place among them of each node that was
   // left.
@@ -23,7 +24,7 @@ pub fn Walk.new(residual: Residual, may_follow: fn(Arc) -> Bool) -> Walk {
 
 pub fn Walk.restart(edit self, residual: Residual, start: Size) {
   _ = @cut_path(residual, 0)
-  @node = start
+  (@start, @node) = (start, start)
 }
 
 // Walks on until it reaches a node to stop at, or one that nothing flows into, or until it comes
@@ -59,21 +60,18 @@ fn Walk.cut_path(edit self, residual: Residual, place: Size) -> List<ArcId> {
   rest
 }
 
-// Takes back the flow round loops of the chosen arcs until there are no more, and returns the
-// loops.
-pub fn unwind_loops(edit residual: Residual, may_follow: fn(Arc) -> Bool) -> List<List<ArcId>> {
-  var walk = Walk(residual, may_follow), unwound = List<List<ArcId>>()
-  for start in 0..residual.node_count() {
-    walk.restart(residual, start)
-    loop {
-      if walk.advance(residual, _ => false) is some(cycle) {
-        residual.send(cycle, residual.room_along(cycle))
-        unwound.push(cycle)
-      } else if not walk.retreat(residual) {
-        break
-      }
-    }
+// Searches on from one start after another. The same loop is found again unless one of its arcs has
+// been emptied or avoided.
+pub fn Walk.next_loop(edit self, residual: Residual) -> List<ArcId>? {
+  while @start < residual.node_count() {
+    if @advance(residual, _ => false) is some(cycle) { return cycle }
+    if not @retreat(residual) { @restart(residual, @start + 1) }
   }
 
-  unwound
+  none
+}
+
+// Never again follows this arc of the loop that was just found.
+pub fn Walk.avoid(edit self, residual: Residual, arc: ArcId) {
+  if @untried[arc.from].pop() != arc { panic("the arc was the last one tried from its node") }
 }
