@@ -8,6 +8,15 @@
   up with: its own supply, plus what reaches it, minus what it sends.
 - **Is "an extra unit" a whole unit?** Here a node's value is a rate: how much more could arrive, per
   unit, from a little more supply there. A whole unit may bring less, if an edge fills up first.
+- **Does "the best yield" also choose among gaining loops?** Here it doesn't. Where loops could make
+  more than can be delivered, the order of the edges decides which are slowed, so an edge that
+  doubles may be full while one beside it that multiplies by 10 is empty. The delivery and the values
+  are the same either way. The alternative is a second goal, such as a cost for each edge.
+- **Is there a limit on the time?** Here there's none, and no bound is proved. README.md lists the
+  networks that are known to be slow. A bound would take a different solver, which scales capacities.
+- **Should an id from another network be refused?** Here an id is just a position, so it silently
+  means whatever has that position, and a copy of a network shares its ids. Refusing one would take a
+  tag on every network and id.
 
 ## Rules that must always hold
 1. What leaves an edge is exactly what entered it times its multiplier. Nothing is rounded.
@@ -30,5 +39,4 @@
 - The destination's value is 1. Another node's may be more, and is 0 if nothing more can get from
   there to the destination.
 - Parallel edges, an edge from a node to itself, and a capacity or a multiplier of 0 are all accepted.
-- An id is just a position, so one from another network means whatever has that position here.
-  Asking a result about an id that's out of range panics.
+- Asking a result about an id that's out of range panics.

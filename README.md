@@ -71,7 +71,8 @@ the solver were ever wrong, they would panic.
 - `flow`, `value`, `balance` and `delivered` return the result's own entry for the edge or node that
   was asked about, so all of the above holds of them.
 - Fractions add, subtract, multiply, divide and compare exactly. They're always in lowest terms, so
-  two are `==` just when their values are equal. This relies on the claims of Stet's `big`.
+  two are `==` just when their values are equal. This relies on the claims of Stet's `big`, and on
+  checks of the steps that reduce a fraction, which run on every call.
 
 Each proof is about the calls that return. None says that a call ends, or that it doesn't panic.
 
@@ -84,6 +85,11 @@ Each proof is about the calls that return. None says that a call ends, or that i
   - Pointless flow and the list of loops are compared with a search of every path, on up to 25 nodes.
   - Near ties in five layouts have to get answers on up to 120 nodes, and test/large.sh adds one of
     600 nodes, and ordinary networks of 20,000 edges.
+  - Long lines and rings, nested networks in which the best path keeps changing, and markets with
+    over a thousand loops have to get answers within a time limit.
+- **That flow takes the paths with the best yield**, even when there's more supply than can get
+  through, is only tested, on up to 9 nodes. It's only promised for networks in which no loop gains.
+- Which `InputError` a refusal gives is only tested.
 - That the same network gets the same flow, and that the order of its edges doesn't change the
   delivery or the values, is only tested.
 - That the list of loops is sorted, with no loop twice, is checked on every call but not proved.
@@ -97,14 +103,18 @@ networks that bench/main.stet makes up, on one core.
 
 | Network | 4,000 edges | 20,000 edges |
 |-|-:|-:|
-| `power`: a grid with losses | 0.04 s | 1.3 s |
-| `tangle`: random gains and losses | 0.2 s | 2.4 s |
-| `factory`: conversions, with no loops | 0.3 s | 9 s |
-| `market`: conversions whose loops nearly break even | 1 s | 25 s |
+| `power`: a grid with losses | 0.1 s | 1.7 s |
+| `tangle`: random gains and losses | 0.4 s | 4 s |
+| `factory`: conversions, with no loops | 0.2 s | 5 s |
+| `market`: conversions whose loops nearly break even | 1 s | 19 s |
 | `ties`: the same, but within 3 parts in 10^15 | 50 s | not measured |
 
 Yields that differ by less than about a part in 10^8 have to be compared as exact fractions, which is
-why `ties` is so slow.
+why `ties` is so slow. No bound on the time is proved, and in two other shapes it grows with the
+square of the size or a little faster:
+- **A node with thousands of edges that fill one at a time.** One supply with 10,000 customers takes
+  8 s, or 36 s if their yields are all equal. 20,000 equal edges side by side take 2 minutes.
+- **A very long path,** whose yields have thousands of digits. A line of 8,000 edges takes 8 s.
 
     stet build bench/main.stet -o tmp/bench && tmp/bench power 1000
 
@@ -113,7 +123,7 @@ why `ties` is so slow.
 | In src/ | |
 |-|-|
 | fraction, lehmer, network | The input, and reducing fractions |
-| solver, residual, routes, score | Finding a best flow |
+| solver, residual, routes, score | Finding a best flow, and returning what can't get through |
 | upstream, trim, loops | Taking back pointless flow, and listing loops |
 | best | The result, its claims and the check that it's best |
 | waste, listing | The checks for pointless flow, and of the list of loops |
