@@ -1,23 +1,5 @@
 # Notes
 
-## Open questions about the spec
-- **May a gaining loop run with no supply to start it?** Here it may. A flow is a steady state, so
-  what a node "has" is its supply plus all that reaches it, including what comes back round a loop.
-- **Which end of an edge does its capacity limit?** Here, what enters it.
-- **What has "arrived" if the destination has a supply, or edges that leave it?** Here, what it ends
-  up with: its own supply, plus what reaches it, minus what it sends.
-- **Is "an extra unit" a whole unit?** Here a node's value is a rate: how much more could arrive, per
-  unit, from a little more supply there. A whole unit may bring less, if an edge fills up first.
-- **Does "the best yield" also choose among gaining loops?** Here it doesn't. Where loops could make
-  more than can be delivered, the order of the edges decides which are slowed, so an edge that
-  doubles may be full while one beside it that multiplies by 10 is empty. The delivery and the values
-  are the same either way. The alternative is a second goal, such as a cost for each edge.
-- **Is there a limit on the time?** Here there's none, and no bound is proved. README.md lists the
-  networks that are known to be slow. A bound would take a different solver, which scales capacities.
-- **Should an id from another network be refused?** Here an id is just a position, so it silently
-  means whatever has that position, and a copy of a network shares its ids. Refusing one would take a
-  tag on every network and id.
-
 ## Rules that must always hold
 1. What leaves an edge is exactly what entered it times its multiplier. Nothing is rounded.
 2. No node sends more than it has.
@@ -31,8 +13,25 @@
 8. Two fractions are `==` just when their values are equal.
 9. In a network where no loop gains, nothing takes a path while one with a better yield between the
    same nodes has room, even if there's more supply than can get through.
+10. A refusal for an unknown node names the node that's unknown.
 
 ## Other rules that a user would notice
+- A gaining loop needs no supply to start it. A flow is a steady state, so what a node has is its
+  supply plus all that reaches it, including what comes back round a loop.
+- A capacity limits what enters an edge.
+- What's delivered is the destination's own supply, plus what reaches it, minus what it sends.
+- A node's value is a rate: how much more could arrive, per unit, from a little more supply there. A
+  whole unit may bring less, if an edge fills up first.
+- "The best yield" doesn't choose among gaining loops that could make more than can be delivered. An
+  edge that doubles may be full while one beside it that multiplies by 10 is empty.
+- No bound on the time is promised in general. Near ties and very long paths may be slow, and
+  README.md lists what is.
+- Many supplies behind a narrow line, with or without feeders, one supply with many customers, and
+  many edges side by side each take 3 s at most for 20,000 edges in a built program. Their time grows
+  about in step with their size, whatever order their edges were added in.
+- An id is a position. So a copy of a network shares its ids, and one from another network isn't
+  refused if it's in range.
+- If both ends of an edge are unknown, the refusal names the one that it starts from.
 - A listed loop begins with the edge that was added first, and the list is sorted by its loops' edges.
 - If several flows are best, the same network always gets the same one, but adding its edges in
   another order may give another. The amount delivered and the values stay the same.
