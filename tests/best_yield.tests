@@ -22,7 +22,7 @@ fn without_gaining_loops(edit rng: random.Rng) -> Network {
 
 // Whether moving some flow from one path to another could leave more over. Such a move is a round
 // trip that gains, forward along edges with room and backward along edges that carry flow.
-fn has_better_detour(best: Best) -> Bool {
+pub fn has_better_detour(best: Best) -> Bool {
   var steps = List<(Int, Int, Fraction)>()
   for at, edge in best.network.edges {
     (from, to, entering) = (Int(edge.from), Int(edge.to), best.flows[at].entering)
