@@ -21,6 +21,8 @@ pub type Routes {
   yields: List<Fraction?>,
   // Each node's score when the last search ended.
   former_scores: List<Int?>,
+  // Whether each node's route has been offered to its neighbors, and so may be part of theirs.
+  is_offered: List<Bool>,
 }
 
 pub fn Routes.new(residual: Residual, worth_at: fn(Size) -> Fraction?) -> Routes {
@@ -30,6 +32,7 @@ pub fn Routes.new(residual: Residual, worth_at: fn(Size) -> Fraction?) -> Routes
     best: List.filled(count, none),
     yields: List.filled(count, none),
     former_scores: List.filled(count, none),
+    is_offered: List.filled(count, false),
   }
 
   for node in 0..count { routes.stay_if_target(node) }
@@ -86,6 +89,7 @@ pub fn Routes.reroute(edit self, residual: Residual, cut_off: [Size]) {
 fn Routes.set_route(edit self, node: Size, route: Route?) {
   @best[node] = route
   @yields[node] = none
+  @is_offered[node] = false
 }
 
 // Gives a target the route that has no arcs.
@@ -135,26 +139,23 @@ fn Routes.pending(self, node: Size) -> Pending? {
 fn Routes.spread(edit self, residual: Residual, nodes: [Size]) {
   var queue = Heap.of(nodes.filter_map(node => @pending(node)), is_sooner)
   while queue.pop(is_sooner) is some(next) {
-    if @pending(next.node) != next { continue }
+    if @is_offered[next.node] or @pending(next.node) != next { continue }
 
+    @is_offered[next.node] = true
     for arc in residual.arcs_to[next.node] {
       route = @better_route(residual, arc) else continue
-      if @is_passed_through(residual, arc.from) { _ = @forget_routes_through(residual, [arc.from]) }
+      if @is_offered[arc.from] { _ = @forget_routes_through(residual, [arc.from]) }
       @set_route(arc.from, route)
       queue.push(@pending(arc.from) else panic("it was just given a route"), is_sooner)
     }
   }
 }
 
-fn Routes.is_passed_through(self, residual: Residual, node: Size) -> Bool {
-  @best[node] is not none and residual.arcs_to[node].any(arc => @first_arc(arc.from) == arc)
-}
-
 // Returns the route that starts with an arc, if it beats the one that the arc's node has now.
 fn Routes.better_route(edit self, residual: Residual, arc: ArcId) -> Route? {
-  onward = try @best[arc.to]
-  if not residual.has_room(arc) { return none }
+  if not @is_offered[arc.to] or not residual.has_room(arc) { return none }
 
+  onward = try @best[arc.to]
   route = Route { first_arc: arc, hops: onward.hops + 1, score: onward.score + arc.score }
   current = @best[arc.from] else return route
   lead = route.score - current.score
