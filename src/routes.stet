@@ -45,12 +45,14 @@ pub fn Routes.first_arc(self, node: Size) -> ArcId? { (try @best[node]).first_ar
 
 pub fn Routes.hops_from(self, node: Size) -> Size? { (try @best[node]).hops }
 
+pub fn Routes.worth_at(self, node: Size) -> Fraction? { @worth[node] }
+
 // The exact yield of each node's route, or 0 if it has none.
 pub fn Routes.all_yields(edit self, residual: Residual) -> List<Fraction> {
   residual.nodes().map(node => @yield_from(residual, node))
 }
 
-fn Routes.yield_from(edit self, residual: Residual, start: Size) -> Fraction {
+pub fn Routes.yield_from(edit self, residual: Residual, start: Size) -> Fraction {
   if @best[start] is none { return Fraction(0) }
 
   var unknown = List<ArcId>(), node = start
@@ -68,11 +70,13 @@ fn Routes.yield_from(edit self, residual: Residual, start: Size) -> Fraction {
   yield
 }
 
-// The node has to be among those that are cut off in the next `reroute`.
+// The node has to be among those that the next `reroute` is given.
 pub fn Routes.drop_target(edit self, node: Size) { @worth[node] = none }
 
-// Finds new routes for the nodes in `cut_off`, and for all whose routes led through them.
-pub fn Routes.reroute(edit self, residual: Residual, cut_off: [Size]) {
+// Finds new routes for those of `nodes` that are cut off, and for all whose routes led through
+// them.
+pub fn Routes.reroute(edit self, residual: Residual, nodes: Set<Size>) {
+  cut_off = nodes.keys().filter(node => @is_cut_off(residual, node))
   lost = @forget_routes_through(residual, cut_off)
   for node in lost {
     @stay_if_target(node)
@@ -83,6 +87,10 @@ pub fn Routes.reroute(edit self, residual: Residual, cut_off: [Size]) {
 
   @spread(residual, lost)
   for node in lost { @former_scores[node] = @best[node]?.score }
+}
+
+fn Routes.is_cut_off(self, residual: Residual, node: Size) -> Bool {
+  if @first_arc(node) is some(arc) { not residual.has_room(arc) } else { @worth[node] is none }
 }
 
 // No other node's route may lead through this one, unless it's about to be forgotten.

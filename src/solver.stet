@@ -4,6 +4,7 @@
 
 import graph
 import ./fraction { Fraction }
+import ./hubs { Hubs }
 import ./network { Network }
 import ./residual { Residual }
 import ./routes { Routes }
@@ -81,12 +82,14 @@ fn return_leftovers(
   routes.all_yields(residual)
 }
 
-// Sends what the senders have left toward the targets, until no more can get there. After a round,
-// only the nodes that were cut off can have more to send.
+// Sends what the senders have left toward the targets, until no more can get there.
 fn send_surpluses(edit residual: Residual, edit routes: Routes, take senders: List<Size>) {
+  var hubs = Hubs()
   while not senders.is_empty() {
-    senders = send_round(edit residual, edit routes, senders)
-    routes.reroute(residual, senders)
+    var unsettled = send_round(edit residual, edit routes, edit hubs, senders)
+    unsettled.add_all(hubs.end_round(edit residual, edit routes))
+    routes.reroute(residual, unsettled)
+    senders = unsettled.keys()
   }
 }
 
@@ -94,19 +97,27 @@ data Sender { node: Size, hops: Size }
 
 fn is_farther(a: Sender, b: Sender) -> Bool { a.hops > b.hops }
 
-// Moves each surplus along its route as far as there's room, and returns the nodes that are cut
-// off: those whose first arc is now full, and the targets whose debt is now paid.
+// Moves each surplus along its route as far as there's room, or until a hub holds it. Returns the
+// nodes that are cut off: those whose first arc is now full, and the targets whose debt is now
+// paid.
 //
 // The farthest go first, so surpluses that meet travel on together. Each arc takes all that it can,
 // even if it won't fit further on. Sending only what a whole path can take may need a number of
 // rounds that's exponential in the size of the network.
-fn send_round(edit residual: Residual, edit routes: Routes, senders: [Size]) -> List<Size> {
+fn send_round(
+  edit residual: Residual,
+  edit routes: Routes,
+  edit hubs: Hubs,
+  senders: [Size],
+) -> Set<Size> {
   with_surplus = senders.filter(node => residual.balances[node].is_positive())
   with_route = with_surplus.filter_map(node => Sender { node, hops: try routes.hops_from(node) })
 
-  var waiting = Heap.of(with_route, is_farther), cut_off = List<Size>()
+  var waiting = Heap.of(with_route, is_farther), cut_off = Set<Size>()
   while waiting.pop(is_farther) is some(sender) {
     arc = routes.first_arc(sender.node) else continue
+    if hubs.hold(residual, sender.node) { continue }
+
     next = residual.arcs[arc].to
     was_in_debt = residual.balances[next].is_negative()
 
@@ -116,10 +127,10 @@ fn send_round(edit residual: Residual, edit routes: Routes, senders: [Size]) -> 
     }
 
     residual.send_surplus(arc)
-    if not residual.has_room(arc) { cut_off.push(sender.node) }
+    if not residual.has_room(arc) { cut_off.add(sender.node) }
     if was_in_debt and not residual.balances[next].is_negative() {
       routes.drop_target(next)
-      cut_off.push(next)
+      cut_off.add(next)
     }
   }
 

@@ -134,3 +134,39 @@ test "where no loop gains, nothing takes a path through a hub while a better one
   best = gainflow.maximize(drawn(seed, kind, order, 150), destination)
   expect kind == :gaining_loops or not has_better_detour(best)
 }
+
+// Here a node has many ways in, hubs reach each other, and loops gain, lose and break even.
+test "hubs in a tangle get an answer" (seed: u64) {
+  var rng = random.new(seed), network = Network()
+  (node_count, hub_count) = (rng.between(3, 60), rng.between(1, 3))
+  for _ in 0..node_count {
+    _ = network.add_node(Fraction(rng.below(2) * rng.below(100)))
+  }
+
+  most_sixths = rng.between(5, 8)
+  for _ in 0..rng.between(100, 300) {
+    anywhere = NodeId(rng.below(node_count))
+    likely_hub = NodeId(rng.below(if rng.below(4) == 0 { node_count } else { hub_count }))
+    (from, to) = if rng.below(2) == 0 { (anywhere, likely_hub) } else { (likely_hub, anywhere) }
+    capacity = Fraction(if rng.below(20) == 0 { 1000 } else { rng.below(7) })
+    _ = network.add_edge(from, to, capacity, Fraction(rng.between(4, most_sixths), 6))
+  }
+
+  last = NodeId(node_count - 1)
+  expect not network.supplies[last].exceeds(gainflow.maximize(network, last).delivered())
+}
+
+test "a hub that also feeds a long line of customers serves them all in time" {
+  var network = Network()
+  (_, hub) = (network.add_node(), network.add_node(Fraction(1 << 30)))
+  var end_of_line = hub
+  for number in 0..1000 {
+    customer = network.add_node()
+    from = if number < 100 { hub } else { end_of_line }
+    _ = network.add_edge(from, customer, Fraction(1 << 20), Fraction(997, 1000))
+    _ = network.add_edge(customer, destination, Fraction(3), Fraction(1))
+    if number >= 100 { end_of_line = customer }
+  }
+
+  expect gainflow.maximize(network, destination).delivered() == Fraction(3000)
+}
