@@ -28,6 +28,8 @@ pub type Rational = rational.Rational
 // destination isn't one of the network's nodes.
 pub fn maximize(network: Network, destination: NodeId) -> Best fails InputError {
   claim succeeds == network.has_node(destination)
+  claim if fails { fails :unknown_node(_) }
+  claim if fails :unknown_node(named) { named == destination }
   claim if succeeds {
     result.network == network and result.destination == destination
   }

@@ -145,3 +145,21 @@ test "loops that share their widest edge are all listed" {
 
 expect solved("7", []).delivered() == Fraction(7)
 expect maximize(Network(), NodeId(0)) fails :unknown_node(_)
+
+fn refusal_of_edge(from: Int, to: Int) -> Text {
+  var network = network_of("0 0", [])
+  _ = network.add_edge(NodeId(from), NodeId(to), Fraction(1), Fraction(1)) catch e { return "{e}" }
+  "accepted"
+}
+
+fn refusal_of_destination(node: Int) -> Text {
+  _ = maximize(network_of("0 0", []), NodeId(node)) catch e { return "{e}" }
+  "accepted"
+}
+
+test "a refusal names the node that's unknown" {
+  expect refusal_of_edge(0, 5) == "the network has no node 5"
+  expect refusal_of_edge(6, 1) == "the network has no node 6"
+  expect refusal_of_edge(6, 5) == "the network has no node 6"
+  expect refusal_of_destination(7) == "the network has no node 7"
+}

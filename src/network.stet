@@ -66,6 +66,10 @@ pub fn Network.add_edge(
   claim @supplies == old @supplies
   claim if succeeds { Int(result) == old @edges.size }
 
+  // An unknown end is what's reported, and the node that's named is the unknown one.
+  claim if not @has_node(from) or not @has_node(to) { fails :unknown_node(_) }
+  claim if fails :unknown_node(named) { (named == from or named == to) and not @has_node(named) }
+
   if not @has_node(from) { fail :unknown_node(from) }
   if not @has_node(to) { fail :unknown_node(to) }
   if capacity.is_negative() { fail :negative_capacity }
