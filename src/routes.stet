@@ -171,8 +171,7 @@ fn Routes.better_route(edit self, residual: Residual, arc: ArcId) -> Route? {
     return if lead > 0 { route } else { none }
   }
 
-  // These two ties are so common that they're worth settling without arithmetic.
-  if current.first_arc == arc { return none }
+  // This tie is so common that it's worth settling without arithmetic.
   if onward.first_arc is some(next) and next.edge == arc.edge { return none }
 
   // Of two routes with the same yield, the one with fewer hops wins. Without that, ties could send
