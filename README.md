@@ -68,6 +68,8 @@ the solver were ever wrong, they would panic.
 **Of the code itself:**
 - A `Best` is for the network and the destination that were given. Input is refused just when a
   number is negative or a node is unknown, and a refusal changes nothing.
+- An unknown destination or end of an edge is refused as `unknown_node`, and that refusal always
+  holds a node that was given and is unknown.
 - `flow`, `value`, `balance` and `delivered` return the result's own entry for the edge or node that
   was asked about, so all of the above holds of them.
 - Fractions add, subtract, multiply, divide and compare exactly. They're always in lowest terms, so
@@ -85,11 +87,13 @@ Each proof is about the calls that return. None says that a call ends, or that i
   - Pointless flow and the list of loops are compared with a search of every path, on up to 25 nodes.
   - Near ties in five layouts have to get answers on up to 120 nodes, and test/large.sh adds one of
     600 nodes, and ordinary networks of 20,000 edges.
-  - Long lines and rings, nested networks in which the best path keeps changing, and markets with
-    over a thousand loops have to get answers within a time limit.
+  - Long lines and rings, nested networks in which the best path keeps changing, markets with over a
+    thousand loops, and nodes with thousands of edges have to get answers within a time limit.
+    test/hubs.sh gives a built program 3 s for a hub of 20,000 edges, and 12 s for one of 80,000.
 - **That flow takes the paths with the best yield**, even when there's more supply than can get
-  through, is only tested, on up to 9 nodes. It's only promised for networks in which no loop gains.
-- Which `InputError` a refusal gives is only tested.
+  through, is only tested, on up to 9 nodes and on hubs of about 150 edges. It's only promised for
+  networks in which no loop gains.
+- Which `InputError` a negative number gets is only tested, and so is the text of each refusal.
 - That the same network gets the same flow, and that the order of its edges doesn't change the
   delivery or the values, is only tested.
 - That the list of loops is sorted, with no loop twice, is checked on every call but not proved.
@@ -99,7 +103,7 @@ Each proof is about the calls that return. None says that a call ends, or that i
 ## Speed
 
 There's no limit on a network's size, or on the length of its numbers. These times are for the
-networks that bench/main.stet makes up, on one core.
+networks that bench/main.stet and bench/hubs.stet make up, on one core.
 
 | Network | 4,000 edges | 20,000 edges |
 |-|-:|-:|
@@ -108,15 +112,25 @@ networks that bench/main.stet makes up, on one core.
 | `factory`: conversions, with no loops | 0.2 s | 5 s |
 | `market`: conversions whose loops nearly break even | 1 s | 19 s |
 | `ties`: the same, but within 3 parts in 10^15 | 50 s | not measured |
+| `supplies`: many behind one narrow line | 0.05 s | 0.3 s |
+| `feeders`: the same, in groups of 200 | 0.05 s | 0.3 s |
+| `customers`: many served by one supply | 0.03 s | 0.2 s |
+| `side_by_side`: many edges between two nodes | 0.02 s | 0.2 s |
 
 Yields that differ by less than about a part in 10^8 have to be compared as exact fractions, which is
-why `ties` is so slow. No bound on the time is proved, and in two other shapes it grows with the
-square of the size or a little faster:
-- **A node with thousands of edges that fill one at a time.** One supply with 10,000 customers takes
-  8 s, or 36 s if their yields are all equal. 20,000 equal edges side by side take 2 minutes.
+why `ties` is so slow. No bound on the time is promised in general, and in these shapes it also grows
+faster than the size:
 - **A very long path,** whose yields have thousands of digits. A line of 8,000 edges takes 8 s.
+- **Tens of thousands of different multipliers at one node,** whose exact total has as many digits.
+  10,000 customers that all differ take 0.8 s, and 40,000 take 8 s.
+- **A hub at the end of a line of over 128 edges.** With 10,000 customers it takes 2 to 4 s if they
+  have a hundred different yields, and 7 to 16 s if they all differ.
+- **Many hubs in a row.** Twenty stretches, each of 1,000 edges side by side, take 2 to 4 s.
+
+To time one:
 
     stet build bench/main.stet -o tmp/bench && tmp/bench power 1000
+    stet build bench/hubs.stet -o tmp/hubs && tmp/hubs customers mixed 10000
 
 ## Where things are
 
@@ -124,6 +138,7 @@ square of the size or a little faster:
 |-|-|
 | fraction, lehmer, network | The input, and reducing fractions |
 | solver, residual, routes, score | Finding a best flow, and returning what can't get through |
+| hubs, outward | Filling many of one node's edges at a time |
 | upstream, trim, loops | Taking back pointless flow, and listing loops |
 | best | The result, its claims and the check that it's best |
 | waste, listing | The checks for pointless flow, and of the list of loops |
