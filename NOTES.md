@@ -4,22 +4,33 @@
 1. What leaves an edge is exactly what entered it times its multiplier. Nothing is rounded.
 2. No node sends more than it has.
 3. No edge takes in more than its capacity, or less than nothing, even around a gaining loop.
-4. A result is called best only when its node values prove that no other flow delivers more.
-5. A node's value is what an extra unit there is really worth, no more and no less.
-6. Every network that was accepted gets an answer.
-7. No flow is pointless. Nothing enters an edge that loses everything. Apart from the destination, a
+4. A result keeps every demand and least amount. It's called best only when its node values prove
+   that no other flow which keeps them delivers more.
+5. A node's value is what an extra unit there is really worth, no more and no less. That includes
+   freeing what was being sent to meet a demand.
+6. Every network that was accepted gets an answer: a best flow, or else a shortfall.
+7. No flow is pointless, counting only what an edge carries above its least amount and what a node
+   has above its demand. Nothing enters an edge that loses everything. Apart from the destination, a
    node that has something left over receives nothing, and a loop carries flow only if it gains. So
-   no loop makes more than can be used.
+   no loop makes more than can be used, unless least amounts force it to.
 8. Two fractions are `==` just when their values are equal.
 9. In a network where no loop gains, nothing takes a path while one with a better yield between the
-   same nodes has room, even if there's more supply than can get through.
+   same nodes has room, even if there's more supply than can get through. This too only counts what
+   an edge carries above its least amount.
 10. A refusal for an unknown node names the node that's unknown.
+11. A shortfall is reported only when its weights prove that no flow keeps every commitment, or any
+    greater share of them. Its share can be kept, and is exact, at least 0 and below 1.
 
 ## Other rules that a user would notice
 - A gaining loop needs no supply to start it. A flow is a steady state, so what a node has is its
   supply plus all that reaches it, including what comes back round a loop.
 - A capacity limits what enters an edge.
-- What's delivered is the destination's own supply, plus what reaches it, minus what it sends.
+- A demand is the least that a node must end up with, and isn't taken off its balance. A least amount
+  must enter its edge, even if that loses everything. Gaining loops may feed both.
+- What's delivered is the destination's own supply, plus what reaches it, minus what it sends. So it
+  includes the destination's demand.
+- A shortfall doesn't depend on which node is the destination, but an unknown one is refused first.
+  Where several sets of weights prove the share, it may have any of them, at any scale.
 - A node's value is a rate: how much more could arrive, per unit, from a little more supply there. A
   whole unit may bring less, if an edge fills up first.
 - "The best yield" doesn't choose among gaining loops that could make more than can be delivered. An
@@ -29,9 +40,14 @@
 - Many supplies behind a narrow line, with or without feeders, one supply with many customers, and
   many edges side by side each take 3 s at most for 20,000 edges in a built program. Their time grows
   about in step with their size, whatever order their edges were added in.
+- In a built program, a depot with 10,000 customers takes 3 s at most, whether or not their demands
+  can be met. A lossy grid of 20,000 edges with demands at a seventh of its nodes takes 10 s at most,
+  or 30 s for a shortfall.
 - An id is a position. So a copy of a network shares its ids, and one from another network isn't
   refused if it's in range.
 - If both ends of an edge are unknown, the refusal names the one that it starts from.
+- If a call has several bad numbers, the refusal is for the first of them among its parameters.
+- A loop is only listed if each of its edges carries more than its least amount.
 - A listed loop begins with the edge that was added first, and the list is sorted by its loops' edges.
 - If several flows are best, the same network always gets the same one, but adding its edges in
   another order may give another. The amount delivered and the values stay the same.
