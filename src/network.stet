@@ -1,4 +1,4 @@
-// The network that a user describes: its nodes with their supplies, and its edges.
+// The network that a user describes: its nodes with their supplies and demands, and its edges.
 
 import ./fraction { Fraction }
 
@@ -6,16 +6,30 @@ import ./fraction { Fraction }
 pub type NodeId = index of Network.supplies
 pub type EdgeId = index of Network.edges
 
-// At most `capacity` may enter at `from`, and `multiplier` times what entered leaves at `to`.
-pub data Edge { from: NodeId, to: NodeId, capacity: Fraction, multiplier: Fraction }
+// From `least` to `capacity` enters at `from`, and `multiplier` times what entered leaves at `to`.
+pub data Edge {
+  from: NodeId,
+  to: NodeId,
+  capacity: Fraction,
+  multiplier: Fraction,
+  least: Fraction = Fraction(0),
+}
 
-pub type Network { pub readonly supplies: List<Fraction>, pub readonly edges: List<Edge> }
+pub type Network {
+  pub readonly supplies: List<Fraction>,
+  pub readonly demands: List<Fraction>,
+  pub readonly edges: List<Edge>,
+}
+  claim @demands.size == @supplies.size
 
 pub type InputError =
   | unknown_node(NodeId)
   | negative_supply
   | negative_capacity
   | negative_multiplier
+  | negative_demand
+  | negative_least
+  | least_above_capacity
 
 pub InputError is Shown {
   fn text(self) -> Text {
@@ -24,6 +38,9 @@ pub InputError is Shown {
       :negative_supply => "a supply can't be negative"
       :negative_capacity => "a capacity can't be negative"
       :negative_multiplier => "a multiplier can't be negative"
+      :negative_demand => "a demand can't be negative"
+      :negative_least => "a least amount can't be negative"
+      :least_above_capacity => "a least amount can't be more than the capacity"
     }
   }
 }
@@ -31,39 +48,52 @@ pub InputError is Shown {
 pub fn Network.new() -> Network {
   claim result.supplies.is_empty() and result.edges.is_empty()
 
-  Network { supplies: [], edges: [] }
+  Network { supplies: [], demands: [], edges: [] }
 }
 
-// Adds a node that has `supply` to start with. It doesn't have to use it all.
-pub fn Network.add_node(edit self, supply: Fraction = Fraction(0)) -> NodeId fails InputError {
-  claim fails == supply.is_negative()
+// Adds a node that has `supply` to start with. It doesn't have to use it all, but it has to end up
+// with at least `demand`.
+pub fn Network.add_node(
+  edit self,
+  supply: Fraction = Fraction(0),
+  demand: Fraction = Fraction(0),
+) -> NodeId fails InputError {
+  claim fails == (supply.is_negative() or demand.is_negative())
   claim @supplies == if succeeds { old @supplies + [supply] } else { old @supplies }
+  claim @demands == if succeeds { old @demands + [demand] } else { old @demands }
   claim @edges == old @edges
   claim if succeeds { Int(result) == old @supplies.size }
 
   if supply.is_negative() { fail :negative_supply }
+  if demand.is_negative() { fail :negative_demand }
 
   node = NodeId(@supplies.size)
   @supplies.push(supply)
+  @demands.push(demand)
   node
 }
 
 // Adds a one-way edge. Two nodes may have several between them, and a node may have one to itself.
+// At least `least` has to enter it, even if it loses everything.
 pub fn Network.add_edge(
   edit self,
   from: NodeId,
   to: NodeId,
   capacity: Fraction,
   multiplier: Fraction,
+  least: Fraction = Fraction(0),
 ) -> EdgeId fails InputError {
+  spec added = Edge { from, to, capacity, multiplier, least }
+
   claim succeeds
     == (@has_node(from)
       and @has_node(to)
       and not capacity.is_negative()
-      and not multiplier.is_negative())
-  claim @edges
-    == if succeeds { old @edges + [Edge { from, to, capacity, multiplier }] } else { old @edges }
-  claim @supplies == old @supplies
+      and not multiplier.is_negative()
+      and not least.is_negative()
+      and not least.exceeds(capacity))
+  claim @edges == if succeeds { old @edges + [added] } else { old @edges }
+  claim @supplies == old @supplies and @demands == old @demands
   claim if succeeds { Int(result) == old @edges.size }
 
   // An unknown end is what's reported, and the node that's named is the unknown one.
@@ -74,9 +104,11 @@ pub fn Network.add_edge(
   if not @has_node(to) { fail :unknown_node(to) }
   if capacity.is_negative() { fail :negative_capacity }
   if multiplier.is_negative() { fail :negative_multiplier }
+  if least.is_negative() { fail :negative_least }
+  if least.exceeds(capacity) { fail :least_above_capacity }
 
   edge = EdgeId(@edges.size)
-  @edges.push(Edge { from, to, capacity, multiplier })
+  @edges.push(Edge { from, to, capacity, multiplier, least })
   edge
 }
 

@@ -24,6 +24,36 @@ test "bad input is refused, and changes nothing" {
   expect network.supplies.size == 1 and network.edges.is_empty()
 }
 
+test "a commitment is 0 if it's left out, and a least amount may be the whole capacity" {
+  var network = Network()
+  (plant, town) = (network.add_node(Fraction(9)), network.add_node(demand: Fraction(1, 3)))
+  _ = network.add_edge(plant, town, Fraction(5), Fraction(1))
+  _ = network.add_edge(plant, town, Fraction(5), Fraction(0), least: Fraction(5))
+
+  expect network.demands == [Fraction(0), Fraction(1, 3)]
+  expect network.edges.map(edge => edge.least) == [Fraction(0), Fraction(5)]
+}
+
+test "a bad commitment is refused, and changes nothing" {
+  var network = Network()
+  node = network.add_node()
+  (before, five) = (copy network, Fraction(5))
+
+  expect network.add_node(five, demand: Fraction(-1)) fails :negative_demand
+  expect network.add_edge(node, node, five, five, least: Fraction(-1)) fails :negative_least
+  expect network.add_edge(node, node, five, five, least: Fraction(6)) fails :least_above_capacity
+  expect network == before
+}
+
+test "of several bad numbers, the first is refused" {
+  var network = Network()
+  (node, negative) = (network.add_node(), Fraction(-1))
+
+  expect network.add_node(negative, negative) fails :negative_supply
+  expect network.add_edge(node, node, negative, negative, negative) fails :negative_capacity
+  expect network.add_edge(node, node, Fraction(1), negative, negative) fails :negative_multiplier
+}
+
 fn message(error: InputError) -> Text { "{error}" }
 
 test message {
@@ -31,4 +61,7 @@ test message {
   :negative_supply         => "a supply can't be negative"
   :negative_capacity       => "a capacity can't be negative"
   :negative_multiplier     => "a multiplier can't be negative"
+  :negative_demand         => "a demand can't be negative"
+  :negative_least          => "a least amount can't be negative"
+  :least_above_capacity    => "a least amount can't be more than the capacity"
 }
