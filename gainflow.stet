@@ -24,8 +24,8 @@ pub type Loop = loops.Loop
 // A Fraction's value in a claim.
 pub type Rational = rational.Rational
 
-// Finds a flow that leaves the destination with as much as any can. It fails only if the
-// destination isn't one of the network's nodes.
+// Finds a flow that keeps every commitment, and leaves the destination with as much as any such
+// flow can. It fails only if the destination isn't one of the network's nodes.
 pub fn maximize(network: Network, destination: NodeId) -> Best fails InputError {
   claim succeeds == network.has_node(destination)
   claim if fails { fails :unknown_node(_) }
@@ -52,8 +52,9 @@ pub fn maximize(network: Network, destination: NodeId) -> Best fails InputError 
   found
 }
 
-// Lists gaining loops that a result sends flow round. Where loops overlap there can be too many to
-// list, but each one that's left out shares an edge with one that's listed.
+// Lists gaining loops that a result sends flow round, above the least amounts. Where loops overlap
+// there can be too many to list, but each one that's left out shares an edge with one that's
+// listed.
 pub fn gaining_loops(found: Best) -> List<Loop> {
   claim result.all(listed => listing.is_true_of(found, listed))
   claim listing.leaves_none_out(found, result)

@@ -1,8 +1,8 @@
 import ./src/samples { fractions, network_of }
 
 // In these examples the destination is the last node.
-fn solved(supplies: Str, edges: [(Int, Int, Str)]) -> Best {
-  network = network_of(supplies, edges)
+fn solved(supplies: Str, edges: [(Int, Int, Str)], demands: Str = "") -> Best {
+  network = network_of(supplies, edges, demands)
   maximize(network, NodeId(network.supplies.size - 1))
 }
 
@@ -141,6 +141,76 @@ test "the loops that run are listed in order, with their gains" {
 test "loops that share their widest edge are all listed" {
   found = solved("0 0 0", [(0, 1, "10 1"), (1, 0, "8 1.25"), (1, 0, "8 2"), (0, 2, "99 1")])
   expect gaining_loops(found).map(listed => listed.gain) == fractions("1.25 2")
+}
+
+// The nodes are a plant, a town, a village with no edges, and the destination.
+fn plant_and_town(supplies: Str, demands: Str) -> Best {
+  solved(supplies, [(0, 1, "200 0.9"), (0, 3, "100 0.8")], demands)
+}
+
+test "a town is supplied before power is sold, and a unit there is worth what it frees" {
+  found = plant_and_town("100 0 9 0", demands: "0 45 5 0")
+  expect found.delivered() == Fraction(40)
+  expect entering(found) == fractions("50 50")
+  expect found.balances == fractions("0 45 9 40")
+  expect found.values == fractions("4/5 8/9 0 1")
+}
+
+test "a demand that takes the whole supply leaves the values as they were" {
+  found = plant_and_town("100 0 9 0", demands: "0 90 5 0")
+  expect found.delivered() == Fraction(0)
+  expect found.values == fractions("4/5 8/9 0 1")
+}
+
+test "with cash as the destination, demand is met the cheapest way, and values are prices" {
+  edges = [(3, 0, "600 1/10"), (3, 1, "10000 1/50"), (0, 2, "100 9/10"), (1, 2, "100 19/20")]
+  found = solved("0 0 0 10000", edges, demands: "0 0 92 0")
+  expect found.delivered() == Fraction(7400)
+  expect entering(found) == fractions("600 2000 60 40")
+  expect found.values == fractions("900/19 50 1000/19 1")
+}
+
+fn three_lines_to_a_hub(onward: Str) -> Best {
+  solved("100 0 0", [(0, 1, "30 0.9"), (0, 1, "50 0.5 20"), (0, 1, "5 0 1"), (1, 2, onward)])
+}
+
+test "a poor edge takes in just its least amount, even if it loses everything" {
+  found = three_lines_to_a_hub("28 1")
+  expect found.delivered() == Fraction(28)
+  expect entering(found) == fractions("20 20 1 28")
+}
+
+test "a least amount may force waste, but no more than it must" {
+  found = three_lines_to_a_hub("6 1")
+  expect found.delivered() == Fraction(6)
+  expect entering(found) == fractions("0 20 1 6")
+  expect found.balance(NodeId(1)) == Fraction(4)
+}
+
+fn forced_loop(supplies: Str) -> Best { solved(supplies, [(1, 0, "10 0.5 8"), (0, 1, "10 1")]) }
+
+test "a least amount may force flow round a loop that loses, which isn't listed" {
+  found = forced_loop("0 5")
+  expect found.delivered() == Fraction(1)
+  expect entering(found) == fractions("8 4")
+  expect gaining_loops(found).is_empty()
+}
+
+test "a gaining loop isn't listed if one of its edges carries just its least amount" {
+  found = solved("0 0", [(1, 0, "4 2 4"), (0, 1, "10 1")])
+  expect entering(found) == fractions("4 8")
+  expect gaining_loops(found).is_empty()
+}
+
+fn fed_by_a_loop(demands: Str) -> Best {
+  solved("0 0 0", [(0, 1, "10 1.5"), (1, 0, "100 1"), (0, 2, "100 1")], demands)
+}
+
+test "a gaining loop feeds demands, and what's delivered includes the destination's" {
+  found = fed_by_a_loop("0 3 2")
+  expect found.delivered() == Fraction(2)
+  expect entering(found) == fractions("10 12 2")
+  expect gaining_loops(found).map(listed => listed.gain) == fractions("3/2")
 }
 
 expect solved("7", []).delivered() == Fraction(7)

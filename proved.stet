@@ -242,7 +242,7 @@ proof fn worth_at_destination(
 ) {
   require ours.size == theirs.size, ours.size <= values.size
   require every at in 0..ours.size {
-    node_agrees(at == destination, ours[at], values[at]) and zero().at_most(theirs[at])
+    node_agrees(at == destination, ours[at], zero(), values[at]) and zero().at_most(theirs[at])
   }
 
   decreases ours.size

@@ -9,7 +9,8 @@ import ./rules { exact }
 
 pub data Flow { entering: Fraction, leaving: Fraction }
 
-// A flow that delivers the most that any can, with the node values that prove it.
+// A flow that keeps every commitment and delivers the most that any such flow can, with the node
+// values that prove it.
 pub type Best {
   pub readonly network: Network,
   pub readonly destination: NodeId,
@@ -26,6 +27,13 @@ pub type Best {
   claim multiply_exactly(@network.edges, @flows)
   // Capacities hold, and no node sends more than it has.
   claim rules.is_allowed(@network.edges, exact(@network.supplies), amounts_entering(@flows))
+  // Every demand and least amount is kept.
+  claim rules.keeps_commitments(
+    @network.edges,
+    exact(@network.supplies),
+    exact(@network.demands),
+    amounts_entering(@flows),
+  )
   // The balances are what the flow really leaves at the nodes.
   claim exact(@balances)
     == rules.balances(@network.edges, exact(@network.supplies), amounts_entering(@flows))
@@ -34,7 +42,12 @@ pub type Best {
     rules.edge_agrees(edge, @flows[at].entering.value(), exact(@values))
   }
   claim every at, value in @values {
-    rules.node_agrees(at == Int(@destination), @balances[at].value(), value.value())
+    rules.node_agrees(
+      at == Int(@destination),
+      @balances[at].value(),
+      @network.demands[at].value(),
+      value.value(),
+    )
   }
   // Each node that's worth anything has a way to the destination that earns just that much.
   claim values_are_earned(@network, @destination, @flows, @values, @exits)
@@ -65,7 +78,15 @@ spec fn values_are_earned(
   }
 }
 
-// What the destination ends up with, counting any supply of its own.
+// Whether an edge carries more than its least amount.
+internal fn Best.is_above_least(self, at: Int) -> Bool {
+  require 0 <= at < @flows.size
+  claim result == rules.is_above_least(@network.edges[at], @flows[at].entering.value())
+
+  @flows[at].entering.exceeds(@network.edges[at].least)
+}
+
+// What the destination ends up with, counting any supply or demand of its own.
 pub fn Best.delivered(self) -> Fraction {
   claim result == @balances[Int(@destination)]
 
@@ -93,7 +114,8 @@ pub fn Best.value(self, node: NodeId) -> Fraction {
   @values[Int(node)]
 }
 
-// What a node ends up with: its supply, plus what reaches it, minus what it sends.
+// What a node ends up with: its supply, plus what reaches it, minus what it sends. That
+// includes its demand.
 pub fn Best.balance(self, node: NodeId) -> Fraction {
   spec left = rules.balances(@network.edges, exact(@network.supplies), amounts_entering(@flows))
 
@@ -108,9 +130,11 @@ pub fn Best.balance(self, node: NodeId) -> Fraction {
 pub type Flaw =
   | wrong_size
   | outside_capacity(EdgeId)
+  | below_least(EdgeId)
   | should_carry_more(EdgeId)
   | should_carry_less(EdgeId)
   | overdrawn(NodeId)
+  | below_demand(NodeId)
   | wastes_value(NodeId)
   | wrong_value(NodeId)
 
@@ -133,7 +157,7 @@ pub fn certify(
   flows = flows_from(network.edges, entering)
   check_edges(network, flows, values)
   balances = balances_after(network, flows)
-  check_nodes(destination, balances, values)
+  check_nodes(destination, balances, network.demands, values)
   ways_out = exits.find(network, Int(destination), entering, values)
   check_values_are_earned(network, destination, flows, values, ways_out)
   Best { network, destination, flows, values, balances, exits: ways_out }
@@ -188,12 +212,13 @@ fn profit_sign(edge: Edge, values: [Fraction]) -> Int {
   edge.multiplier.mul(values[Int(edge.to)]).compare(values[Int(edge.from)])
 }
 
-// An edge that adds value has to be full, and one that loses value has to be empty.
+// An edge that adds value has to be full, and one that loses value may only carry its least amount.
 fn check_edges(network: Network, flows: [Flow], values: [Fraction]) fails Flaw {
   require flows.size == network.edges.size
   claim if succeeds {
     every at, edge in network.edges {
       rules.fits(edge, flows[at].entering.value())
+        and edge.least.value().at_most(flows[at].entering.value())
         and rules.edge_agrees(edge, flows[at].entering.value(), exact(values))
     }
   }
@@ -204,19 +229,30 @@ fn check_edges(network: Network, flows: [Flow], values: [Fraction]) fails Flaw {
       fail :outside_capacity(EdgeId(at))
     }
 
+    above_least = entering.compare(edge.least)
+    if above_least < 0 { fail :below_least(EdgeId(at)) }
+
     profit = profit_sign(edge, values)
     if profit > 0 and edge.capacity.exceeds(entering) { fail :should_carry_more(EdgeId(at)) }
-    if profit < 0 and entering.is_positive() { fail :should_carry_less(EdgeId(at)) }
+    if profit < 0 and above_least > 0 { fail :should_carry_less(EdgeId(at)) }
   }
 }
 
-// A unit at the destination is worth 1, and nothing that's worth anything may be left elsewhere.
-fn check_nodes(destination: NodeId, balances: [Fraction], values: [Fraction]) fails Flaw {
-  require balances.size == values.size
+// A unit at the destination is worth 1, and nothing that's worth anything may be left elsewhere,
+// beyond a node's demand.
+fn check_nodes(destination: NodeId, balances: [Fraction], demands: [Fraction], values: [Fraction])
+    fails Flaw {
+  require balances.size == values.size, demands.size == values.size
   claim if succeeds {
     every at, balance in balances {
       zero().at_most(balance.value())
-        and rules.node_agrees(at == Int(destination), balance.value(), values[at].value())
+        and demands[at].value().at_most(balance.value())
+        and rules.node_agrees(
+          at == Int(destination),
+          balance.value(),
+          demands[at].value(),
+          values[at].value(),
+        )
     }
   }
 
@@ -224,10 +260,13 @@ fn check_nodes(destination: NodeId, balances: [Fraction], values: [Fraction]) fa
   for at, value in values {
     node = NodeId(at)
     if balances[at].is_negative() { fail :overdrawn(node) }
+
+    above_demand = balances[at].compare(demands[at])
+    if above_demand < 0 { fail :below_demand(node) }
     if value.is_negative() { fail :wrong_value(node) }
     if node == destination {
       if value.compare(Fraction(1)) != 0 { fail :wrong_value(node) }
-    } else if value.is_positive() and balances[at].is_positive() {
+    } else if value.is_positive() and above_demand > 0 {
       fail :wastes_value(node)
     }
   }
@@ -273,6 +312,6 @@ fn is_open(edges: [Edge], flows: [Flow], values: [Fraction], ways_out: [Exit], n
   if from == node {
     ways_out[to].hops < exit.hops and edge.capacity.exceeds(entering)
   } else {
-    ways_out[from].hops < exit.hops and to == node and entering.is_positive()
+    ways_out[from].hops < exit.hops and to == node and entering.exceeds(edge.least)
   }
 }

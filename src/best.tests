@@ -77,3 +77,23 @@ test "two nodes can't earn their values by passing a unit to each other" {
     ways_out,
   ) fails :wrong_value(_)
 }
+
+// Node 0 has a demand of 2, and the poor line has to take in 3.
+fn verdict_with_commitments(entering: Str, values: Str) -> Text {
+  network = network_of("8 0", [(0, 1, "4 0.9"), (0, 1, "8 0.5 3")], demands: "2 0")
+  verdict(network, entering, values)
+}
+
+test verdict_with_commitments {
+  "3 3", "0.9 1" => "best"
+  "4 2", "0.5 1" => "below_least(1)"
+  "4 3", "0.9 1" => "below_demand(0)"
+  "2 4", "0.9 1" => "should_carry_less(1)"
+  "2 3", "0.9 1" => "wastes_value(0)"
+}
+
+test "a value can't be earned by taking back a least amount" {
+  forced = network_of("0 5", [(1, 0, "9 0.5 4")], demands: "2 0")
+  expect verdict(forced, "4", "0 1") == "best"
+  expect verdict(forced, "4", "2 1") == "wrong_value(0)"
+}

@@ -22,7 +22,7 @@ pub fn find(
     (from, to) = (Int(edge.from), Int(edge.to))
     if values[from].is_zero() or edge.multiplier.mul(values[to]) != values[from] { continue }
     if edge.capacity.exceeds(entering[at]) { feeders[to].push((from, at)) }
-    if entering[at].is_positive() { feeders[from].push((to, at)) }
+    if entering[at].exceeds(edge.least) { feeders[from].push((to, at)) }
   }
 
   var exits = List.filled(values.size, Exit { edge: 0, hops: 0 })

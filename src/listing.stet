@@ -1,4 +1,5 @@
 // The check that a list of loops is right. Nothing here relies on how loops.stet found them.
+// Only what an edge carries above its least amount counts as flow here.
 
 import ./best { Best, amounts_entering }
 import ./fraction { Fraction }
@@ -67,7 +68,7 @@ fn is_running(best: Best, path: [EdgeId]) -> Bool {
 
   edges = best.network.edges
   for at, id in path {
-    if Int(id) >= edges.size or best.flows[Int(id)].entering.is_zero() { return false }
+    if Int(id) >= edges.size or not best.is_above_least(Int(id)) { return false }
     if at > 0 and edges[Int(path[at - 1])].to != edges[Int(id)].from { return false }
   }
 
@@ -110,14 +111,14 @@ fn check_none_is_left_out(best: Best, list: [Loop]) fails Mistake {
 
   listed = edges_in(list)
   is_left_out = List.filled_by(best.flows.size, at => {
-    not best.flows[at].entering.is_zero() and not listed.has(EdgeId(at))
+    best.is_above_least(at) and not listed.has(EdgeId(at))
   })
 
   ranks = ranking.falling_along(best.network, is_left_out)
 
   spec (edges, entering) = (best.network.edges, amounts_entering(best.flows))
   for at, edge in best.network.edges {
-    if best.flows[at].entering.is_zero() or listed.has(EdgeId(at)) { continue }
+    if not best.is_above_least(at) or listed.has(EdgeId(at)) { continue }
     if ranks[Int(edge.to)] >= ranks[Int(edge.from)] { fail :loop_left_out(EdgeId(at)) }
   }
 

@@ -11,12 +11,14 @@ import ./upstream { Walk }
 // the product of their multipliers, and is more than 1.
 pub data Loop { edges: List<EdgeId>, gain: Fraction }
 
-// The solver leaves flow only on loops that gain, so any loop in the flow is one.
+// Above the least amounts, the solver leaves flow only on loops that gain, so any loop there is
+// one.
 pub fn running_in(best: Best) -> List<Loop> {
   var residual = Residual(best.network)
   residual.open(_ => true)
   for arc in residual.forward_arcs() {
-    residual.send([arc], best.flows[residual.arcs[arc].edge].entering)
+    at = residual.arcs[arc].edge
+    residual.send([arc], best.flows[at].entering.sub(best.network.edges[at].least))
   }
 
   // Taking each loop's flow back would leave amounts with the digits of all the loops before it.

@@ -1,4 +1,6 @@
-// A flow that's being worked on, and the ways in which it can still change.
+// A flow that's being worked on, and the ways in which it can still change. The commitments are set
+// aside: an edge is empty when it carries its least amount, and a node is in debt when it has less
+// than its demand.
 
 import ./fraction { Fraction }
 import ./network { Edge, Network }
@@ -16,9 +18,10 @@ pub type Residual {
   pub readonly arcs: List<Arc>,
   pub readonly arcs_from: List<List<ArcId>>,
   pub readonly arcs_to: List<List<ArcId>>,
-  // What enters each edge.
+  // What may enter each edge above its least amount, and what does.
+  capacities: List<Fraction>,
   pub readonly entering: List<Fraction>,
-  // What each node has left.
+  // What each node has left above its demand.
   pub readonly balances: List<Fraction>,
 }
 
@@ -29,6 +32,7 @@ pub fn Residual.new(network: Network) -> Residual {
     arcs: [],
     arcs_from: List.filled(network.supplies.size, []),
     arcs_to: List.filled(network.supplies.size, []),
+    capacities: network.edges.map(edge => edge.capacity.sub(edge.least)),
     entering: List.filled(network.edges.size, Fraction(0)),
     balances: List.filled(network.supplies.size, Fraction(0)),
   }
@@ -38,7 +42,7 @@ pub fn Residual.new(network: Network) -> Residual {
 pub fn Residual.open(edit self, is_chosen: fn(Edge) -> Bool) {
   edges = @edges
   for at, edge in edges {
-    if not is_chosen(edge) or edge.capacity.is_zero() or edge.multiplier.is_zero() { continue }
+    if not is_chosen(edge) or @capacities[at].is_zero() or edge.multiplier.is_zero() { continue }
 
     (from, to) = (Int(edge.from), Int(edge.to))
     (inverse, score) = (Fraction(1).div(edge.multiplier), scores.of(edge.multiplier))
@@ -54,8 +58,24 @@ fn Residual.add_arc(edit self, take arc: Arc) {
   @arcs.push(arc)
 }
 
-pub fn Residual.add_supplies(edit self, supplies: [Fraction]) {
-  for node, edit balance in @balances { balance = balance.add(supplies[node]) }
+// Gives each node its supply and what least amounts bring it, less its demand and what they take.
+pub fn Residual.add_supplies(edit self, network: Network) {
+  for node, edit balance in @balances {
+    balance = balance.add(network.supplies[node]).sub(network.demands[node])
+  }
+
+  for edge in network.edges {
+    if edge.least.is_zero() { continue }
+
+    (from, to) = (Int(edge.from), Int(edge.to))
+    @balances[from] = @balances[from].sub(edge.least)
+    @balances[to] = @balances[to].add(edge.least.mul(edge.multiplier))
+  }
+}
+
+// All that enters each edge, including its least amount.
+pub fn Residual.whole_flow(self) -> List<Fraction> {
+  List.filled_by(@edges.size, at => @entering[at].add(@edges[at].least))
 }
 
 pub fn Residual.node_count(self) -> Size { @balances.size }
@@ -68,14 +88,14 @@ pub fn Residual.forward_arcs(self) -> List<ArcId> {
 
 pub fn Residual.has_room(self, id: ArcId) -> Bool {
   entering = @entering[id.edge]
-  if id.is_backward { not entering.is_zero() } else { entering != @edges[id.edge].capacity }
+  if id.is_backward { not entering.is_zero() } else { entering != @capacities[id.edge] }
 }
 
 // How much more may enter an arc.
 fn Residual.room(self, id: ArcId) -> Fraction {
   edge = @edges[id.edge]
   entering = @entering[id.edge]
-  if id.is_backward { entering.mul(edge.multiplier) } else { edge.capacity.sub(entering) }
+  if id.is_backward { entering.mul(edge.multiplier) } else { @capacities[id.edge].sub(entering) }
 }
 
 pub fn Residual.gain_along(self, path: [ArcId]) -> Fraction {

@@ -40,19 +40,43 @@ pub spec fn is_allowed(edges: [Edge], supplies: [Rational], entering: [Rational]
     and every balance in balances(edges, supplies, entering) { zero().at_most(balance) }
 }
 
-// An edge that adds value is full, and one that loses value is empty.
+// Every edge takes in at least its least amount, and every node ends up with at least its demand.
+pub spec fn keeps_commitments(
+  edges: [Edge],
+  supplies: [Rational],
+  demands: [Rational],
+  entering: [Rational],
+) -> Bool {
+  left = balances(edges, supplies, entering)
+  entering.size == edges.size
+    and demands.size == supplies.size
+    and (every at in 0..edges.size { edges[at].least.value().at_most(entering[at]) })
+    and every at in 0..demands.size { demands[at].at_most(left[at]) }
+}
+
+pub spec fn is_above_least(edge: Edge, entering: Rational) -> Bool {
+  not entering.at_most(edge.least.value())
+}
+
+// An edge that adds value is full, and one that loses value carries just its least amount.
 pub spec fn edge_agrees(edge: Edge, entering: Rational, values: [Rational]) -> Bool {
   before = values.get(Int(edge.from)) else return false
   at_end = values.get(Int(edge.to)) else return false
   after = edge.multiplier.value().times(at_end)
   (after.at_most(before) or edge.capacity.value().at_most(entering))
-    and (before.at_most(after) or entering == zero())
+    and (before.at_most(after) or entering == edge.least.value())
 }
 
-// A unit at the destination is worth 1, and nothing that's worth anything is left elsewhere.
-pub spec fn node_agrees(is_destination: Bool, balance: Rational, value: Rational) -> Bool {
+// A unit at the destination is worth 1, and nothing that's worth anything is left elsewhere,
+// beyond a node's demand.
+pub spec fn node_agrees(
+  is_destination: Bool,
+  balance: Rational,
+  demand: Rational,
+  value: Rational,
+) -> Bool {
   zero().at_most(value)
-    and if is_destination { value == one() } else { value == zero() or balance == zero() }
+    and if is_destination { value == one() } else { value == zero() or balance == demand }
 }
 
 pub spec fn other_end(edge: Edge, node: Int) -> Int {
@@ -82,14 +106,16 @@ pub spec fn exit_is_open(
     and if Int(edge.from) == node {
       not edge.capacity.value().at_most(amount)
     } else {
-      Int(edge.to) == node and not amount.at_most(zero())
+      Int(edge.to) == node and is_above_least(edge, amount)
     }
 }
 
-// Each edge carries something, and starts where the one before it ends.
+// Each edge carries more than its least amount, and starts where the one before it ends.
 pub spec fn is_running_path(edges: [Edge], entering: [Rational], path: [EdgeId]) -> Bool {
   (every id in path {
-    Int(id) < edges.size and Int(id) < entering.size and entering[Int(id)] != zero()
+    Int(id) < edges.size
+      and Int(id) < entering.size
+      and is_above_least(edges[Int(id)], entering[Int(id)])
   }) and every at in 1..path.size { edges[Int(path[at - 1])].to == edges[Int(path[at])].from }
 }
 

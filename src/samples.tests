@@ -8,13 +8,21 @@ pub fn fractions(text: Str) -> List<Fraction> {
   text.words().map(word => Fraction.read(word) else panic("a test has a bad number"))
 }
 
-// Each edge is where it starts, where it ends, and then its capacity and its multiplier.
-pub fn network_of(supplies: Str, edges: [(Int, Int, Str)]) -> Network {
+// Each edge is where it starts, where it ends, and then its capacity and its multiplier, and
+// perhaps its least amount. The nodes have no demands if those are left out.
+pub fn network_of(supplies: Str, edges: [(Int, Int, Str)], demands: Str = "") -> Network {
   var network = Network()
-  for supply in fractions(supplies) { _ = network.add_node(supply) }
+  for at, supply in fractions(supplies) {
+    _ = network.add_node(
+      supply,
+      if demands.is_empty() { Fraction(0) } else { fractions(demands)[at] },
+    )
+  }
+
   for (from, to, numbers) in edges {
-    [capacity, multiplier] = fractions(numbers) else panic("an edge has two numbers")
-    _ = network.add_edge(NodeId(from), NodeId(to), capacity, multiplier)
+    [capacity, multiplier, least, ..] =
+      fractions("{numbers} 0") else panic("an edge has two numbers")
+    _ = network.add_edge(NodeId(from), NodeId(to), capacity, multiplier, least)
   }
 
   network

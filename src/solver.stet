@@ -1,6 +1,6 @@
 // Finds a best flow, and the node values that prove it. It first runs every gaining loop until it's
-// full, and then sends the surplus and the supplies to the destination, best yield first. Last, it
-// returns what couldn't get through.
+// full, and then sends the surplus and the supplies to the commitments, and what's left to the
+// destination, best yield first. Last, it returns what couldn't get through.
 
 import graph
 import ./fraction { Fraction }
@@ -21,12 +21,13 @@ pub fn solve(network: Network, destination: Size) -> Proposal {
 
   residual.open(edge => component[Int(edge.from)] != component[Int(edge.to)])
   worth = worth_if_left_over(residual)
-  residual.add_supplies(network.supplies)
+  residual.add_supplies(network)
+  pay_debts(edit residual)
 
   values = deliver(edit residual, destination)
   prices = return_leftovers(edit residual, destination, worth)
   trim.remove_pointless_flow(edit residual, destination, prices)
-  Proposal { entering: residual.entering, values, prices }
+  Proposal { entering: residual.whole_flow(), values, prices }
 }
 
 // Numbers the nodes so that an edge is on a loop just when its two ends have the same number.
@@ -48,6 +49,11 @@ fn run_gaining_loops(edit residual: Residual) {
     if arc.gain.exceeds(Fraction(1)) { residual.send([arc], residual.room_along([arc])) }
   }
 
+  pay_debts(edit residual)
+}
+
+// Sends surpluses to the nodes that are in debt, until no more can get there.
+fn pay_debts(edit residual: Residual) {
   var routes = Routes(residual, node => {
     if residual.balances[node].is_negative() { Fraction(1) } else { none }
   })

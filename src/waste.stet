@@ -1,4 +1,5 @@
 // The check that a result has no pointless flow. Nothing here relies on how trim.stet took it back.
+// Only what an edge carries above its least amount counts as flow here.
 
 import ./algebra
 import ./best { Best, amounts_entering }
@@ -6,17 +7,21 @@ import ./fraction { Fraction }
 import ./network { Edge, EdgeId }
 import ./ranks as ranking
 import ./rational { Rational, one, zero }
-import ./rules { exact, gain_along, is_running_loop, is_running_path }
+import ./rules { exact, gain_along, is_above_least, is_running_loop, is_running_path }
 
-// Nothing enters an edge that loses everything, or one that leads to a node with something left
-// over, other than the destination.
+// Nothing enters an edge that loses everything, or one that leads to a node with more than its
+// demand, other than the destination.
 pub spec fn all_that_is_sent_is_used(best: Best) -> Bool {
   every at, edge in best.network.edges {
-    if best.flows[at].entering.value() != zero() {
+    if is_above_least(edge, best.flows[at].entering.value()) {
       not edge.multiplier.value().at_most(zero())
-        and (edge.to == best.destination or best.balances.get(Int(edge.to))?.value() == zero())
+        and (edge.to == best.destination or has_just_its_demand(best, Int(edge.to)))
     }
   }
+}
+
+spec fn has_just_its_demand(best: Best, node: Int) -> Bool {
+  0 <= node < best.balances.size and best.balances[node] == best.network.demands[node]
 }
 
 pub spec fn every_running_loop_gains(best: Best) -> Bool {
@@ -45,8 +50,7 @@ pub fn check(best: Best, prices: [Fraction]) fails Waste {
 
   breaks_even = List.filled_by(best.flows.size, at => {
     edge = best.network.edges[at]
-    not best.flows[at].entering.is_zero()
-      and edge.multiplier.mul(prices[Int(edge.to)]) == prices[Int(edge.from)]
+    best.is_above_least(at) and edge.multiplier.mul(prices[Int(edge.to)]) == prices[Int(edge.from)]
   })
 
   ranks = ranking.falling_along(best.network, breaks_even)
@@ -64,8 +68,9 @@ fn check_all_is_used(best: Best) fails Waste {
   claim if succeeds { all_that_is_sent_is_used(best) }
 
   for at, edge in best.network.edges {
-    if best.flows[at].entering.is_zero() { continue }
-    is_wanted = edge.to == best.destination or best.balances[Int(edge.to)].is_zero()
+    if not best.is_above_least(at) { continue }
+    to = Int(edge.to)
+    is_wanted = edge.to == best.destination or best.balances[to] == best.network.demands[to]
     if not is_wanted or not edge.multiplier.is_positive() { fail :unused(EdgeId(at)) }
   }
 }
@@ -76,7 +81,7 @@ fn check_all_advance(best: Best, prices: [Fraction], ranks: [Int]) fails Waste {
   }
 
   for at, edge in best.network.edges {
-    if not best.flows[at].entering.is_zero() and not is_advancing(edge, prices, ranks) {
+    if best.is_above_least(at) and not is_advancing(edge, prices, ranks) {
       fail :may_be_on_a_loop_that_gains_nothing(EdgeId(at))
     }
   }
@@ -104,7 +109,7 @@ spec fn advances(from: Int, to: Int, gain: Rational, prices: [Rational], ranks: 
 
 spec fn all_advance(edges: [Edge], entering: [Rational], prices: [Rational], ranks: [Int]) -> Bool {
   edges.size == entering.size and every at, edge in edges {
-    entering[at] == zero()
+    not is_above_least(edge, entering[at])
       or advances(Int(edge.from), Int(edge.to), edge.multiplier.value(), prices, ranks)
   }
 }

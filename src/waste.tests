@@ -39,3 +39,18 @@ test "a loop that gains passes, but only with prices that show it" {
   expect verdict(network, "2 6 1", "1 1 1") == "may_be_on_a_loop_that_gains_nothing(1)"
   expect verdict(network, "2 6 1", each("1 1", "1 0 0", "-1 -1 -0.5")) == "wrong_prices"
 }
+
+test "only what's sent above a least amount, to a node with more than its demand, is refused" {
+  network = network_of("0 9 0", [(1, 2, "9 0.5 4"), (1, 0, "9 0 1")], demands: "0 0 1")
+  expect verdict(network, "4 1", "1 0.5 1") == "no waste"
+  expect verdict(network, "5 1", "1 0.5 1") == "unused(0)"
+  expect verdict(network, "4 2", "1 0.5 1") == "unused(1)"
+}
+
+test "a loop that loses may carry its least amount, and no more" {
+  network = network_of("0 2", [(1, 1, "9 0.5 2")], demands: "0 1")
+  expect verdict(network, "2", "1 1") == "no waste"
+
+  richer = network_of("0 3", [(1, 1, "9 0.5 2")], demands: "0 1")
+  expect verdict(richer, "4", "1 1") == "may_be_on_a_loop_that_gains_nothing(0)"
+}
