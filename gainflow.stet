@@ -8,6 +8,8 @@ import ./src/listing
 import ./src/loops
 import ./src/network as networks
 import ./src/rational
+import ./src/share
+import ./src/shortfall
 import ./src/solver
 import ./src/waste
 
@@ -19,16 +21,23 @@ pub type Edge = networks.Edge
 pub type InputError = networks.InputError
 pub type Best = best.Best
 pub type Flow = best.Flow
+pub type Shortfall = shortfall.Shortfall
 pub type Loop = loops.Loop
 
 // A Fraction's value in a claim.
 pub type Rational = rational.Rational
 
 // Finds a flow that keeps every commitment, and leaves the destination with as much as any such
-// flow can. It fails only if the destination isn't one of the network's nodes.
-pub fn maximize(network: Network, destination: NodeId) -> Best fails InputError {
-  claim succeeds == network.has_node(destination)
-  claim if fails { fails :unknown_node(_) }
+// flow can. It fails with a Shortfall if there's no such flow, and with an InputError only if the
+// destination isn't one of the network's nodes.
+pub fn maximize(network: Network, destination: NodeId) -> Best fails InputError | Shortfall {
+  claim if network.has_node(destination) {
+    succeeds or fails Shortfall(_)
+  } else {
+    fails :unknown_node(_)
+  }
+
+  claim if fails Shortfall(found) { found.network == network }
   claim if fails :unknown_node(named) { named == destination }
   claim if succeeds {
     result.network == network and result.destination == destination
@@ -40,7 +49,10 @@ pub fn maximize(network: Network, destination: NodeId) -> Best fails InputError 
 
   if not network.has_node(destination) { fail :unknown_node(destination) }
 
-  proposal = solver.solve(network, Int(destination))
+  proposal = solver.solve(network, Int(destination)) catch unpaid {
+    fail shortfall_of(network, unpaid.weights)
+  }
+
   found = best.certify(network, destination, proposal.entering, proposal.values) catch flaw {
     panic("the solver's answer failed its check: {flaw}")
   }
@@ -50,6 +62,15 @@ pub fn maximize(network: Network, destination: NodeId) -> Best fails InputError 
   }
 
   found
+}
+
+fn shortfall_of(network: Network, take first_weights: List<Fraction>) -> Shortfall {
+  claim result.network == network
+
+  proposal = share.find_greatest(network, first_weights)
+  shortfall.certify(network, proposal.weights, proposal.entering) catch flaw {
+    panic("the shortfall failed its check: {flaw}")
+  }
 }
 
 // Lists gaining loops that a result sends flow round, above the least amounts. Where loops overlap

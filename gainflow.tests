@@ -213,6 +213,35 @@ test "a gaining loop feeds demands, and what's delivered includes the destinatio
   expect gaining_loops(found).map(listed => listed.gain) == fractions("3/2")
 }
 
+fn shortfall_from(solve: fn() -> Best fails InputError | Shortfall) -> Shortfall {
+  _ = solve() catch Shortfall(found) { return found }
+  panic("every commitment was kept")
+}
+
+test "a town that needs more than the plant can bring gets a share, and weights that show why" {
+  found = shortfall_from(() => plant_and_town("100 0 9 0", demands: "0 108 5 0"))
+  expect found.share == Fraction(5, 6)
+  expect "{found}" == "only 5/6 of the commitments can be kept"
+
+  (plant, town, village) =
+    (found.weight(NodeId(0)), found.weight(NodeId(1)), found.weight(NodeId(2)))
+  expect town.is_positive() and plant == town.mul(Fraction(9, 10)) and village.is_zero()
+}
+
+test "one demand that nothing can reach makes the share 0, however short the others are" {
+  found = shortfall_from(() => plant_and_town("100 0 0 0", demands: each("0 45 5 0", "0 108 5 0")))
+  expect "{found}" == "only 0 of the commitments can be kept"
+}
+
+test "a least amount or the destination's own demand can fall short too" {
+  expect shortfall_from(() => forced_loop("0 3")).share == Fraction(3, 4)
+  expect shortfall_from(() => fed_by_a_loop("0 3 3")).share == Fraction(5, 6)
+}
+
+test "an unknown destination is refused, even if the commitments can't be kept" {
+  expect maximize(network_of("0", [], demands: "1"), NodeId(1)) fails :unknown_node(_)
+}
+
 expect solved("7", []).delivered() == Fraction(7)
 expect maximize(Network(), NodeId(0)) fails :unknown_node(_)
 

@@ -163,7 +163,7 @@ pub fn certify(
   Best { network, destination, flows, values, balances, exits: ways_out }
 }
 
-fn flows_from(edges: [Edge], entering: [Fraction]) -> List<Flow> {
+pub fn flows_from(edges: [Edge], entering: [Fraction]) -> List<Flow> {
   claim result.size == edges.size and multiply_exactly(edges, result)
 
   var flows = List<Flow>()
@@ -174,7 +174,7 @@ fn flows_from(edges: [Edge], entering: [Fraction]) -> List<Flow> {
   flows
 }
 
-fn balances_after(network: Network, flows: [Flow]) -> List<Fraction> {
+pub fn balances_after(network: Network, flows: [Flow]) -> List<Fraction> {
   spec supplies = exact(network.supplies)
   spec entering = amounts_entering(flows)
 

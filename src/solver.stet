@@ -13,13 +13,12 @@ import ./trim
 // The values are evidence that the flow is best, and the prices that all of its loops gain.
 pub data Proposal { entering: List<Fraction>, values: List<Fraction>, prices: List<Fraction> }
 
-pub fn solve(network: Network, destination: Size) -> Proposal {
-  var residual = Residual(network)
-  component = components_of(network)
-  residual.open(edge => component[Int(edge.from)] == component[Int(edge.to)])
-  run_gaining_loops(edit residual)
+// The commitments can't all be kept. A node's weight is how much of the debts that are left a unit
+// there could pay, so it's 0 wherever there's a surplus.
+pub data Unpaid { weights: List<Fraction> }
 
-  residual.open(edge => component[Int(edge.from)] != component[Int(edge.to)])
+pub fn solve(network: Network, destination: Size) -> Proposal fails Unpaid {
+  var residual = with_loops_running(network)
   worth = worth_if_left_over(residual)
   residual.add_supplies(network)
   pay_debts(edit residual)
@@ -28,6 +27,24 @@ pub fn solve(network: Network, destination: Size) -> Proposal {
   prices = return_leftovers(edit residual, destination, worth)
   trim.remove_pointless_flow(edit residual, destination, prices)
   Proposal { entering: residual.whole_flow(), values, prices }
+}
+
+// Returns what enters each edge, in any flow that keeps the commitments.
+pub fn keep_commitments(network: Network) -> List<Fraction> fails Unpaid {
+  var residual = with_loops_running(network)
+  residual.add_supplies(network)
+  pay_debts(edit residual)
+  residual.whole_flow()
+}
+
+fn with_loops_running(network: Network) -> Residual {
+  var residual = Residual(network)
+  component = components_of(network)
+  residual.open(edge => component[Int(edge.from)] == component[Int(edge.to)])
+  run_gaining_loops(edit residual)
+
+  residual.open(edge => component[Int(edge.from)] != component[Int(edge.to)])
+  residual
 }
 
 // Numbers the nodes so that an edge is on a loop just when its two ends have the same number.
@@ -49,16 +66,19 @@ fn run_gaining_loops(edit residual: Residual) {
     if arc.gain.exceeds(Fraction(1)) { residual.send([arc], residual.room_along([arc])) }
   }
 
-  pay_debts(edit residual)
+  pay_debts(edit residual) catch _ { panic("taking back everything would clear every debt") }
 }
 
 // Sends surpluses to the nodes that are in debt, until no more can get there.
-fn pay_debts(edit residual: Residual) {
+fn pay_debts(edit residual: Residual) fails Unpaid {
   var routes = Routes(residual, node => {
     if residual.balances[node].is_negative() { Fraction(1) } else { none }
   })
 
   send_surpluses(edit residual, edit routes, residual.nodes())
+  if residual.balances.any(balance => balance.is_negative()) {
+    fail Unpaid { weights: routes.all_yields(residual) }
+  }
 }
 
 // Rates a unit at each node by the most that it could become, so that no edge with room adds worth,

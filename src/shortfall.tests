@@ -1,0 +1,28 @@
+import ./samples { fractions, network_of }
+
+// Node 0 has 6. Node 1 needs 4, by a line that halves, and an edge that loses everything needs 2.
+fn verdict(weights: Str, entering: Str) -> Text {
+  network = network_of("6 0", [(0, 1, "9 0.5"), (0, 1, "3 0 2")], demands: "0 4")
+  found = certify(network, fractions(weights), fractions(entering)) catch flaw { return "{flaw}" }
+  "{found}"
+}
+
+test verdict {
+  "1 2", "4.8 1.2"  => "only 3/5 of the commitments can be kept"
+  "3 6", "4.8 1.2"  => "only 3/5 of the commitments can be kept"
+  "1", "4.8 1.2"    => "wrong_size"
+  "1 2", "4.8"      => "wrong_size"
+  "-1 2", "4.8 1.2" => "negative_weight(0)"
+  "0 0", "4.8 1.2"  => "nothing_is_short"
+  "1 1", "4.8 1.2"  => "nothing_is_short"
+  "1 2", "5 1"      => "edge_not_kept(1)"
+  "1 2", "0 4"      => "edge_not_kept(1)"
+  "1 2", "-1 2"     => "edge_not_kept(0)"
+  "1 2", "5 1.2"    => "node_not_kept(0)"
+  "1 2", "4.7 1.3"  => "node_not_kept(1)"
+}
+
+test "weights that leave a share which can't be kept are refused" {
+  // These leave 3/4.
+  expect verdict("1 1.5", each("4.8 1.2", "4.5 1.5", "6 1.5")).contains("not_kept")
+}
