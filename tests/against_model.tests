@@ -1,7 +1,7 @@
 // Compares the package with the plain model, and with plain searches for its other rules.
 
 import big { Integer }
-import gainflow { Best, Fraction, Network, NodeId }
+import gainflow { Best, Fraction, Network, NodeId, Shortfall }
 import random
 import ./simplex { Link, Problem }
 
@@ -14,6 +14,7 @@ fn in_sixths(edit rng: random.Rng) -> Problem {
   Problem {
     whole: Integer.from_int(6),
     supplies: List.filled_by(node_count, _ => Integer.from_int(6 * rng.below(2) * rng.below(9))),
+    demands: List.filled(node_count, Integer.from_int(0)),
     links: List.filled_by(rng.below(16), _ => Link {
       from: rng.below(node_count),
       to: rng.below(node_count),
@@ -34,6 +35,7 @@ fn nearly_tied(edit rng: random.Rng, most_nodes: Int) -> Problem {
   Problem {
     whole: sixtieth.mul_int(60),
     supplies: List.filled_by(node_count, _ => about(edit rng, sixtieth, 35 * rng.below(2))),
+    demands: List.filled(node_count, Integer.from_int(0)),
     links: List.filled_by(rng.between(2 * node_count, 3 * node_count), _ => {
       (from, to) = (rng.below(node_count), rng.below(node_count))
       capacity = about(edit rng, sixtieth, 35 * rng.below(5))
@@ -49,10 +51,54 @@ fn about(edit rng: random.Rng, sixtieth: Integer, count: Int) -> Integer {
 }
 
 // `count` problems in sixths, and then `tied` near ties.
-fn samples(seed: u64, count: Size, tied: Size, most_nodes: Int) -> List<Problem> {
+fn uncommitted(seed: u64, count: Size, tied: Size, most_nodes: Int) -> List<Problem> {
   var rng = random.new(seed)
   plain = List.filled_by(count, _ => in_sixths(edit rng))
   plain + List.filled_by(tied, _ => nearly_tied(edit rng, most_nodes))
+}
+
+// The same problems with commitments, which may be few or many, and may be too much.
+fn committed(seed: u64, count: Size, tied: Size, most_nodes: Int) -> List<Problem> {
+  var rng = random.new(~seed), problems = uncommitted(seed, count, tied, most_nodes)
+  for edit problem in problems {
+    (demand_odds, least_odds) = (rng.between(1, 6), rng.between(2, 12))
+    for edit demand in problem.demands {
+      if rng.below(demand_odds) == 0 { demand = problem.whole.mul_int(rng.below(5)) }
+    }
+
+    for edit link in problem.links {
+      if rng.below(least_odds) == 0 { link.least = link.capacity.shr(rng.below(4)) }
+    }
+  }
+
+  problems
+}
+
+// Multiplies the commitments by a share. To keep to integers, each part is cut into smaller ones.
+fn scaled_by(problem: Problem, share: Fraction) -> Problem {
+  (top, bottom) = (share.numerator, share.denominator)
+  Problem {
+    ..problem,
+    whole: problem.whole.mul(bottom),
+    supplies: problem.supplies.map(supply => supply.mul(bottom)),
+    demands: problem.demands.map(demand => demand.mul(top)),
+    links: problem.links.map(link => Link {
+      ..link,
+      capacity: link.capacity.mul(bottom),
+      multiplier: link.multiplier.mul(bottom),
+      least: link.least.mul(top),
+    }),
+  }
+}
+
+// Each problem with no commitments, and again with some. Where those fall short they're scaled by
+// their share, after which they have to be kept, with nothing to spare.
+fn samples(seed: u64, count: Size, tied: Size, most_nodes: Int) -> List<Problem> {
+  kept = committed(seed, count, tied, most_nodes).map(problem => {
+    scaled_by(problem, shortfall_of(problem)?.share else Fraction(1))
+  })
+
+  uncommitted(seed, count, tied, most_nodes) + kept
 }
 
 fn fraction(problem: Problem, parts: Integer) -> Fraction {
@@ -61,18 +107,61 @@ fn fraction(problem: Problem, parts: Integer) -> Fraction {
 
 fn solved(problem: Problem) -> Best {
   var network = Network()
-  for supply in problem.supplies { _ = network.add_node(fraction(problem, supply)) }
+  for node, supply in problem.supplies {
+    _ = network.add_node(fraction(problem, supply), fraction(problem, problem.demands[node]))
+  }
+
   for link in problem.links {
     (capacity, multiplier) = (fraction(problem, link.capacity), fraction(problem, link.multiplier))
-    _ = network.add_edge(NodeId(link.from), NodeId(link.to), capacity, multiplier)
+    least = fraction(problem, link.least)
+    _ = network.add_edge(NodeId(link.from), NodeId(link.to), capacity, multiplier, least)
   }
 
   gainflow.maximize(network, NodeId(problem.destination))
 }
 
+fn shortfall_of(problem: Problem) -> Shortfall? {
+  _ = solved(problem) catch Shortfall(found) { return found }
+  none
+}
+
 fn modeled(problem: Problem) -> Fraction {
-  (numerator, denominator) = simplex.most_delivered(problem)
-  Fraction.from_big(numerator, denominator)
+  answer = simplex.solve(problem)
+  if answer.share.0 != answer.share.1 { panic("the model can't keep the commitments") }
+  Fraction.from_big(answer.delivered.0, answer.delivered.1)
+}
+
+test "there's a shortfall just when the model finds one, and it has the model's share" (seed: u64) {
+  set_time_limit(120s)
+  for sample in committed(seed, 20, tied: 1, most_nodes: 10) {
+    (top, bottom) = simplex.solve(sample).share
+    expect shortfall_of(sample)?.share
+      == if top == bottom { none } else { Fraction.from_big(top, bottom) }
+  }
+}
+
+test "by a shortfall's weights, what's available is its share of what's needed" (seed: u64) {
+  for sample in committed(seed, 20, tied: 1, most_nodes: 25) {
+    found = shortfall_of(sample) else continue
+    var available = Fraction(0), needed = Fraction(0)
+    for node, weight in found.weights {
+      expect not weight.is_negative()
+      available = available.add(weight.mul(fraction(sample, sample.supplies[node])))
+      needed = needed.add(weight.mul(fraction(sample, sample.demands[node])))
+    }
+
+    for link in sample.links {
+      at_end = found.weights[link.to].mul(fraction(sample, link.multiplier))
+      margin = at_end.sub(found.weights[link.from])
+      if margin.is_negative() {
+        needed = needed.sub(margin.mul(fraction(sample, link.least)))
+      } else {
+        available = available.add(margin.mul(fraction(sample, link.capacity)))
+      }
+    }
+
+    expect needed.is_positive() and available.div(needed) == found.share
+  }
 }
 
 test "it delivers what the model says is the most" (seed: u64) {
@@ -90,7 +179,10 @@ test "a node's value is what a little more supply there brings in the model" (se
     scaled = Problem {
       ..sample,
       supplies: sample.supplies.map(supply => supply.mul(scale)),
-      links: sample.links.map(link => Link { ..link, capacity: link.capacity.mul(scale) }),
+      demands: sample.demands.map(demand => demand.mul(scale)),
+      links: sample.links.map(link => {
+        Link { ..link, capacity: link.capacity.mul(scale), least: link.least.mul(scale) }
+      }),
     }
 
     before = modeled(scaled)
@@ -102,7 +194,9 @@ test "a node's value is what a little more supply there brings in the model" (se
   }
 }
 
-test "every edge multiplies exactly and keeps to its capacity, and no node overdraws" (seed: u64) {
+test "every edge multiplies exactly and keeps to its limits, and no node is left short" (
+  seed: u64,
+) {
   for sample in samples(seed, 10, tied: 1, most_nodes: 25) {
     best = solved(sample)
     var balances = sample.supplies.map(supply => fraction(sample, supply))
@@ -110,6 +204,7 @@ test "every edge multiplies exactly and keeps to its capacity, and no node overd
       flow = best.flows[at]
       expect flow.leaving == flow.entering.mul(fraction(sample, link.multiplier))
       expect not flow.entering.is_negative()
+      expect not fraction(sample, link.least).exceeds(flow.entering)
       expect not flow.entering.exceeds(fraction(sample, link.capacity))
       balances[link.from] = balances[link.from].sub(flow.entering)
       balances[link.to] = balances[link.to].add(flow.leaving)
@@ -117,6 +212,9 @@ test "every edge multiplies exactly and keeps to its capacity, and no node overd
 
     expect best.balances == balances
     expect not balances.any(balance => balance.is_negative())
+    for node, demand in sample.demands {
+      expect not fraction(sample, demand).exceeds(balances[node])
+    }
   }
 }
 
@@ -124,16 +222,21 @@ test "nothing is sent to a node that leaves something unused" (seed: u64) {
   for sample in samples(seed, 20, tied: 3, most_nodes: 25) {
     best = solved(sample)
     for at, link in sample.links {
-      has_unused = link.to != sample.destination and best.balances[link.to].is_positive()
-      expect not has_unused or best.flows[at].entering.is_zero()
+      demand = fraction(sample, sample.demands[link.to])
+      has_unused = link.to != sample.destination and best.balances[link.to].exceeds(demand)
+      expect not has_unused or best.flows[at].entering == fraction(sample, link.least)
     }
   }
 }
 
-// Every loop that carries flow, as its links in order from the lowest, found by trying all paths.
-fn running_loops(links: [Link], best: Best) -> List<List<Int>> {
-  used =
-    List.filled_by(links.size, at => Int(at)).filter(at => best.flows[at].entering.is_positive())
+// Every loop that carries flow above its least amounts, as its links in order from the lowest,
+// found by trying all paths.
+fn running_loops(problem: Problem, best: Best) -> List<List<Int>> {
+  links = problem.links
+  used = List.filled_by(links.size, at => Int(at)).filter(at => {
+    best.flows[at].entering.exceeds(fraction(problem, links[at].least))
+  })
+
   var paths: List<List<Int>> = used.map(at => [at]), loops = List<List<Int>>()
   while paths.pop() is some(path) {
     end = links[path[path.size - 1]].to
@@ -157,7 +260,7 @@ fn gain_along(problem: Problem, path: [Int]) -> Fraction {
 
 test "every loop that carries flow gains" (seed: u64) {
   for sample in samples(seed, 20, tied: 3, most_nodes: 25) {
-    loops = running_loops(sample.links, solved(sample))
+    loops = running_loops(sample, solved(sample))
     expect loops.all(path => gain_along(sample, path).exceeds(Fraction(1)))
   }
 }
@@ -165,7 +268,7 @@ test "every loop that carries flow gains" (seed: u64) {
 test "the listed loops are running, and share an edge with each that isn't listed" (seed: u64) {
   for sample in samples(seed, 10, tied: 3, most_nodes: 25) {
     best = solved(sample)
-    running = running_loops(sample.links, best)
+    running = running_loops(sample, best)
     var covered = Set<Int>()
     for listed in gainflow.gaining_loops(best) {
       path = listed.edges.map(edge => Int(edge))

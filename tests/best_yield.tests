@@ -1,6 +1,6 @@
 // Several flows may deliver the most, and the one that's returned should take the best paths.
 
-import gainflow { Best, Fraction, Network, NodeId }
+import gainflow { Best, Fraction, Network, NodeId, Shortfall }
 import random
 
 // Conversions between units, less a loss, so that edges may gain but no loop does. There's often
@@ -20,14 +20,41 @@ fn without_gaining_loops(edit rng: random.Rng) -> Network {
   network
 }
 
+// Gives some nodes a demand and some edges a least amount, and cuts them to what can be kept, or to
+// half of that.
+pub fn solved_with_commitments(edit rng: random.Rng, network: Network) -> Best {
+  demands = network.supplies.map(_ => Fraction(rng.below(2) * rng.below(2) * rng.below(9)))
+  parts = network.edges.map(_ => Fraction(if rng.below(8) == 0 { rng.below(4) } else { 0 }, 3))
+  gainflow.maximize(
+    committed(network, demands, parts, Fraction(1)),
+    NodeId(0),
+  ) catch Shortfall(found) {
+    share = found.share.div(Fraction(rng.between(1, 2)))
+    gainflow.maximize(committed(network, demands, parts, share), NodeId(0))
+  }
+}
+
+// Each edge's least amount is a part of its capacity.
+fn committed(network: Network, demands: [Fraction], parts: [Fraction], share: Fraction) -> Network {
+  var bound = Network()
+  for node, supply in network.supplies { _ = bound.add_node(supply, demands[node].mul(share)) }
+  for at, edge in network.edges {
+    least = edge.capacity.mul(parts[at]).mul(share)
+    _ = bound.add_edge(edge.from, edge.to, edge.capacity, edge.multiplier, least)
+  }
+
+  bound
+}
+
 // Whether moving some flow from one path to another could leave more over. Such a move is a round
-// trip that gains, forward along edges with room and backward along edges that carry flow.
+// trip that gains, forward along edges with room and backward along edges that carry more than
+// their least amounts.
 pub fn has_better_detour(best: Best) -> Bool {
   var steps = List<(Int, Int, Fraction)>()
   for at, edge in best.network.edges {
     (from, to, entering) = (Int(edge.from), Int(edge.to), best.flows[at].entering)
     if edge.capacity.exceeds(entering) { steps.push((from, to, edge.multiplier)) }
-    if entering.is_positive() { steps.push((to, from, Fraction(1).div(edge.multiplier))) }
+    if entering.exceeds(edge.least) { steps.push((to, from, Fraction(1).div(edge.multiplier))) }
   }
 
   // Without such a trip, the most that a unit can become settles within one pass for each node.
@@ -45,5 +72,13 @@ test "where no loop gains, nothing takes a path while a better one has room" (se
   var rng = random.new(seed)
   for _ in 0..20 {
     expect not has_better_detour(gainflow.maximize(without_gaining_loops(edit rng), NodeId(0)))
+  }
+}
+
+test "above the least amounts, nothing takes a path while a better one has room" (seed: u64) {
+  var rng = random.new(seed)
+  for _ in 0..20 {
+    network = without_gaining_loops(edit rng)
+    expect not has_better_detour(solved_with_commitments(edit rng, network))
   }
 }

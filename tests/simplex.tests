@@ -4,40 +4,71 @@
 import big { Integer }
 
 // Every number is a count of parts, and `whole` of them make 1. That keeps the program in integers.
-pub data Problem { whole: Integer, supplies: List<Integer>, links: List<Link>, destination: Int }
+pub data Problem {
+  whole: Integer,
+  supplies: List<Integer>,
+  demands: List<Integer>,
+  links: List<Link>,
+  destination: Int,
+}
 
-pub data Link { from: Int, to: Int, capacity: Integer, multiplier: Integer }
+pub data Link {
+  from: Int,
+  to: Int,
+  capacity: Integer,
+  multiplier: Integer,
+  least: Integer = Integer.from_int(0),
+}
 
-// The most that the destination can end up with, as a numerator and a denominator.
-pub fn most_delivered(problem: Problem) -> (Integer, Integer) {
-  // A row is a limit, followed by how much each link's flow counts toward it.
+// The greatest share of the commitments that can be kept, up to 1, and the most that the
+// destination can then end up with. Each is a numerator and a denominator.
+pub data Answer { share: (Integer, Integer), delivered: (Integer, Integer) }
+
+pub fn solve(problem: Problem) -> Answer {
+  // A row is a limit, followed by how much the share and each link's flow count toward it.
   links = problem.links
-  var rows = List.filled_by(problem.supplies.size, node => sending_row(problem, node))
+  (zero, one) = (Integer.from_int(0), Integer.from_int(1))
+  var rows = List.filled_by(problem.supplies.size, node => {
+    [problem.supplies[node], problem.demands[node]] + sent_from(problem, node)
+  })
+
   for at, link in links {
-    var row = List.filled(1 + links.size, Integer.from_int(0))
-    (row[0], row[1 + at]) = (link.capacity, problem.whole)
-    rows.push(row)
+    rows.push([link.capacity, zero] + only_at(links.size, at, problem.whole))
+    if link.least.is_zero() { continue }
+    rows.push([zero, link.least] + only_at(links.size, at, problem.whole.neg()))
   }
 
-  // The last row is the goal, which is to stay as far as possible below the destination's limit.
-  rows.push(sending_row(problem, problem.destination))
+  rows.push([one, one] + List.filled(links.size, zero))
+
+  // The last two rows are goals, each to stay as far as possible below its limit. The share comes
+  // first, and then what the destination sends.
+  limits = rows.size
+  rows.push([zero, one.neg()] + List.filled(links.size, zero))
+  rows.push([problem.supplies[problem.destination], zero] + sent_from(problem, problem.destination))
 
   var table = Table {
     rows,
-    scale: Integer.from_int(1),
-    column_names: List.filled_by(1 + links.size, at => at),
-    row_names: List.filled_by(rows.size - 1, at => 1 + links.size + at),
+    scale: one,
+    column_names: List.filled_by(2 + links.size, at => at),
+    row_names: List.filled_by(limits, at => 2 + links.size + at),
   }
 
   while table.improving_column() is some(column) { table.pivot(table.tightest_row(column), column) }
-  (table.rows[rows.size - 1][0], table.scale.mul(problem.whole))
+  Answer {
+    share: (table.rows[limits][0], table.scale),
+    delivered: (table.rows[limits + 1][0], table.scale.mul(problem.whole)),
+  }
 }
 
-// What a node sends, less what reaches it, is at most its supply.
-fn sending_row(problem: Problem, node: Int) -> List<Integer> {
-  [problem.supplies[node]] + problem.links.map(link => {
+// How each link counts toward what a node sends, less what reaches it.
+fn sent_from(problem: Problem, node: Int) -> List<Integer> {
+  problem.links.map(link => {
     problem.whole.mul_int(Int(link.from == node)).sub(link.multiplier.mul_int(Int(link.to == node)))
   })
+}
+
+fn only_at(size: Size, at: Int, cell: Integer) -> List<Integer> {
+  List.filled_by(size, place => cell.mul_int(Int(place == at)))
 }
 
 // Each cell stands for itself divided by `scale`. The names number the variables, and choosing the
@@ -50,13 +81,16 @@ data Table {
 }
 
 fn Table.improving_column(self) -> Int? {
-  goal = @rows[@rows.size - 1]
-  columns = List.filled_by(goal.size - 1, at => at + 1).filter(column => goal[column].negative)
+  (first, second) = (@rows[@rows.size - 2], @rows[@rows.size - 1])
+  columns = List.filled_by(first.size - 1, at => at + 1).filter(column => {
+    first[column].negative or (first[column].is_zero() and second[column].negative)
+  })
+
   columns.min_by(column => @column_names[column])
 }
 
 fn Table.tightest_row(self, column: Int) -> Int {
-  var limiting = List.filled_by(@rows.size - 1, at => at).filter(at => @rows[at][column].sign() > 0)
+  var limiting = List.filled_by(@rows.size - 2, at => at).filter(at => @rows[at][column].sign() > 0)
   limiting.sort_with((a, b) => {
     order = @rows[a][0].mul(@rows[b][column]).compare(@rows[b][0].mul(@rows[a][column]))
     order < 0 or (order == 0 and @row_names[a] < @row_names[b])
@@ -83,9 +117,10 @@ fn Table.pivot(edit self, pivot_at: Int, column: Int) {
 }
 
 test "the model solves a loop that was worked by hand" {
-  (numerator, denominator) = most_delivered(Problem {
+  answer = solve(Problem {
     whole: Integer.from_int(6),
     supplies: [Integer.from_int(0), Integer.from_int(6)],
+    demands: [Integer.from_int(0), Integer.from_int(0)],
     links: [
       Link { from: 0, to: 1, capacity: Integer.from_int(60), multiplier: Integer.from_int(12) },
       Link { from: 1, to: 0, capacity: Integer.from_int(54), multiplier: Integer.from_int(4) },
@@ -93,5 +128,22 @@ test "the model solves a loop that was worked by hand" {
     destination: 1,
   })
 
-  expect numerator == denominator.mul_int(4)
+  expect answer.delivered.0 == answer.delivered.1.mul_int(4)
+}
+
+test "the model finds a share that was worked by hand" {
+  // Of a supply of 6, the demand would take 8 and the least amount 2.
+  (zero, two, four) = (Integer.from_int(0), Integer.from_int(2), Integer.from_int(4))
+  answer = solve(Problem {
+    whole: two,
+    supplies: [Integer.from_int(12), zero],
+    demands: [zero, Integer.from_int(8)],
+    links: [
+      Link { from: 0, to: 1, capacity: Integer.from_int(18), multiplier: Integer.from_int(1) },
+      Link { from: 0, to: 1, capacity: four, multiplier: zero, least: four },
+    ],
+    destination: 1,
+  })
+
+  expect answer.share.0.mul_int(5) == answer.share.1.mul_int(3)
 }
