@@ -8,7 +8,6 @@ import ./src/listing
 import ./src/loops
 import ./src/network as networks
 import ./src/rational
-import ./src/share
 import ./src/shortfall
 import ./src/solver
 import ./src/waste
@@ -49,8 +48,10 @@ pub fn maximize(network: Network, destination: NodeId) -> Best fails InputError 
 
   if not network.has_node(destination) { fail :unknown_node(destination) }
 
-  proposal = solver.solve(network, Int(destination)) catch unpaid {
-    fail shortfall_of(network, unpaid.weights)
+  proposal = solver.solve(network, Int(destination)) catch short {
+    fail shortfall.certify(network, short.weights, short.entering) catch flaw {
+      panic("the solver's shortfall failed its check: {flaw}")
+    }
   }
 
   found = best.certify(network, destination, proposal.entering, proposal.values) catch flaw {
@@ -62,15 +63,6 @@ pub fn maximize(network: Network, destination: NodeId) -> Best fails InputError 
   }
 
   found
-}
-
-fn shortfall_of(network: Network, take first_weights: List<Fraction>) -> Shortfall {
-  claim result.network == network
-
-  proposal = share.find_greatest(network, first_weights)
-  shortfall.certify(network, proposal.weights, proposal.entering) catch flaw {
-    panic("the shortfall failed its check: {flaw}")
-  }
 }
 
 // Lists gaining loops that a result sends flow round, above the least amounts. Where loops overlap

@@ -238,6 +238,12 @@ test "a least amount or the destination's own demand can fall short too" {
   expect shortfall_from(() => fed_by_a_loop("0 3 3")).share == Fraction(5, 6)
 }
 
+test "an edge whose least amount is its capacity may carry more than its share of that" {
+  // The first edge is the only way to the demand, and the second only wastes.
+  edges = [(0, 1, "4 1 4"), (0, 1, "2 0.5 2")]
+  expect shortfall_from(() => solved("5 0", edges, demands: "0 9")).share == Fraction(1, 2)
+}
+
 test "an unknown destination is refused, even if the commitments can't be kept" {
   expect maximize(network_of("0", [], demands: "1"), NodeId(1)) fails :unknown_node(_)
 }

@@ -156,7 +156,7 @@ pub fn certify(
 
   flows = flows_from(network.edges, entering)
   check_edges(network, flows, values)
-  balances = balances_after(network, flows)
+  balances = balances_after(network.edges, network.supplies, flows)
   check_nodes(destination, balances, network.demands, values)
   ways_out = exits.find(network, Int(destination), entering, values)
   check_values_are_earned(network, destination, flows, values, ways_out)
@@ -174,17 +174,16 @@ pub fn flows_from(edges: [Edge], entering: [Fraction]) -> List<Flow> {
   flows
 }
 
-pub fn balances_after(network: Network, flows: [Flow]) -> List<Fraction> {
-  spec supplies = exact(network.supplies)
+pub fn balances_after(edges: [Edge], supplies: [Fraction], flows: [Flow]) -> List<Fraction> {
   spec entering = amounts_entering(flows)
 
-  proved require flows.size == network.edges.size and multiply_exactly(network.edges, flows)
-  claim result.size == network.supplies.size
-  claim exact(result) == rules.balances(network.edges, supplies, entering)
+  proved require flows.size == edges.size and multiply_exactly(edges, flows)
+  claim result.size == supplies.size
+  claim exact(result) == rules.balances(edges, exact(supplies), entering)
 
-  var balances = network.supplies
-  for at, edge in network.edges {
-    invariant exact(balances) == rules.balances(network.edges, supplies, entering[..at])
+  var balances = copy supplies
+  for at, edge in edges {
+    invariant exact(balances) == rules.balances(edges, exact(supplies), entering[..at])
 
     credit(edit balances, edge.from, flows[at].entering.neg())
     credit(edit balances, edge.to, flows[at].leaving)

@@ -42,7 +42,7 @@ pub fn Residual.new(network: Network) -> Residual {
 pub fn Residual.open(edit self, is_chosen: fn(Edge) -> Bool) {
   edges = @edges
   for at, edge in edges {
-    if not is_chosen(edge) or @capacities[at].is_zero() or edge.multiplier.is_zero() { continue }
+    if not is_chosen(edge) or edge.capacity.is_zero() or edge.multiplier.is_zero() { continue }
 
     (from, to) = (Int(edge.from), Int(edge.to))
     (inverse, score) = (Fraction(1).div(edge.multiplier), scores.of(edge.multiplier))
@@ -70,6 +70,19 @@ pub fn Residual.add_supplies(edit self, network: Network) {
     (from, to) = (Int(edge.from), Int(edge.to))
     @balances[from] = @balances[from].sub(edge.least)
     @balances[to] = @balances[to].add(edge.least.mul(edge.multiplier))
+  }
+}
+
+// Adds `more` times each supply and capacity. No arc with room may gain by the prices, and an edge
+// that would is kept full.
+pub fn Residual.stretch(edit self, network: Network, more: Fraction, prices: [Fraction]) {
+  for node, edit balance in @balances { balance = balance.add(network.supplies[node].mul(more)) }
+
+  for id in @forward_arcs() {
+    stays_full = not @has_room(id) and prices[id.to].mul(id.gain).exceeds(prices[id.from])
+    added = network.edges[id.edge].capacity.mul(more)
+    @capacities[id.edge] = @capacities[id.edge].add(added)
+    if stays_full { @send([id], added) }
   }
 }
 

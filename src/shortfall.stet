@@ -47,7 +47,7 @@ pub fn certify(network: Network, weights: [Fraction], entering: [Fraction]) -> S
   }
 
   share = share_left_by(network, weights) else fail :nothing_is_short
-  check_share_is_kept(network, share, entering)
+  if share.is_positive() { check_share_is_kept(network, share, entering) }
   Shortfall { network, share, weights }
 }
 
@@ -72,14 +72,19 @@ fn worth(amounts: [Fraction], weights: [Fraction]) -> Fraction {
   total
 }
 
+// The flow has to keep the whole of the commitments, with the supplies and capacities divided by
+// the share. Multiplying the flow by the share instead could give every amount thousands of digits.
 fn check_share_is_kept(network: Network, share: Fraction, entering: [Fraction]) fails Flaw {
+  stretch = Fraction(1).div(share)
   for at, edge in network.edges {
-    if share.mul(edge.least).exceeds(entering[at]) or entering[at].exceeds(edge.capacity) {
+    if edge.least.exceeds(entering[at]) or entering[at].exceeds(edge.capacity.mul(stretch)) {
       fail :edge_not_kept(EdgeId(at))
     }
   }
 
-  for at, balance in best.balances_after(network, best.flows_from(network.edges, entering)) {
-    if share.mul(network.demands[at]).exceeds(balance) { fail :node_not_kept(NodeId(at)) }
+  supplies = network.supplies.map(supply => supply.mul(stretch))
+  flows = best.flows_from(network.edges, entering)
+  for at, balance in best.balances_after(network.edges, supplies, flows) {
+    if network.demands[at].exceeds(balance) { fail :node_not_kept(NodeId(at)) }
   }
 }

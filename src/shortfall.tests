@@ -7,22 +7,23 @@ fn verdict(weights: Str, entering: Str) -> Text {
   "{found}"
 }
 
+// The weights "1 2" leave 3/5, so the flow has a supply of 10, and capacities of 15 and 5.
 test verdict {
-  "1 2", "4.8 1.2"  => "only 3/5 of the commitments can be kept"
-  "3 6", "4.8 1.2"  => "only 3/5 of the commitments can be kept"
-  "1", "4.8 1.2"    => "wrong_size"
-  "1 2", "4.8"      => "wrong_size"
-  "-1 2", "4.8 1.2" => "negative_weight(0)"
-  "0 0", "4.8 1.2"  => "nothing_is_short"
-  "1 1", "4.8 1.2"  => "nothing_is_short"
-  "1 2", "5 1"      => "edge_not_kept(1)"
-  "1 2", "0 4"      => "edge_not_kept(1)"
-  "1 2", "-1 2"     => "edge_not_kept(0)"
-  "1 2", "5 1.2"    => "node_not_kept(0)"
-  "1 2", "4.7 1.3"  => "node_not_kept(1)"
+  "1 2", "8 2"     => "only 3/5 of the commitments can be kept"
+  "3 6", "8 2"     => "only 3/5 of the commitments can be kept"
+  "1", "8 2"       => "wrong_size"
+  "1 2", "8"       => "wrong_size"
+  "-1 2", "8 2"    => "negative_weight(0)"
+  "0 0", "8 2"     => "nothing_is_short"
+  "1 1", "8 2"     => "nothing_is_short"
+  "1 2", "8.1 1.9" => "edge_not_kept(1)"
+  "1 2", "0 5.1"   => "edge_not_kept(1)"
+  "1 2", "-1 2"    => "edge_not_kept(0)"
+  "1 2", "8.1 2"   => "node_not_kept(0)"
+  "1 2", "7.9 2.1" => "node_not_kept(1)"
 }
 
 test "weights that leave a share which can't be kept are refused" {
   // These leave 3/4.
-  expect verdict("1 1.5", each("4.8 1.2", "4.5 1.5", "6 1.5")).contains("not_kept")
+  expect verdict("1 1.5", each("8 2", "6 2", "8 0")).contains("not_kept")
 }

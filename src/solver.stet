@@ -2,49 +2,40 @@
 // full, and then sends the surplus and the supplies to the commitments, and what's left to the
 // destination, best yield first. Last, it returns what couldn't get through.
 
+import big { Integer }
 import graph
 import ./fraction { Fraction }
 import ./hubs { Hubs }
 import ./network { Network }
 import ./residual { Residual }
 import ./routes { Routes }
+import ./shortfall
 import ./trim
 
 // The values are evidence that the flow is best, and the prices that all of its loops gain.
 pub data Proposal { entering: List<Fraction>, values: List<Fraction>, prices: List<Fraction> }
 
-// The commitments can't all be kept. A node's weight is how much of the debts that are left a unit
-// there could pay, so it's 0 wherever there's a surplus.
-pub data Unpaid { weights: List<Fraction> }
+// The commitments can't all be kept. The weights are evidence that no greater share of them can be,
+// and the flow, once it's multiplied by their share, that this one can.
+pub data Short { weights: List<Fraction>, entering: List<Fraction> }
 
-pub fn solve(network: Network, destination: Size) -> Proposal fails Unpaid {
-  var residual = with_loops_running(network)
-  worth = worth_if_left_over(residual)
-  residual.add_supplies(network)
-  pay_debts(edit residual)
-
-  values = deliver(edit residual, destination)
-  prices = return_leftovers(edit residual, destination, worth)
-  trim.remove_pointless_flow(edit residual, destination, prices)
-  Proposal { entering: residual.whole_flow(), values, prices }
-}
-
-// Returns what enters each edge, in any flow that keeps the commitments.
-pub fn keep_commitments(network: Network) -> List<Fraction> fails Unpaid {
-  var residual = with_loops_running(network)
-  residual.add_supplies(network)
-  pay_debts(edit residual)
-  residual.whole_flow()
-}
-
-fn with_loops_running(network: Network) -> Residual {
+pub fn solve(network: Network, destination: Size) -> Proposal fails Short {
   var residual = Residual(network)
   component = components_of(network)
   residual.open(edge => component[Int(edge.from)] == component[Int(edge.to)])
   run_gaining_loops(edit residual)
 
   residual.open(edge => component[Int(edge.from)] != component[Int(edge.to)])
-  residual
+  worth = worth_if_left_over(residual)
+  residual.add_supplies(network)
+  if pay_debts(edit residual) is some(weights) {
+    fail stretch_until_paid(edit residual, network, weights)
+  }
+
+  values = deliver(edit residual, destination)
+  prices = return_leftovers(edit residual, destination, worth)
+  trim.remove_pointless_flow(edit residual, destination, prices)
+  Proposal { entering: residual.whole_flow(), values, prices }
 }
 
 // Numbers the nodes so that an edge is on a loop just when its two ends have the same number.
@@ -66,19 +57,53 @@ fn run_gaining_loops(edit residual: Residual) {
     if arc.gain.exceeds(Fraction(1)) { residual.send([arc], residual.room_along([arc])) }
   }
 
-  pay_debts(edit residual) catch _ { panic("taking back everything would clear every debt") }
+  _ = pay_debts(edit residual)
 }
 
-// Sends surpluses to the nodes that are in debt, until no more can get there.
-fn pay_debts(edit residual: Residual) fails Unpaid {
+// Sends surpluses to the nodes that are in debt, until no more can get there. If debts are left,
+// this returns a weight for each node: how much of them a unit there could pay.
+fn pay_debts(edit residual: Residual) -> List<Fraction>? {
   var routes = Routes(residual, node => {
     if residual.balances[node].is_negative() { Fraction(1) } else { none }
   })
 
   send_surpluses(edit residual, edit routes, residual.nodes())
-  if residual.balances.any(balance => balance.is_negative()) {
-    fail Unpaid { weights: routes.all_yields(residual) }
+  if not residual.balances.any(balance => balance.is_negative()) { return none }
+  routes.all_yields(residual)
+}
+
+// Finds the greatest share of the commitments that can be kept, by Newton's method. Keeping half of
+// them is like keeping them all with twice the supplies and capacities, and stretching those lets
+// each try go on from the flow that the last one left.
+//
+// The weights of unpaid debts show the least stretch that could be enough, which is tried next. So
+// the same weights can't keep coming up, and the first stretch that's enough is the least.
+fn stretch_until_paid(
+  edit residual: Residual,
+  network: Network,
+  take weights: List<Fraction>,
+) -> Short {
+  var stretch = Fraction(1)
+  loop {
+    share = shortfall.share_left_by(network, weights) else panic("the weights show a debt")
+    if share.is_zero() { break }
+
+    next = next_stretch(stretch, needed: Fraction(1).div(share))
+    residual.stretch(network, next.sub(stretch), worth_if_left_over(residual))
+    stretch = next
+    weights = pay_debts(edit residual) else break
   }
+
+  Short { weights, entering: residual.whole_flow() }
+}
+
+// What's needed can have thousands of digits, and the flow would keep those of every try. So it's
+// rounded down, until that gets no further.
+fn next_stretch(last: Fraction, needed: Fraction) -> Fraction {
+  steps = needed.numerator.shl(32).div_rem_floor(needed.denominator)
+    else panic("a denominator is never 0")
+  rounded = Fraction.from_big(steps.quotient, Integer.from_int(1 << 32))
+  if rounded.exceeds(last) { rounded } else { needed }
 }
 
 // Rates a unit at each node by the most that it could become, so that no edge with room adds worth,

@@ -1,7 +1,7 @@
 // Networks in which one node has thousands of edges. A solver that looks at all of them again for
 // each one that fills takes minutes, and so misses these tests' time limit.
 
-import gainflow { Best, Fraction, Network, NodeId }
+import gainflow { Best, Fraction, Network, NodeId, Shortfall }
 
 const destination = NodeId(0)
 
@@ -104,4 +104,30 @@ test "20,000 equal edges side by side carry the whole supply" {
 test "the best of 40,000 edges is found, when each is better than the one before" {
   best = side_by_side(1, 40_000, number => Fraction(900_001 + number, 1_000_000))
   expect best.delivered() == Fraction(94, 100)
+}
+
+fn depot(supply: Int) -> Best {
+  var network = Network()
+  _ = network.add_node(Fraction(supply))
+  for _ in 0..10_000 {
+    customer = network.add_node(demand: Fraction(3))
+    _ = network.add_edge(destination, customer, Fraction(4), Fraction(97, 100))
+  }
+
+  gainflow.maximize(network, destination)
+}
+
+test "a depot keeps what's left once 10,000 demands are met" {
+  best = depot(1_000_000)
+  expect best.delivered() == Fraction(94_000_000, 97)
+  expect best.values[1..].all(value => value == Fraction(100, 97))
+}
+
+test "a depot that can't meet 10,000 demands gets its share of them" {
+  _ = depot(20_000) catch Shortfall(found) {
+    expect found.share == Fraction(97, 150)
+    return
+  }
+
+  panic("every demand was met")
 }
