@@ -147,3 +147,10 @@ pub fn Residual.send(edit self, path: [ArcId], amount: Fraction) {
 pub fn Residual.send_surplus(edit self, id: ArcId) {
   @send([id], @balances[id.from].min(@room(id)))
 }
+
+// Has an arc's last node take over as much of its first node's debt as the opposite arc has room
+// for.
+pub fn Residual.pass_debt(edit self, id: ArcId) {
+  opposite = ArcId(if id.is_backward { Int(id) - 1 } else { Int(id) + 1 })
+  @send([opposite], @balances[id.from].neg().mul(id.gain).min(@room(opposite)))
+}

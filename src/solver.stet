@@ -89,12 +89,29 @@ fn stretch_until_paid(
     if share.is_zero() { break }
 
     next = next_stretch(stretch, needed: Fraction(1).div(share))
+    in_debt = residual.balances.map(balance => balance.is_negative())
     residual.stretch(network, next.sub(stretch), worth_if_left_over(residual))
+    gather_at(edit residual, in_debt)
     stretch = next
     weights = pay_debts(edit residual) else break
   }
 
   Short { weights, entering: residual.whole_flow() }
+}
+
+// A stretch leaves a small surplus or debt wherever there's a supply or a full edge. Paying each of
+// those from the nearest would take many rounds, so this first moves them all to the targets, as
+// far as the best routes there allow.
+fn gather_at(edit residual: Residual, is_target: [Bool]) {
+  routes = Routes(residual, node => if is_target[node] { Fraction(1) } else { none })
+  for node in reverse residual.nodes().sorted_by(node => routes.hops_from(node) else 0) {
+    arc = routes.first_arc(node) else continue
+    if residual.balances[node].is_negative() {
+      residual.pass_debt(arc)
+    } else {
+      residual.send_surplus(arc)
+    }
+  }
 }
 
 // What's needed can have thousands of digits, and the flow would keep those of every try. So it's

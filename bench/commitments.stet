@@ -1,0 +1,96 @@
+// Times the package on a network with many demands, which may or may not all be met.
+
+import gainflow { Fraction, Network, NodeId, Shortfall }
+import random
+
+// The lines of a grid are narrow enough to fill, or too wide to.
+type Shape = depot | narrow_grid | wide_grid
+
+// How many different multipliers there are: one, a hundred, or about one for each edge.
+type Yields = equal | mixed | distinct
+
+const destination = NodeId(0)
+
+fn main() -> u8 {
+  [shape_name, yields_name, amount] = Env.args() else return usage()
+  shape = Shape.from_name("{shape_name}") else return usage()
+  yields = Yields.from_name("{yields_name}") else return usage()
+  supply = amount.to_int() else return usage()
+  if supply < 0 { return usage() }
+
+  network = match shape {
+    :depot => depot(yields, supply)
+    :narrow_grid => grid(yields, supply, widest: 100)
+    :wide_grid => grid(yields, supply, widest: 1 << 30)
+  }
+
+  start = Clock.monotonic()
+  answer = answer_for(network)
+  took = Clock.monotonic() - start
+
+  Console.print("{shape} {yields}: {network.edges.size} edges, {answer}")
+  Console.print("took {took.ms()} ms")
+  0
+}
+
+fn usage() -> u8 {
+  Log.line("usage: commitments depot|narrow_grid|wide_grid equal|mixed|distinct SUPPLY")
+  2
+}
+
+fn answer_for(network: Network) -> Text {
+  best = gainflow.maximize(network, destination) catch Shortfall(found) {
+    return "{rounded(found.share)} kept"
+  }
+
+  "{rounded(best.delivered())} delivered"
+}
+
+fn rounded(number: Fraction) -> Text {
+  (number.to_float() else panic("the amounts are small")).to_fixed(5)
+}
+
+fn multiplier(yields: Yields, edit rng: random.Rng) -> Fraction {
+  match yields {
+    :equal => Fraction(97, 100)
+    :mixed => Fraction(900 + rng.below(100), 1000)
+    :distinct => Fraction(90_000 + rng.below(10_000), 100_000)
+  }
+}
+
+// The destination has the supply, and an edge to each of 10,000 customers.
+fn depot(yields: Yields, supply: Int) -> Network {
+  var rng = random.new(1), network = Network()
+  _ = network.add_node(Fraction(supply))
+  for _ in 0..10_000 {
+    customer = network.add_node(demand: Fraction(3))
+    _ = network.add_edge(destination, customer, Fraction(4), multiplier(yields, edit rng))
+  }
+
+  network
+}
+
+// Every tenth node has the supply, every seventh a demand, and every twentieth an edge to the
+// destination.
+fn grid(yields: Yields, supply: Int, widest: Int) -> Network {
+  var rng = random.new(1), network = Network()
+  side = 71
+  _ = network.add_node()
+  nodes = List.filled_by(side * side, at => {
+    demand = Fraction(if at % 7 == 3 { rng.between(10, 40) } else { 0 })
+    network.add_node(Fraction(if at % 10 == 0 { supply } else { 0 }), demand)
+  })
+
+  for at, from in nodes {
+    for to in [at - 1, at + 1, at - side, at + side].filter_map(near => nodes.get(near)) {
+      capacity = Fraction(rng.between(1, widest))
+      _ = network.add_edge(from, to, capacity, multiplier(yields, edit rng))
+    }
+
+    if at % 20 == 19 {
+      _ = network.add_edge(from, destination, Fraction(rng.between(1, 400)), Fraction(1))
+    }
+  }
+
+  network
+}
