@@ -3,7 +3,7 @@
 
 import gainflow { Fraction, Network, NodeId }
 import random
-import ./best_yield { has_better_detour }
+import ./best_yield { has_better_detour, solved_with_commitments }
 
 // What lies at the far ends of a hub's edges.
 type Kind = supplies | customers | both | side_by_side | side_by_side_twice | gaining_loops
@@ -135,6 +135,24 @@ test "where no loop gains, nothing takes a path through a hub while a better one
   expect kind == :gaining_loops or not has_better_detour(best)
 }
 
+test "a hub of any kind gets an answer in time with commitments, and keeps its share of them" {
+  set_time_limit(120s)
+  kind = each(Kind.all)
+  var rng = random.new(u64(10 * Int(kind) + each(0, 1)))
+  network = drawn(u64(rng.below(1000)), kind, :shuffled, 4000)
+  _ = solved_with_commitments(edit rng, network)
+}
+
+test "with commitments too, nothing takes a path through a hub while a better one has room" (
+  seed: u64,
+  kind: Kind,
+  order: Order,
+) {
+  var rng = random.new(seed)
+  best = solved_with_commitments(edit rng, drawn(seed, kind, order, 150))
+  expect kind == :gaining_loops or not has_better_detour(best)
+}
+
 // Here a node has many ways in, hubs reach each other, and loops gain, lose and break even.
 test "hubs in a tangle get an answer" (seed: u64) {
   var rng = random.new(seed), network = Network()
@@ -154,6 +172,7 @@ test "hubs in a tangle get an answer" (seed: u64) {
 
   last = NodeId(node_count - 1)
   expect not network.supplies[last].exceeds(gainflow.maximize(network, last).delivered())
+  _ = solved_with_commitments(edit rng, network)
 }
 
 test "a hub that also feeds a long line of customers serves them all in time" {

@@ -1,7 +1,7 @@
 // Long, thin networks. Yields there have thousands of digits, so work that's repeated along the
 // whole length for each node takes minutes. What these tests add is that they end in time.
 
-import gainflow { Fraction, Network, NodeId }
+import gainflow { Fraction, Network, NodeId, Shortfall }
 
 test "a long line with a supply at every node delivers them all" {
   var network = Network(), expected = Fraction(0)
@@ -74,4 +74,22 @@ test "a long line in which each pair of neighbors makes a loop that barely gains
 
   // The last edge is filled, and nothing needs to go back along it.
   expect gainflow.maximize(network, destination).delivered() == Fraction(600_018, 10)
+}
+
+test "a long line with a demand at every node gets just the share that its supply can meet" {
+  var network = Network(), needed = Fraction(0)
+  var last = network.add_node(Fraction(500))
+  for _ in 0..length {
+    town = network.add_node(demand: Fraction(1))
+    _ = network.add_edge(last, town, Fraction(1 << 40), Fraction(997, 1000))
+    needed = needed.add(Fraction(1)).div(Fraction(997, 1000))
+    last = town
+  }
+
+  _ = gainflow.maximize(network, last) catch Shortfall(found) {
+    expect found.share == Fraction(500).div(needed)
+    return
+  }
+
+  panic("every demand was met")
 }

@@ -4,6 +4,7 @@
 import big { Integer }
 import gainflow { Fraction, Network, NodeId }
 import random
+import ./best_yield { solved_with_commitments }
 
 type Layout = tangle | grid | ring | layers | dense
 
@@ -97,4 +98,15 @@ test "near ties on 120 nodes get an answer, in every layout and at every size of
   node_count = if layout == :dense { 60 } else { 120 }
   network = nearly_tied(edit rng, layout, node_count, error_sizes[kind])
   expect_answers(edit rng, network)
+}
+
+test "near ties with commitments get an answer, and their share can be kept" (
+  seed: u64,
+  layout: Layout,
+) {
+  set_time_limit(120s)
+  var rng = random.new(seed)
+  digits = error_sizes[rng.below(error_sizes.size)]
+  network = nearly_tied(edit rng, layout, rng.between(2, 40), digits)
+  _ = gainflow.gaining_loops(solved_with_commitments(edit rng, network))
 }

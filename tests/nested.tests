@@ -1,7 +1,7 @@
 // Small networks in which the best path changes 2^levels times as the supply grows, after Zadeh's
 // bad cases for minimum-cost flow. A solver that fills one path at a time takes days on them.
 
-import gainflow { Fraction, Network, NodeId }
+import gainflow { Fraction, Network, NodeId, Shortfall }
 import random
 
 // Each level wraps the one inside it, and doubles what it can carry. Its two lossless edges run the
@@ -53,4 +53,12 @@ test "nested levels get an answer in time, whatever feeds or limits them" (
   destination = network.add_node()
   _ = network.add_edge(exit, destination, Fraction(rng.between(1, 2 << levels)), Fraction(1))
   expect gainflow.maximize(network, destination).delivered().is_positive()
+}
+
+test "a demand behind thirty nested levels gets its share in time" {
+  var network = Network()
+  (_, exit) = add_levels(edit network, 30, supply: each(1 << 29, 1 << 31))
+  town = network.add_node(demand: Fraction(1 << 31))
+  _ = network.add_edge(exit, town, Fraction(1 << 40), Fraction(1))
+  expect gainflow.maximize(network, exit) fails Shortfall { .. }
 }
