@@ -3,8 +3,8 @@
 import gainflow { Fraction, Network, NodeId, Shortfall }
 import random
 
-// The lines of a grid are narrow enough to fill, or too wide to.
-type Shape = depot | narrow_grid | wide_grid
+// The lines of a grid are narrow enough to fill, or too wide to. The last has just one supply.
+type Shape = depot | narrow_grid | wide_grid | one_plant
 
 // How many different multipliers there are: one, a hundred, or about one for each edge.
 type Yields = equal | mixed | distinct
@@ -20,8 +20,9 @@ fn main() -> u8 {
 
   network = match shape {
     :depot => depot(yields, supply)
-    :narrow_grid => grid(yields, supply, widest: 100)
-    :wide_grid => grid(yields, supply, widest: 1 << 30)
+    :narrow_grid => grid(yields, supply, spacing: 10, widest: 100)
+    :wide_grid => grid(yields, supply, spacing: 10, widest: 1 << 30)
+    :one_plant => grid(yields, supply, spacing: 1 << 30, widest: 1 << 30)
   }
 
   start = Clock.monotonic()
@@ -34,7 +35,7 @@ fn main() -> u8 {
 }
 
 fn usage() -> u8 {
-  Log.line("usage: commitments depot|narrow_grid|wide_grid equal|mixed|distinct SUPPLY")
+  Log.line("usage: commitments depot|narrow_grid|wide_grid|one_plant equal|mixed|distinct SUPPLY")
   2
 }
 
@@ -70,15 +71,15 @@ fn depot(yields: Yields, supply: Int) -> Network {
   network
 }
 
-// Every tenth node has the supply, every seventh a demand, and every twentieth an edge to the
-// destination.
-fn grid(yields: Yields, supply: Int, widest: Int) -> Network {
+// One node in each `spacing` has the supply, every seventh a demand, and every twentieth an edge to
+// the destination.
+fn grid(yields: Yields, supply: Int, spacing: Int, widest: Int) -> Network {
   var rng = random.new(1), network = Network()
   side = 71
   _ = network.add_node()
   nodes = List.filled_by(side * side, at => {
     demand = Fraction(if at % 7 == 3 { rng.between(10, 40) } else { 0 })
-    network.add_node(Fraction(if at % 10 == 0 { supply } else { 0 }), demand)
+    network.add_node(Fraction(if at % spacing == 0 { supply } else { 0 }), demand)
   })
 
   for at, from in nodes {

@@ -99,6 +99,20 @@ pub fn Residual.forward_arcs(self) -> List<ArcId> {
   List.filled_by(@arcs.size, at => ArcId(at)).filter(id => not id.is_backward)
 }
 
+// The other arc of the same edge.
+pub fn Residual.opposite(self, id: ArcId) -> ArcId {
+  ArcId(if id.is_backward { Int(id) - 1 } else { Int(id) + 1 })
+}
+
+// Swaps the ends of every arc, so that a search for routes to some nodes finds the routes from
+// them. Nothing may be sent until they've been swapped back.
+pub fn Residual.turn_arcs_around(edit self) {
+  for edit arc in @arcs { swap(edit arc.from, edit arc.to) }
+  swap(edit @arcs_from, edit @arcs_to)
+}
+
+pub fn Residual.has_debts(self) -> Bool { @balances.any(balance => balance.is_negative()) }
+
 pub fn Residual.has_room(self, id: ArcId) -> Bool {
   entering = @entering[id.edge]
   if id.is_backward { not entering.is_zero() } else { entering != @capacities[id.edge] }
@@ -148,9 +162,9 @@ pub fn Residual.send_surplus(edit self, id: ArcId) {
   @send([id], @balances[id.from].min(@room(id)))
 }
 
-// Has an arc's last node take over as much of its first node's debt as the opposite arc has room
-// for.
-pub fn Residual.pass_debt(edit self, id: ArcId) {
-  opposite = ArcId(if id.is_backward { Int(id) - 1 } else { Int(id) + 1 })
-  @send([opposite], @balances[id.from].neg().mul(id.gain).min(@room(opposite)))
+// Pays as much of any debt at an arc's last node as the arc has room for, even if that leaves its
+// first node in debt.
+pub fn Residual.pass_debt_back(edit self, id: ArcId) {
+  balance = @balances[id.to]
+  if balance.is_negative() { @send([id], balance.neg().div(id.gain).min(@room(id))) }
 }

@@ -47,6 +47,12 @@ pub fn Routes.hops_from(self, node: Size) -> Size? { (try @best[node]).hops }
 
 pub fn Routes.worth_at(self, node: Size) -> Fraction? { @worth[node] }
 
+// The first arc of each route, ahead of all the arcs that the route goes on by.
+pub fn Routes.first_arcs_from_farthest(self) -> List<ArcId> {
+  routes = @best.filter_map(route => route)
+  routes.sorted_by(route => -route.hops).filter_map(route => route.first_arc)
+}
+
 // The exact yield of each node's route, or 0 if it has none.
 pub fn Routes.all_yields(edit self, residual: Residual) -> List<Fraction> {
   residual.nodes().map(node => @yield_from(residual, node))

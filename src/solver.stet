@@ -28,6 +28,7 @@ pub fn solve(network: Network, destination: Size) -> Proposal fails Short {
   residual.open(edge => component[Int(edge.from)] != component[Int(edge.to)])
   worth = worth_if_left_over(residual)
   residual.add_supplies(network)
+  pass_debts_to_supplies(edit residual)
   if pay_debts(edit residual) is some(weights) {
     fail stretch_until_paid(edit residual, network, weights)
   }
@@ -60,6 +61,19 @@ fn run_gaining_loops(edit residual: Residual) {
   _ = pay_debts(edit residual)
 }
 
+// A surplus pays one debt in a round, so a few supplies would need a round for each demand. This
+// first passes every debt back toward the surplus that reaches it with the best yield, as far as
+// there's room. Debts that meet go on together, which leaves far fewer of them.
+fn pass_debts_to_supplies(edit residual: Residual) {
+  if not residual.has_debts() { return }
+
+  residual.turn_arcs_around()
+  routes =
+    Routes(residual, node => if residual.balances[node].is_positive() { Fraction(1) } else { none })
+  residual.turn_arcs_around()
+  for arc in routes.first_arcs_from_farthest() { residual.pass_debt_back(arc) }
+}
+
 // Sends surpluses to the nodes that are in debt, until no more can get there. If debts are left,
 // this returns a weight for each node: how much of them a unit there could pay.
 fn pay_debts(edit residual: Residual) -> List<Fraction>? {
@@ -68,7 +82,7 @@ fn pay_debts(edit residual: Residual) -> List<Fraction>? {
   })
 
   send_surpluses(edit residual, edit routes, residual.nodes())
-  if not residual.balances.any(balance => balance.is_negative()) { return none }
+  if not residual.has_debts() { return none }
   routes.all_yields(residual)
 }
 
@@ -104,12 +118,11 @@ fn stretch_until_paid(
 // far as the best routes there allow.
 fn gather_at(edit residual: Residual, is_target: [Bool]) {
   routes = Routes(residual, node => if is_target[node] { Fraction(1) } else { none })
-  for node in reverse residual.nodes().sorted_by(node => routes.hops_from(node) else 0) {
-    arc = routes.first_arc(node) else continue
-    if residual.balances[node].is_negative() {
-      residual.pass_debt(arc)
-    } else {
+  for arc in routes.first_arcs_from_farthest() {
+    if residual.balances[residual.arcs[arc].from].is_positive() {
       residual.send_surplus(arc)
+    } else {
+      residual.pass_debt_back(residual.opposite(arc))
     }
   }
 }

@@ -24,6 +24,8 @@ expect 3 depot distinct 20000 "0.63259 kept"
 expect 10 wide_grid equal 100 "30000.77412 delivered"
 expect 10 narrow_grid mixed 100 "27013.01226 delivered"
 expect 10 narrow_grid distinct 100 "27064.84350 delivered"
+expect 10 one_plant distinct 100000 "3639.79608 delivered"
+expect 30 one_plant distinct 50000 "0.52903 kept"
 expect 30 narrow_grid equal 100 "0.99771 kept"
 expect 30 wide_grid mixed 30 "0.77011 kept"
 expect 30 narrow_grid mixed 30 "0.76186 kept"
