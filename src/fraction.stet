@@ -85,6 +85,7 @@ pub fn Fraction.compare(self, other: Fraction) -> Int {
   claim (result == 0) == (@value() == other.value())
 
   proof rational.compare_ratios(@top(), @bottom(), other.top(), other.bottom())
+  if other.is_zero() { return @numerator.sign() }
   @numerator.mul(other.denominator).compare(other.numerator.mul(@denominator))
 }
 
@@ -110,6 +111,9 @@ pub fn Fraction.neg(self) -> Fraction {
 
 pub fn Fraction.add(self, other: Fraction) -> Fraction {
   claim result.value() == @value().plus(other.value()) by { is_sum(result, self, other) }
+
+  // Most demands and least amounts are 0, and setting them aside shouldn't take time.
+  if other.is_zero() { return self }
 
   (own_part, other_part, common) = cancel(@denominator, other.denominator)
   sum = @numerator.mul(other_part).add(other.numerator.mul(own_part))
