@@ -1,22 +1,26 @@
 // Why node values prove that a flow is best. This file is only here for its proofs.
 //
 // Price all that the nodes end up with at their values. No flow ends up with more worth than one
-// that fills each edge that adds value and empties each that loses it. All of that one's worth is
-// at the destination, and a rival can't have more there than it has in all.
+// that fills each edge that adds value and gives each that loses it just its least amount. That
+// one has no worth outside the destination but what the demands hold, and a rival has at least
+// that.
 
 import ./src/algebra
 import ./src/best { Best, amounts_entering }
 import ./src/earning { flow_with_extra, room_for_extra }
 import ./src/network { Edge, NodeId }
 import ./src/rational { Rational, zero }
-import ./src/rules { balances, credited, edge_agrees, exact, fits, is_allowed, node_agrees }
+import ./src/rules {
+  balances, credited, edge_agrees, exact, fits, is_allowed, keeps_commitments, node_agrees,
+}
 
-// No flow that keeps the rules delivers more than a result that's called best.
+// No flow that keeps the rules and the commitments delivers more than a result that's called best.
 pub proof fn nothing_delivers_more(best: Best, rival: [Rational]) {
   spec supplies = exact(best.network.supplies)
   spec destination = Int(best.destination)
 
   require is_allowed(best.network.edges, supplies, rival)
+  require keeps_commitments(best.network.edges, supplies, exact(best.network.demands), rival)
 
   claim balances(best.network.edges, supplies, rival)[destination]
     .at_most(best.balances[destination].value())
@@ -37,6 +41,7 @@ pub proof fn extra_supply_brings_at_most_its_value(
   spec destination = Int(best.destination)
 
   require 0 <= node < best.values.size, is_allowed(best.network.edges, supplies, rival)
+  require keeps_commitments(best.network.edges, supplies, exact(best.network.demands), rival)
 
   claim balances(best.network.edges, supplies, rival)[destination]
     .at_most(best.balances[destination].value().plus(extra.times(best.values[node].value())))
@@ -46,7 +51,7 @@ pub proof fn extra_supply_brings_at_most_its_value(
 }
 
 // Up to some amount that's more than 0, extra supply at a node earns the node's whole value:
-// there's a flow that keeps the rules and delivers just that much more.
+// there's a flow that keeps the rules and the commitments, and delivers just that much more.
 pub proof fn a_little_extra_earns_its_value(best: Best, node: Int, extra: Rational) {
   spec supplies = credited(exact(best.network.supplies), node, extra)
   spec flow = flow_with_extra(best, node, extra)
@@ -57,6 +62,7 @@ pub proof fn a_little_extra_earns_its_value(best: Best, node: Int, extra: Ration
   claim not room_for_extra(best, node).at_most(zero())
   claim if zero().at_most(extra) and extra.at_most(room_for_extra(best, node)) {
     is_allowed(best.network.edges, supplies, flow)
+      and keeps_commitments(best.network.edges, supplies, exact(best.network.demands), flow)
       and balances(best.network.edges, supplies, flow)[destination]
         == best.balances[destination].value().plus(extra.times(best.values[node].value()))
   }
@@ -80,13 +86,18 @@ pub proof fn solving_again_brings_the_value(
   require best.network.has_node(node)
   require zero().at_most(extra), extra.at_most(room_for_extra(best, Int(node)))
   require richer.network.edges == best.network.edges, richer.destination == best.destination
-  require exact(richer.network.supplies) == supplies
+  require exact(richer.network.supplies) == supplies, richer.network.demands == best.network.demands
 
   claim richer.delivered().value() == promised
 
   a_little_extra_earns_its_value(best, Int(node), extra)
+  prove exact(richer.network.demands) == exact(best.network.demands)
   nothing_delivers_more(richer, flow_with_extra(best, Int(node), extra))
   extra_supply_brings_at_most_its_value(best, Int(node), extra, amounts_entering(richer.flows))
+  prove promised.at_most(richer.delivered().value())
+  prove richer.delivered().value()
+    == balances(best.network.edges, supplies, amounts_entering(richer.flows))[Int(best.destination)]
+  prove richer.delivered().value().at_most(promised)
   algebra.order_is_antisymmetric(richer.delivered().value(), promised)
 }
 
@@ -95,6 +106,14 @@ spec fn worth(amounts: [Rational], values: [Rational]) -> Rational {
   last = amounts.size - 1
   value = values.get(last) else return zero()
   worth(amounts[..last], values).plus(amounts[last].times(value))
+}
+
+// The worth of every demand but the destination's.
+spec fn held_by_demands(demands: [Rational], values: [Rational], destination: Int) -> Rational {
+  last = demands.size - 1
+  value = values.get(last) else return zero()
+  earlier = held_by_demands(demands[..last], values, destination)
+  if last == destination { earlier } else { earlier.plus(demands[last].times(value)) }
 }
 
 // The worth that an edge adds, when this much enters it.
@@ -111,6 +130,7 @@ proof fn bound_on_rival(best: Best, supplies: [Rational], rival: [Rational], lea
   spec destination = Int(best.destination)
 
   require supplies.size == values.size, is_allowed(edges, supplies, rival)
+  require keeps_commitments(edges, supplies, exact(best.network.demands), rival)
   require worth(supplies, values) == worth(exact(best.network.supplies), values).plus(lead)
 
   claim balances(edges, supplies, rival)[destination]
@@ -126,12 +146,18 @@ proof fn bound_on_rival(best: Best, supplies: [Rational], rival: [Rational], lea
     rival,
     lead,
   )
-  worth_at_destination(values, destination, ours, theirs)
+  demands = exact(best.network.demands)
+  worth_at_destination(values, demands, destination, ours, theirs)
+
+  held = held_by_demands(demands, values, destination)
+  prove demands[..ours.size] == demands
+  algebra.sum_reorders(ours[destination], held, lead)
   algebra.order_is_transitive(
-    theirs[destination],
+    theirs[destination].plus(held),
     worth(theirs, values),
-    ours[destination].plus(lead),
+    ours[destination].plus(lead).plus(held),
   )
+  algebra.sum_cancels(theirs[destination], ours[destination].plus(lead), held)
 }
 
 proof fn worth_of_credit(amounts: [Rational], values: [Rational], node: Int, change: Rational) {
@@ -181,7 +207,7 @@ proof fn worth_of_last_edge(
 }
 
 proof fn no_amount_profits_more(edge: Edge, values: [Rational], ours: Rational, theirs: Rational) {
-  require edge_agrees(edge, ours, values), fits(edge, theirs)
+  require edge_agrees(edge, ours, values), fits(edge, theirs), edge.least.value().at_most(theirs)
   claim profit(edge, theirs, values).at_most(profit(edge, ours, values))
 
   (before, after) = (values[Int(edge.from)], edge.multiplier.value().times(values[Int(edge.to)]))
@@ -210,7 +236,9 @@ proof fn lead_never_grows(
   require our_supplies.size == values.size, their_supplies.size == values.size
   require ours.size == theirs.size, ours.size <= edges.size
   require every at in 0..ours.size {
-    edge_agrees(edges[at], ours[at], values) and fits(edges[at], theirs[at])
+    edge_agrees(edges[at], ours[at], values)
+      and fits(edges[at], theirs[at])
+      and edges[at].least.value().at_most(theirs[at])
   }
 
   require worth(their_supplies, values) == worth(our_supplies, values).plus(lead)
@@ -236,34 +264,50 @@ proof fn lead_never_grows(
 // `ours` and `theirs` are the balances of the first few nodes.
 proof fn worth_at_destination(
   values: [Rational],
+  demands: [Rational],
   destination: Int,
   ours: [Rational],
   theirs: [Rational],
 ) {
-  require ours.size == theirs.size, ours.size <= values.size
+  spec held = held_by_demands(demands[..ours.size], values, destination)
+
+  require ours.size == theirs.size, ours.size <= values.size, ours.size <= demands.size
   require every at in 0..ours.size {
-    node_agrees(at == destination, ours[at], zero(), values[at]) and zero().at_most(theirs[at])
+    node_agrees(at == destination, ours[at], demands[at], values[at])
+      and demands[at].at_most(theirs[at])
   }
 
   decreases ours.size
-  claim worth(ours, values) == (ours.get(destination) else zero())
-  claim (theirs.get(destination) else zero()).at_most(worth(theirs, values))
 
+  claim worth(ours, values) == (ours.get(destination) else zero()).plus(held)
+  claim (theirs.get(destination) else zero()).plus(held).at_most(worth(theirs, values))
+
+  algebra.zero_and_one(zero())
   if ours.size == 0 { return }
   last = ours.size - 1
-  worth_at_destination(values, destination, ours[..last], theirs[..last])
+  worth_at_destination(values, demands, destination, ours[..last], theirs[..last])
   algebra.zero_and_one(ours[last])
   algebra.zero_and_one(theirs[last])
 
+  earlier = held_by_demands(demands[..last], values, destination)
+  prove demands[..ours.size][..last] == demands[..last]
   their_worth = worth(theirs[..last], values)
   if last == destination {
-    algebra.sum_keeps_order(zero(), their_worth, theirs[last], theirs[last])
+    algebra.zero_and_one(earlier)
+    algebra.sum_commutes(earlier, ours[last])
+    algebra.sum_commutes(earlier, theirs[last])
+    algebra.sum_keeps_order(earlier, their_worth, theirs[last], theirs[last])
   } else {
-    delivered = theirs.get(destination) else zero()
-    algebra.zero_and_one(delivered)
-    algebra.zero_and_one(values[last])
-    algebra.zero_and_one(worth(ours[..last], values))
-    algebra.product_keeps_or_flips_order(zero(), theirs[last], values[last])
-    algebra.sum_keeps_order(delivered, their_worth, zero(), theirs[last].times(values[last]))
+    (delivered, here) = (theirs.get(destination) else zero(), demands[last].times(values[last]))
+    algebra.zero_and_one(demands[last])
+    algebra.sum_regroups(ours.get(destination) else zero(), earlier, here)
+    algebra.sum_regroups(delivered, earlier, here)
+    algebra.product_keeps_or_flips_order(demands[last], theirs[last], values[last])
+    algebra.sum_keeps_order(
+      delivered.plus(earlier),
+      their_worth,
+      here,
+      theirs[last].times(values[last]),
+    )
   }
 }

@@ -83,6 +83,20 @@ pub proof fn sum_keeps_order(x: Rational, more_x: Rational, y: Rational, more_y:
   )
 }
 
+pub proof fn sum_cancels(x: Rational, y: Rational, both: Rational) {
+  require x.plus(both).at_most(y.plus(both))
+  claim x.at_most(y)
+
+  sum_keeps_order(x.plus(both), y.plus(both), both.negated(), both.negated())
+  sum_regroups(x, both, both.negated())
+  sum_regroups(y, both, both.negated())
+  negation_cancels(both)
+  zero_and_one(x)
+  zero_and_one(y)
+}
+
+pub proof fn sum_commutes(x: Rational, y: Rational) { claim x.plus(y) == y.plus(x) }
+
 pub proof fn product_keeps_or_flips_order(x: Rational, y: Rational, factor: Rational) {
   require x.at_most(y)
   claim if zero().at_most(factor) { x.times(factor).at_most(y.times(factor)) }
@@ -137,6 +151,15 @@ pub proof fn difference_adds_back(x: Rational, y: Rational) {
   sum_regroups(x, y.negated(), y)
   negation_cancels(y)
   zero_and_one(x)
+}
+
+pub proof fn differences_swap(total: Rational, x: Rational, y: Rational) {
+  require y.at_most(total.minus(x))
+  claim x.at_most(total.minus(y))
+
+  sign_of_difference(total.minus(x), y)
+  sum_reorders(total, x.negated(), y.negated())
+  sign_of_difference(total.minus(y), x)
 }
 
 pub proof fn product_is_positive(x: Rational, y: Rational) {

@@ -8,7 +8,7 @@ import ./algebra
 import ./best { Best, amounts_entering }
 import ./ledger
 import ./rational { Rational, one, zero }
-import ./rules { balances, credited, exact, fits, is_allowed, other_end }
+import ./rules { balances, credited, exact, fits, is_allowed, keeps_commitments, other_end }
 
 // How much extra supply a node's way to the destination has room for.
 pub spec fn room_for_extra(best: Best, node: Int) -> Rational {
@@ -68,7 +68,11 @@ spec fn first_step(best: Best, node: Int) -> Step? {
     is_forward,
     next: other_end(edge, node),
     gain: if is_forward { gain } else { gain.inverse() },
-    room: if is_forward { edge.capacity.value().minus(entering) } else { entering.times(gain) },
+    room: if is_forward {
+      edge.capacity.value().minus(entering)
+    } else {
+      entering.minus(edge.least.value()).times(gain)
+    },
   }
 }
 
@@ -102,21 +106,26 @@ proof fn step_is_sound(best: Best, node: Int, step: Step) {
   } else {
     (Int(edge.to), Int(edge.from)) == (node, step.next)
       and step.gain.times(multiplier) == one()
-      and step.room.times(step.gain) == entering
+      and step.room.times(step.gain) == entering.minus(edge.least.value())
   }
 
   exit_is_open(best, node)
   prove not multiplier.at_most(zero())
+  prove edge == best.network.edges[best.exits[node].edge]
+  prove exact(best.values).get(Int(edge.from)) == best.values[Int(edge.from)].value()
+  prove exact(best.values).get(Int(edge.to)) == best.values[Int(edge.to)].value()
   prove best.values[Int(edge.from)].value() == multiplier.times(best.values[Int(edge.to)].value())
   if step.is_forward {
     prove not edge.capacity.value().at_most(entering)
     algebra.sign_of_difference(edge.capacity.value(), entering)
     algebra.difference_adds_back(edge.capacity.value(), entering)
   } else {
-    prove not entering.at_most(zero())
-    algebra.inverse_undoes(multiplier, entering)
+    above_least = entering.minus(edge.least.value())
+    prove not entering.at_most(edge.least.value())
+    algebra.sign_of_difference(entering, edge.least.value())
+    algebra.inverse_undoes(multiplier, above_least)
     algebra.inverse_undoes(multiplier, best.values[node].value())
-    algebra.product_is_positive(entering, multiplier)
+    algebra.product_is_positive(above_least, multiplier)
     algebra.product_commutes(multiplier, best.values[node].value())
   }
 }
@@ -155,11 +164,13 @@ proof fn step_fits(best: Best, node: Int, step: Step, extra: Rational) {
   require zero().at_most(extra), extra.at_most(room_for_extra(best, node))
 
   claim fits(edge, entering.plus(step.change(extra)))
+  claim edge.least.value().at_most(entering.plus(step.change(extra)))
   claim zero().at_most(extra.times(step.gain))
   claim extra.times(step.gain).at_most(room_for_extra(best, step.next))
 
   step_is_sound(best, node, step)
-  prove fits(edge, entering)
+  least = edge.least.value()
+  prove fits(edge, entering) and least.at_most(entering) and zero().at_most(least)
   onward = room_for_extra(best, step.next).times(step.gain.inverse())
   algebra.order_is_transitive(extra, room_for_extra(best, node), step.room)
 
@@ -171,14 +182,19 @@ proof fn step_fits(best: Best, node: Int, step: Step, extra: Rational) {
   algebra.zero_and_one(zero())
   if step.is_forward {
     algebra.sum_keeps_order(entering, entering, extra, step.room)
+    algebra.sum_keeps_order(least, entering, zero(), extra)
+    algebra.zero_and_one(least)
   } else {
     taken_back = extra.times(step.gain)
     algebra.product_keeps_or_flips_order(extra, step.room, step.gain)
-    algebra.sign_of_difference(entering, taken_back)
+    algebra.differences_swap(entering, least, taken_back)
     algebra.sign_of_difference(zero(), taken_back)
     algebra.zero_and_one(taken_back.negated())
     algebra.zero_and_one(edge.capacity.value())
+    algebra.sum_keeps_order(entering, edge.capacity.value(), taken_back.negated(), zero())
   }
+
+  algebra.order_is_transitive(zero(), least, entering.plus(step.change(extra)))
 }
 
 // Extra supply that crosses the exit leaves the same balances as what it becomes at the next node.
@@ -219,6 +235,7 @@ pub proof fn extra_arrives(best: Best, node: Int, extra: Rational) {
   decreases hops(best, node)
 
   claim is_allowed(edges, supplies, flow)
+  claim keeps_commitments(edges, supplies, exact(best.network.demands), flow)
   claim balances(edges, supplies, flow)[destination]
     == best.balances[destination].value().plus(extra.times(best.values[node].value()))
 
@@ -244,12 +261,23 @@ proof fn extra_stays(best: Best, node: Int, extra: Rational) {
   require 0 <= node < best.values.size, zero().at_most(extra), first_step(best, node) is none
 
   claim is_allowed(edges, supplies, flow)
+  claim keeps_commitments(edges, supplies, exact(best.network.demands), flow)
   claim balances(edges, supplies, flow)[destination]
     == best.balances[destination].value().plus(extra.times(best.values[node].value()))
 
   ledger.more_supply(edges, exact(best.network.supplies), flow, node, extra)
+  prove balances(edges, supplies, flow) == credited(exact(best.balances), node, extra)
+  prove best.values[node].value() == if node == destination { one() } else { zero() }
+  prove best.network.demands[node].value().at_most(best.balances[node].value())
   algebra.zero_and_one(extra)
   algebra.zero_and_one(zero())
   algebra.zero_and_one(best.balances[destination].value())
   algebra.sum_keeps_order(zero(), best.balances[node].value(), zero(), extra)
+  algebra.zero_and_one(best.network.demands[node].value())
+  algebra.sum_keeps_order(
+    best.network.demands[node].value(),
+    best.balances[node].value(),
+    zero(),
+    extra,
+  )
 }

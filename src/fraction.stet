@@ -110,7 +110,9 @@ pub fn Fraction.neg(self) -> Fraction {
 }
 
 pub fn Fraction.add(self, other: Fraction) -> Fraction {
-  claim result.value() == @value().plus(other.value()) by { is_sum(result, self, other) }
+  claim result.value() == @value().plus(other.value()) by {
+    if other.is_zero() { algebra.zero_and_one(@value()) } else { is_sum(result, self, other) }
+  }
 
   // Most demands and least amounts are 0, and setting them aside shouldn't take time.
   if other.is_zero() { return self }

@@ -1,6 +1,7 @@
 // The network that a user describes: its nodes with their supplies and demands, and its edges.
 
 import ./fraction { Fraction }
+import ./rational { zero }
 
 // Nodes and edges are numbered from 0, in the order that they were added.
 pub type NodeId = index of Network.supplies
@@ -21,6 +22,16 @@ pub type Network {
   pub readonly edges: List<Edge>,
 }
   claim @demands.size == @supplies.size
+  claim every supply in @supplies { zero().at_most(supply.value()) }
+  claim every demand in @demands { zero().at_most(demand.value()) }
+  claim every edge in @edges { is_accepted(edge, @supplies.size) }
+
+spec fn is_accepted(edge: Edge, node_count: Int) -> Bool {
+  Int(edge.from) < node_count
+    and Int(edge.to) < node_count
+    and zero().at_most(edge.capacity.value())
+    and zero().at_most(edge.least.value())
+}
 
 pub type InputError =
   | unknown_node(NodeId)
