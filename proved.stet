@@ -1,4 +1,5 @@
-// Why node values prove that a flow is best. This file is only here for its proofs.
+// Why node values prove that a flow is best, and why weights prove a shortfall. This file is only
+// here for its proofs.
 //
 // Price all that the nodes end up with at their values. No flow ends up with more worth than one
 // that fills each edge that adds value and gives each that loses it just its least amount. That
@@ -9,9 +10,10 @@ import ./src/algebra
 import ./src/best { Best, amounts_entering }
 import ./src/earning { flow_with_extra, room_for_extra }
 import ./src/network { Edge, NodeId }
-import ./src/rational { Rational, zero }
+import ./src/rational { Rational, one, zero }
+import ./src/shortfall { Shortfall }
 import ./src/rules {
-  balances, credited, edge_agrees, exact, fits, is_allowed, keeps_commitments, node_agrees,
+  balances, credited, edge_agrees, exact, fits, is_allowed, keeps_commitments, node_agrees, worth,
 }
 
 // No flow that keeps the rules and the commitments delivers more than a result that's called best.
@@ -101,11 +103,47 @@ pub proof fn solving_again_brings_the_value(
   algebra.order_is_antisymmetric(richer.delivered().value(), promised)
 }
 
-// The sum of each node's amount times its value.
-spec fn worth(amounts: [Rational], values: [Rational]) -> Rational {
-  last = amounts.size - 1
-  value = values.get(last) else return zero()
-  worth(amounts[..last], values).plus(amounts[last].times(value))
+// No flow keeps a greater share of the commitments than a shortfall's. Price all that the nodes end
+// up with at their weights: that's at least the share of what the demands need, and no edge adds
+// more to it than its margin allows.
+pub proof fn no_greater_share_can_be_kept(found: Shortfall, share: Rational, rival: [Rational]) {
+  require rules.keeps_share(found.network, share, rival)
+  claim share.at_most(found.share.value())
+
+  (edges, weights) = (found.network.edges, exact(found.weights))
+  (supplies, demands) = (exact(found.network.supplies), exact(found.network.demands))
+  left = balances(edges, supplies, rival)
+  margins_bound_worth(edges, supplies, demands, weights, share, rival)
+  demands_bound_worth(demands, weights, share, left)
+  prove edges[..rival.size] == edges
+
+  (available, needed) =
+    (rules.available(edges, supplies, weights), rules.needed(edges, demands, weights))
+  (demanded, wanted) = (worth(demands, weights).times(share), needed.times(share))
+  algebra.sum_keeps_order(demanded, worth(left, weights), wanted, wanted)
+  algebra.order_is_transitive(
+    demanded.plus(wanted),
+    worth(left, weights).plus(wanted),
+    available.plus(demanded),
+  )
+  algebra.sum_commutes(demanded, wanted)
+  algebra.sum_cancels(wanted, available, demanded)
+  algebra.product_commutes(found.share.value(), needed)
+  algebra.positive_factor_keeps_order(needed, share, found.share.value())
+}
+
+// So nobody is told of a shortfall when some flow would have kept every commitment.
+pub proof fn no_flow_keeps_them_all(found: Shortfall, rival: [Rational]) {
+  spec (edges, supplies) = (found.network.edges, exact(found.network.supplies))
+
+  require is_allowed(edges, supplies, rival)
+
+  claim not keeps_commitments(edges, supplies, exact(found.network.demands), rival)
+
+  if keeps_commitments(edges, supplies, exact(found.network.demands), rival) {
+    prove every x: Rational { x.times(one()) == x } by { algebra.zero_and_one(x) }
+    no_greater_share_can_be_kept(found, one(), rival)
+  }
 }
 
 // The worth of every demand but the destination's.
@@ -310,4 +348,108 @@ proof fn worth_at_destination(
       theirs[last].times(values[last]),
     )
   }
+}
+
+proof fn demands_bound_worth(
+  demands: [Rational],
+  weights: [Rational],
+  share: Rational,
+  left: [Rational],
+) {
+  require demands.size == left.size, left.size <= weights.size
+  require every at in 0..left.size {
+    zero().at_most(weights[at]) and demands[at].times(share).at_most(left[at])
+  }
+
+  decreases left.size
+  claim worth(demands, weights).times(share).at_most(worth(left, weights))
+
+  if left.size == 0 {
+    algebra.product_commutes(zero(), share)
+    algebra.zero_and_one(share)
+    return
+  }
+
+  last = left.size - 1
+  (earlier, demand, weight) = (worth(demands[..last], weights), demands[last], weights[last])
+  demands_bound_worth(demands[..last], weights, share, left[..last])
+  algebra.sum_scales(earlier, demand.times(weight), share)
+  algebra.product_reorders(demand, weight, share)
+  algebra.product_keeps_or_flips_order(demand.times(share), left[last], weight)
+  algebra.sum_keeps_order(
+    earlier.times(share),
+    worth(left[..last], weights),
+    demand.times(share).times(weight),
+    left[last].times(weight),
+  )
+}
+
+// `rival` is what enters the first few edges.
+proof fn margins_bound_worth(
+  edges: [Edge],
+  supplies: [Rational],
+  demands: [Rational],
+  weights: [Rational],
+  share: Rational,
+  rival: [Rational],
+) {
+  spec demanded = worth(demands, weights).times(share)
+
+  require supplies.size == weights.size, rival.size <= edges.size
+  require every at in 0..rival.size {
+    Int(edges[at].from) < weights.size
+      and Int(edges[at].to) < weights.size
+      and fits(edges[at], rival[at])
+      and edges[at].least.value().times(share).at_most(rival[at])
+  }
+
+  decreases rival.size
+
+  claim worth(balances(edges, supplies, rival), weights)
+    .plus(rules.needed(edges[..rival.size], demands, weights).times(share))
+    .at_most(rules.available(edges[..rival.size], supplies, weights).plus(demanded))
+
+  if rival.size == 0 { return }
+  last = rival.size - 1
+  margins_bound_worth(edges, supplies, demands, weights, share, rival[..last])
+  worth_of_last_edge(edges, weights, supplies, rival)
+  prove edges[..rival.size][..last] == edges[..last]
+
+  (edge, margin) = (edges[last], rules.margin(edges[last], weights))
+  (held, added) =
+    (worth(balances(edges, supplies, rival[..last]), weights), rival[last].times(margin))
+  (available, needed) = (
+    rules.available(edges[..last], supplies, weights),
+    rules.needed(edges[..last], demands, weights),
+  )
+  (lower, upper) = (held.plus(needed.times(share)), available.plus(demanded))
+  prove added == profit(edge, rival[last], weights)
+  algebra.sum_reorders(held, added, needed.times(share))
+  if margin.at_most(zero()) {
+    cost = margin.negated().times(edge.least.value())
+    loss_covers_cost(edge.least.value(), share, rival[last], margin)
+    algebra.sum_scales(needed, cost, share)
+    algebra.sum_regroups(held.plus(added), needed.times(share), cost.times(share))
+    algebra.sum_regroups(lower, added, cost.times(share))
+    algebra.sum_keeps_order(lower, upper, added.plus(cost.times(share)), zero())
+    algebra.zero_and_one(upper)
+  } else {
+    most = margin.times(edge.capacity.value())
+    algebra.product_keeps_or_flips_order(rival[last], edge.capacity.value(), margin)
+    algebra.product_commutes(margin, edge.capacity.value())
+    algebra.sum_keeps_order(lower, upper, added, most)
+    algebra.sum_reorders(available, demanded, most)
+  }
+}
+
+// An edge whose margin is negative loses at least its share of what its least amount needs.
+proof fn loss_covers_cost(least: Rational, share: Rational, entering: Rational, margin: Rational) {
+  require margin.at_most(zero()), least.times(share).at_most(entering)
+  claim entering.times(margin).plus(margin.negated().times(least).times(share)).at_most(zero())
+
+  algebra.product_keeps_or_flips_order(least.times(share), entering, margin)
+  algebra.product_commutes(least.times(share), margin)
+  algebra.product_regroups(margin.negated(), least, share)
+  algebra.product_negates(margin, least.times(share))
+  algebra.sign_of_difference(entering.times(margin), margin.times(least.times(share)))
 }

@@ -50,6 +50,23 @@ pub proof fn product_distributes(x: Rational, y: Rational, z: Rational) {
   compare_ratios(x.top * top, x.bottom * bottom, a * d + c * b, b * d)
 }
 
+pub proof fn product_reorders(x: Rational, y: Rational, z: Rational) {
+  claim x.times(y).times(z) == x.times(z).times(y)
+
+  product_commutes(y, z)
+  product_regroups(x, y, z)
+  product_regroups(x, z, y)
+}
+
+pub proof fn sum_scales(x: Rational, y: Rational, factor: Rational) {
+  claim x.plus(y).times(factor) == x.times(factor).plus(y.times(factor))
+
+  product_commutes(x.plus(y), factor)
+  product_distributes(factor, x, y)
+  product_commutes(x, factor)
+  product_commutes(y, factor)
+}
+
 pub proof fn minus_sign_moves(x: Rational, y: Rational) {
   claim x.negated().times(y) == x.times(y.negated())
 
@@ -190,4 +207,35 @@ pub proof fn positive_factor_keeps_order(factor: Rational, x: Rational, y: Ratio
   if x.times(factor).at_most(y.times(factor)) {
     product_keeps_or_flips_order(x.times(factor), y.times(factor), factor.inverse())
   }
+}
+
+pub proof fn scaling_keeps_order(x: Rational, y: Rational, factor: Rational) {
+  require zero().at_most(x), x.at_most(y), zero().at_most(factor)
+  claim zero().at_most(y.times(factor)) and x.times(factor).at_most(y.times(factor))
+
+  order_is_transitive(zero(), x, y)
+  product_keeps_or_flips_order(zero(), y, factor)
+  product_keeps_or_flips_order(x, y, factor)
+  product_commutes(zero(), factor)
+  zero_and_one(factor)
+}
+
+pub proof fn part_of_a_whole(share: Rational, whole: Rational) {
+  require zero().at_most(share.times(whole)), not whole.at_most(share.times(whole))
+  claim not whole.at_most(zero()) and zero().at_most(share) and not one().at_most(share)
+
+  if whole.at_most(zero()) { order_is_transitive(whole, zero(), share.times(whole)) }
+  product_commutes(share, whole)
+  zero_and_one(whole)
+  positive_factor_keeps_order(whole, zero(), share)
+  positive_factor_keeps_order(whole, one(), share)
+}
+
+pub proof fn total_is_not_negative(total: Rational, x: Rational, y: Rational) {
+  require zero().at_most(total), zero().at_most(x), zero().at_most(y)
+  claim zero().at_most(total.plus(x.times(y)))
+
+  scaling_keeps_order(x, x, y)
+  sum_keeps_order(zero(), total, zero(), x.times(y))
+  zero_and_one(zero())
 }

@@ -1,9 +1,9 @@
-// How the nodes' balances change when one supply or one edge's flow does. This file is only here
-// for its proofs.
+// How the nodes' balances change when one supply or one edge's flow does, or all of them do. This
+// file is only here for its proofs.
 
 import ./algebra
 import ./network { Edge }
-import ./rational { Rational }
+import ./rational { Rational, zero }
 import ./rules { balances, credited }
 
 // What each node has, once `amount` more has crossed an edge.
@@ -90,5 +90,61 @@ pub proof fn more_flow(
     (sent, arriving) = (change.negated(), change.times(edges[at].multiplier.value()))
     credit_passes_move(credited(before, from, sent), to, arriving, edges[last], entering[last])
     credit_passes_move(before, from, sent, edges[last], entering[last])
+  }
+}
+
+pub spec fn scaled(amounts: [Rational], factor: Rational) -> List<Rational> {
+  amounts.map(amount => amount.times(factor))
+}
+
+proof fn credit_scales(amounts: [Rational], node: Int, change: Rational, factor: Rational) {
+  claim credited(scaled(amounts, factor), node, change.times(factor))
+    == scaled(credited(amounts, node, change), factor)
+
+  if 0 <= node < amounts.size { algebra.sum_scales(amounts[node], change, factor) }
+}
+
+pub proof fn balances_scale(
+  edges: [Edge],
+  supplies: [Rational],
+  entering: [Rational],
+  factor: Rational,
+) {
+  decreases entering.size
+  claim balances(edges, scaled(supplies, factor), scaled(entering, factor))
+    == scaled(balances(edges, supplies, entering), factor)
+
+  last = entering.size - 1
+  edge = edges.get(last) else return
+  balances_scale(edges, supplies, entering[..last], factor)
+  prove scaled(entering, factor)[..last] == scaled(entering[..last], factor)
+
+  (before, amount, gain) =
+    (balances(edges, supplies, entering[..last]), entering[last], edge.multiplier.value())
+  algebra.product_negates(amount, factor)
+  algebra.product_reorders(amount, factor, gain)
+  credit_scales(before, Int(edge.from), amount.negated(), factor)
+  credit_scales(
+    credited(before, Int(edge.from), amount.negated()),
+    Int(edge.to),
+    amount.times(gain),
+    factor,
+  )
+}
+
+pub proof fn no_flow_changes_nothing(edges: [Edge], supplies: [Rational], entering: [Rational]) {
+  require every amount in entering { amount == zero() }
+  decreases entering.size
+  claim balances(edges, supplies, entering) == supplies
+
+  last = entering.size - 1
+  edge = edges.get(last) else return
+  no_flow_changes_nothing(edges, supplies, entering[..last])
+  algebra.zero_and_one(edge.multiplier.value())
+  algebra.product_commutes(zero(), edge.multiplier.value())
+  algebra.negation_cancels(zero())
+  algebra.zero_and_one(zero().negated())
+  prove every node: Int { credited(supplies, node, zero()) == supplies } by {
+    if 0 <= node < supplies.size { algebra.zero_and_one(supplies[node]) }
   }
 }

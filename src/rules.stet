@@ -2,7 +2,7 @@
 
 import ./exits { Exit }
 import ./fraction { Fraction }
-import ./network { Edge, EdgeId }
+import ./network { Edge, EdgeId, Network }
 import ./rational { Rational, one, zero }
 
 pub spec fn exact(fractions: [Fraction]) -> List<Rational> { fractions.map(each => each.value()) }
@@ -77,6 +77,52 @@ pub spec fn node_agrees(
 ) -> Bool {
   zero().at_most(value)
     and if is_destination { value == one() } else { value == zero() or balance == demand }
+}
+
+// The sum of each node's amount times its value.
+pub spec fn worth(amounts: [Rational], values: [Rational]) -> Rational {
+  last = amounts.size - 1
+  value = values.get(last) else return zero()
+  worth(amounts[..last], values).plus(amounts[last].times(value))
+}
+
+// How much weight a unit gains by crossing an edge.
+pub spec fn margin(edge: Edge, weights: [Rational]) -> Rational {
+  before = weights.get(Int(edge.from)) else return zero()
+  at_end = weights.get(Int(edge.to)) else return zero()
+  edge.multiplier.value().times(at_end).minus(before)
+}
+
+// Each supply times its node's weight, and each positive margin times its edge's capacity.
+pub spec fn available(edges: [Edge], supplies: [Rational], weights: [Rational]) -> Rational {
+  edge = edges.last() else return worth(supplies, weights)
+  (earlier, gained) = (available(edges[..edges.size - 1], supplies, weights), margin(edge, weights))
+  if gained.at_most(zero()) { earlier } else { earlier.plus(gained.times(edge.capacity.value())) }
+}
+
+// Each demand times its node's weight, and the size of each negative margin times its edge's least
+// amount.
+pub spec fn needed(edges: [Edge], demands: [Rational], weights: [Rational]) -> Rational {
+  edge = edges.last() else return worth(demands, weights)
+  (earlier, gained) = (needed(edges[..edges.size - 1], demands, weights), margin(edge, weights))
+  if gained.at_most(zero()) {
+    earlier.plus(gained.negated().times(edge.least.value()))
+  } else {
+    earlier
+  }
+}
+
+// The flow is allowed, and keeps every demand and least amount once it's multiplied by the share.
+pub spec fn keeps_share(network: Network, share: Rational, entering: [Rational]) -> Bool {
+  (edges, supplies) = (network.edges, exact(network.supplies))
+  left = balances(edges, supplies, entering)
+  is_allowed(edges, supplies, entering)
+    and (every at in 0..edges.size { edges[at].least.value().times(share).at_most(entering[at]) })
+    and every at in 0..left.size { network.demands[at].value().times(share).at_most(left[at]) }
+}
+
+pub spec fn can_keep(network: Network, share: Rational) -> Bool {
+  any entering: List<Rational> { keeps_share(network, share, entering) }
 }
 
 pub spec fn other_end(edge: Edge, node: Int) -> Int {

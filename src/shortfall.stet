@@ -1,9 +1,13 @@
 // The answer when the commitments can't all be kept, and the check that's the only way to make one.
 // The search just proposes weights and a flow, and nothing here relies on how it found them.
 
-import ./best
+import ./algebra
+import ./best { Flow, amounts_entering }
 import ./fraction { Fraction }
-import ./network { EdgeId, Network, NodeId }
+import ./ledger { scaled }
+import ./network { Edge, EdgeId, Network, NodeId }
+import ./rational { Rational, one, zero }
+import ./rules { exact }
 
 pub type Shortfall {
   pub readonly network: Network,
@@ -13,8 +17,20 @@ pub type Shortfall {
   // These are in the order that the nodes were added.
   pub readonly weights: List<Fraction>,
 }
+  claim @weights.size == @network.supplies.size
+  claim every weight in @weights { zero().at_most(weight.value()) }
+  claim is_left_by(@network, @weights, @share)
+  claim zero().at_most(@share.value()) and not one().at_most(@share.value())
+  claim rules.can_keep(@network, @share.value())
 
 Shortfall is Equal
+
+// What's needed is above 0, and what's available is just this share of it.
+spec fn is_left_by(network: Network, weights: [Fraction], share: Fraction) -> Bool {
+  needed = rules.needed(network.edges, exact(network.demands), exact(weights))
+  available = rules.available(network.edges, exact(network.supplies), exact(weights))
+  not needed.at_most(zero()) and share.value().times(needed) == available
+}
 
 pub Shortfall is Shown {
   fn text(self) -> Text { "only {@share} of the commitments can be kept" }
@@ -23,6 +39,7 @@ pub Shortfall is Shown {
 // How much a unit at this node counts toward what's short. It's 0 where more wouldn't help.
 pub fn Shortfall.weight(self, node: NodeId) -> Fraction {
   require Int(node) < @weights.size
+  claim result == @weights[Int(node)]
 
   @weights[Int(node)]
 }
@@ -38,6 +55,8 @@ pub type Flaw =
 // Checks weights that rule out any greater share, and a flow that keeps the share that they leave.
 pub fn certify(network: Network, weights: [Fraction], entering: [Fraction]) -> Shortfall
     fails Flaw {
+  claim if succeeds { result.network == network }
+
   if weights.size != network.supplies.size or entering.size != network.edges.size {
     fail :wrong_size
   }
@@ -47,44 +66,195 @@ pub fn certify(network: Network, weights: [Fraction], entering: [Fraction]) -> S
   }
 
   share = share_left_by(network, weights) else fail :nothing_is_short
-  if share.is_positive() { check_share_is_kept(network, share, entering) }
+  if share.is_positive() {
+    check_share_is_kept(network, share, entering)
+  } else {
+    proof algebra.order_is_antisymmetric(share.value(), zero())
+    proof no_flow_keeps_nothing(network)
+  }
+
   Shortfall { network, share, weights }
 }
 
 // What's available divided by what's needed, or none if that's enough.
 pub fn share_left_by(network: Network, weights: [Fraction]) -> Fraction? {
+  require weights.size == network.supplies.size, weights.all(weight => not weight.is_negative())
+  claim if result is some(share) {
+    is_left_by(network, weights, share)
+      and zero().at_most(share.value())
+      and not one().at_most(share.value())
+  }
+
   var available = worth(network.supplies, weights), needed = worth(network.demands, weights)
-  for edge in network.edges {
+  for at, edge in network.edges {
+    invariant available.value()
+      == rules.available(network.edges[..at], exact(network.supplies), exact(weights))
+    invariant needed.value()
+      == rules.needed(network.edges[..at], exact(network.demands), exact(weights))
+    invariant zero().at_most(available.value())
+
     margin = edge.multiplier.mul(weights[Int(edge.to)]).sub(weights[Int(edge.from)])
+    prove margin.value() == rules.margin(edge, exact(weights))
+    prove network.edges[..at + 1][..at] == network.edges[..at]
     if margin.is_positive() {
+      proof algebra.total_is_not_negative(available.value(), margin.value(), edge.capacity.value())
       available = available.add(margin.mul(edge.capacity))
     } else {
       needed = needed.add(margin.neg().mul(edge.least))
     }
   }
 
-  if needed.exceeds(available) { available.div(needed) } else { none }
+  prove network.edges[..network.edges.size] == network.edges
+  if not needed.exceeds(available) { return none }
+
+  share = available.div(needed)
+  proof algebra.part_of_a_whole(share.value(), needed.value())
+  share
 }
 
 fn worth(amounts: [Fraction], weights: [Fraction]) -> Fraction {
+  require amounts.size == weights.size
+  proved require every at, amount in amounts {
+    zero().at_most(amount.value()) and zero().at_most(weights[at].value())
+  }
+
+  claim zero().at_most(result.value())
+  claim result.value() == rules.worth(exact(amounts), exact(weights))
+
   var total = Fraction(0)
-  for at, amount in amounts { total = total.add(amount.mul(weights[at])) }
+  for at, amount in amounts {
+    invariant total.value() == rules.worth(exact(amounts)[..at], exact(weights))
+    invariant zero().at_most(total.value())
+
+    proof algebra.total_is_not_negative(total.value(), amount.value(), weights[at].value())
+    total = total.add(amount.mul(weights[at]))
+    prove exact(amounts)[..at + 1][..at] == exact(amounts)[..at]
+  }
+
   total
 }
 
 // The flow has to keep the whole of the commitments, with the supplies and capacities divided by
 // the share. Multiplying the flow by the share instead could give every amount thousands of digits.
 fn check_share_is_kept(network: Network, share: Fraction, entering: [Fraction]) fails Flaw {
+  require share.is_positive(), entering.size == network.edges.size
+  claim if succeeds { rules.can_keep(network, share.value()) }
+
   stretch = Fraction(1).div(share)
-  for at, edge in network.edges {
-    if edge.least.exceeds(entering[at]) or entering[at].exceeds(edge.capacity.mul(stretch)) {
+  supplies = network.supplies.map(supply => supply.mul(stretch))
+  flows = best.flows_from(network.edges, entering)
+  check_edges(network.edges, stretch, flows)
+  check_nodes(network.demands, best.balances_after(network.edges, supplies, flows))
+
+  prove exact(supplies) == scaled(exact(network.supplies), stretch.value())
+  proof shrinking_keeps_share(network, share.value(), stretch.value(), amounts_entering(flows))
+}
+
+spec fn all_fit(edges: [Edge], stretch: Rational, entering: [Rational]) -> Bool {
+  entering.size == edges.size and every at in 0..edges.size {
+    edges[at].least.value().at_most(entering[at])
+      and entering[at].at_most(edges[at].capacity.value().times(stretch))
+  }
+}
+
+fn check_edges(edges: [Edge], stretch: Fraction, flows: [Flow]) fails Flaw {
+  require flows.size == edges.size
+  claim if succeeds { all_fit(edges, stretch.value(), amounts_entering(flows)) }
+
+  for at, edge in edges {
+    entering = flows[at].entering
+    if edge.least.exceeds(entering) or entering.exceeds(edge.capacity.mul(stretch)) {
       fail :edge_not_kept(EdgeId(at))
     }
   }
+}
 
-  supplies = network.supplies.map(supply => supply.mul(stretch))
-  flows = best.flows_from(network.edges, entering)
-  for at, balance in best.balances_after(network.edges, supplies, flows) {
-    if network.demands[at].exceeds(balance) { fail :node_not_kept(NodeId(at)) }
+spec fn all_are_met(demands: [Fraction], left: [Rational]) -> Bool {
+  left.size == demands.size and every at in 0..left.size { demands[at].value().at_most(left[at]) }
+}
+
+fn check_nodes(demands: [Fraction], balances: [Fraction]) fails Flaw {
+  require balances.size == demands.size
+  claim if succeeds { all_are_met(demands, exact(balances)) }
+
+  for at, demand in demands {
+    if demand.exceeds(balances[at]) { fail :node_not_kept(NodeId(at)) }
   }
+}
+
+proof fn shrinking_keeps_share(
+  network: Network,
+  share: Rational,
+  stretch: Rational,
+  entering: [Rational],
+) {
+  spec (edges, supplies) = (network.edges, exact(network.supplies))
+  spec left = rules.balances(edges, scaled(supplies, stretch), entering)
+
+  require zero().at_most(share), stretch.times(share) == one()
+  require all_fit(edges, stretch, entering), all_are_met(network.demands, left)
+
+  claim rules.can_keep(network, share)
+
+  flow = scaled(entering, share)
+  shrinking_undoes_stretching(supplies, share, stretch)
+  ledger.balances_scale(edges, scaled(supplies, stretch), entering, share)
+  prove rules.balances(edges, supplies, flow) == scaled(left, share)
+  shrunk_flow_fits(network, share, stretch, entering)
+  shrunk_balances_are_enough(network, share, left)
+  prove rules.is_allowed(edges, supplies, flow)
+  prove rules.keeps_share(network, share, flow)
+}
+
+proof fn shrinking_undoes_stretching(amounts: [Rational], share: Rational, stretch: Rational) {
+  require stretch.times(share) == one()
+  claim scaled(scaled(amounts, stretch), share) == amounts
+
+  prove every amount in amounts { amount.times(stretch).times(share) == amount } by {
+    algebra.product_regroups(amount, stretch, share)
+    algebra.zero_and_one(amount)
+  }
+}
+
+proof fn shrunk_flow_fits(
+  network: Network,
+  share: Rational,
+  stretch: Rational,
+  entering: [Rational],
+) {
+  spec (edges, flow) = (network.edges, scaled(entering, share))
+
+  require zero().at_most(share), stretch.times(share) == one(), all_fit(edges, stretch, entering)
+
+  claim every at in 0..edges.size {
+    rules.fits(edges[at], flow[at]) and edges[at].least.value().times(share).at_most(flow[at])
+  } by {
+    capacity = edges[at].capacity.value()
+    algebra.scaling_keeps_order(edges[at].least.value(), entering[at], share)
+    algebra.product_keeps_or_flips_order(entering[at], capacity.times(stretch), share)
+    algebra.product_regroups(capacity, stretch, share)
+    algebra.zero_and_one(capacity)
+  }
+}
+
+proof fn shrunk_balances_are_enough(network: Network, share: Rational, left: [Rational]) {
+  spec shrunk = scaled(left, share)
+
+  require zero().at_most(share), all_are_met(network.demands, left)
+
+  claim every at in 0..left.size {
+    zero().at_most(shrunk[at]) and network.demands[at].value().times(share).at_most(shrunk[at])
+  } by {
+    algebra.scaling_keeps_order(network.demands[at].value(), left[at], share)
+  }
+}
+
+proof fn no_flow_keeps_nothing(network: Network) {
+  claim rules.can_keep(network, zero())
+
+  flow = network.edges.map(_ => zero())
+  ledger.no_flow_changes_nothing(network.edges, exact(network.supplies), flow)
+  prove every x: Rational { x.times(zero()) == zero() } by { algebra.zero_and_one(x) }
+  algebra.sign_of_difference(zero(), zero())
+  prove rules.keeps_share(network, zero(), flow)
 }
