@@ -93,10 +93,8 @@ pub proof fn solving_again_brings_the_value(
   claim richer.delivered().value() == promised
 
   a_little_extra_earns_its_value(best, Int(node), extra)
-  prove exact(richer.network.demands) == exact(best.network.demands)
   nothing_delivers_more(richer, flow_with_extra(best, Int(node), extra))
   extra_supply_brings_at_most_its_value(best, Int(node), extra, amounts_entering(richer.flows))
-  prove promised.at_most(richer.delivered().value())
   prove richer.delivered().value()
     == balances(best.network.edges, supplies, amounts_entering(richer.flows))[Int(best.destination)]
   prove richer.delivered().value().at_most(promised)
@@ -141,7 +139,6 @@ pub proof fn no_flow_keeps_them_all(found: Shortfall, rival: [Rational]) {
   claim not keeps_commitments(edges, supplies, exact(found.network.demands), rival)
 
   if keeps_commitments(edges, supplies, exact(found.network.demands), rival) {
-    prove every x: Rational { x.times(one()) == x } by { algebra.zero_and_one(x) }
     no_greater_share_can_be_kept(found, one(), rival)
   }
 }
@@ -320,7 +317,6 @@ proof fn worth_at_destination(
   claim worth(ours, values) == (ours.get(destination) else zero()).plus(held)
   claim (theirs.get(destination) else zero()).plus(held).at_most(worth(theirs, values))
 
-  algebra.zero_and_one(zero())
   if ours.size == 0 { return }
   last = ours.size - 1
   worth_at_destination(values, demands, destination, ours[..last], theirs[..last])
@@ -328,12 +324,9 @@ proof fn worth_at_destination(
   algebra.zero_and_one(theirs[last])
 
   earlier = held_by_demands(demands[..last], values, destination)
-  prove demands[..ours.size][..last] == demands[..last]
   their_worth = worth(theirs[..last], values)
   if last == destination {
     algebra.zero_and_one(earlier)
-    algebra.sum_commutes(earlier, ours[last])
-    algebra.sum_commutes(earlier, theirs[last])
     algebra.sum_keeps_order(earlier, their_worth, theirs[last], theirs[last])
   } else {
     (delivered, here) = (theirs.get(destination) else zero(), demands[last].times(values[last]))
@@ -364,11 +357,7 @@ proof fn demands_bound_worth(
   decreases left.size
   claim worth(demands, weights).times(share).at_most(worth(left, weights))
 
-  if left.size == 0 {
-    algebra.product_commutes(zero(), share)
-    algebra.zero_and_one(share)
-    return
-  }
+  if left.size == 0 { return }
 
   last = left.size - 1
   (earlier, demand, weight) = (worth(demands[..last], weights), demands[last], weights[last])
@@ -413,7 +402,6 @@ proof fn margins_bound_worth(
   last = rival.size - 1
   margins_bound_worth(edges, supplies, demands, weights, share, rival[..last])
   worth_of_last_edge(edges, weights, supplies, rival)
-  prove edges[..rival.size][..last] == edges[..last]
 
   (edge, margin) = (edges[last], rules.margin(edges[last], weights))
   (held, added) =
@@ -436,9 +424,7 @@ proof fn margins_bound_worth(
   } else {
     most = margin.times(edge.capacity.value())
     algebra.product_keeps_or_flips_order(rival[last], edge.capacity.value(), margin)
-    algebra.product_commutes(margin, edge.capacity.value())
     algebra.sum_keeps_order(lower, upper, added, most)
-    algebra.sum_reorders(available, demanded, most)
   }
 }
 
@@ -448,7 +434,6 @@ proof fn loss_covers_cost(least: Rational, share: Rational, entering: Rational, 
   claim entering.times(margin).plus(margin.negated().times(least).times(share)).at_most(zero())
 
   algebra.product_keeps_or_flips_order(least.times(share), entering, margin)
-  algebra.product_commutes(least.times(share), margin)
   algebra.product_regroups(margin.negated(), least, share)
   algebra.product_negates(margin, least.times(share))
   algebra.sign_of_difference(entering.times(margin), margin.times(least.times(share)))

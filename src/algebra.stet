@@ -55,16 +55,12 @@ pub proof fn product_reorders(x: Rational, y: Rational, z: Rational) {
 
   product_commutes(y, z)
   product_regroups(x, y, z)
-  product_regroups(x, z, y)
 }
 
 pub proof fn sum_scales(x: Rational, y: Rational, factor: Rational) {
   claim x.plus(y).times(factor) == x.times(factor).plus(y.times(factor))
 
-  product_commutes(x.plus(y), factor)
   product_distributes(factor, x, y)
-  product_commutes(x, factor)
-  product_commutes(y, factor)
 }
 
 pub proof fn minus_sign_moves(x: Rational, y: Rational) {
@@ -105,7 +101,6 @@ pub proof fn sum_cancels(x: Rational, y: Rational, both: Rational) {
   claim x.at_most(y)
 
   sum_keeps_order(x.plus(both), y.plus(both), both.negated(), both.negated())
-  sum_regroups(x, both, both.negated())
   sum_regroups(y, both, both.negated())
   negation_cancels(both)
   zero_and_one(x)
@@ -174,7 +169,6 @@ pub proof fn differences_swap(total: Rational, x: Rational, y: Rational) {
   require y.at_most(total.minus(x))
   claim x.at_most(total.minus(y))
 
-  sign_of_difference(total.minus(x), y)
   sum_reorders(total, x.negated(), y.negated())
   sign_of_difference(total.minus(y), x)
 }
@@ -214,21 +208,15 @@ pub proof fn scaling_keeps_order(x: Rational, y: Rational, factor: Rational) {
   claim zero().at_most(y.times(factor)) and x.times(factor).at_most(y.times(factor))
 
   order_is_transitive(zero(), x, y)
-  product_keeps_or_flips_order(zero(), y, factor)
   product_keeps_or_flips_order(x, y, factor)
-  product_commutes(zero(), factor)
-  zero_and_one(factor)
 }
 
 pub proof fn part_of_a_whole(share: Rational, whole: Rational) {
   require zero().at_most(share.times(whole)), not whole.at_most(share.times(whole))
   claim not whole.at_most(zero()) and zero().at_most(share) and not one().at_most(share)
 
-  if whole.at_most(zero()) { order_is_transitive(whole, zero(), share.times(whole)) }
-  product_commutes(share, whole)
   zero_and_one(whole)
   positive_factor_keeps_order(whole, zero(), share)
-  positive_factor_keeps_order(whole, one(), share)
 }
 
 pub proof fn total_is_not_negative(total: Rational, x: Rational, y: Rational) {
@@ -236,6 +224,4 @@ pub proof fn total_is_not_negative(total: Rational, x: Rational, y: Rational) {
   claim zero().at_most(total.plus(x.times(y)))
 
   scaling_keeps_order(x, x, y)
-  sum_keeps_order(zero(), total, zero(), x.times(y))
-  zero_and_one(zero())
 }

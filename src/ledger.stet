@@ -141,10 +141,5 @@ pub proof fn no_flow_changes_nothing(edges: [Edge], supplies: [Rational], enteri
   edge = edges.get(last) else return
   no_flow_changes_nothing(edges, supplies, entering[..last])
   algebra.zero_and_one(edge.multiplier.value())
-  algebra.product_commutes(zero(), edge.multiplier.value())
-  algebra.negation_cancels(zero())
-  algebra.zero_and_one(zero().negated())
-  prove every node: Int { credited(supplies, node, zero()) == supplies } by {
-    if 0 <= node < supplies.size { algebra.zero_and_one(supplies[node]) }
-  }
+  prove every node: Int { credited(supplies, node, zero()) == supplies }
 }

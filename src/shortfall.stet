@@ -91,11 +91,9 @@ pub fn share_left_by(network: Network, weights: [Fraction]) -> Fraction? {
       == rules.available(network.edges[..at], exact(network.supplies), exact(weights))
     invariant needed.value()
       == rules.needed(network.edges[..at], exact(network.demands), exact(weights))
-    invariant zero().at_most(available.value())
 
     margin = edge.multiplier.mul(weights[Int(edge.to)]).sub(weights[Int(edge.from)])
     prove margin.value() == rules.margin(edge, exact(weights))
-    prove network.edges[..at + 1][..at] == network.edges[..at]
     if margin.is_positive() {
       proof algebra.total_is_not_negative(available.value(), margin.value(), edge.capacity.value())
       available = available.add(margin.mul(edge.capacity))
@@ -104,7 +102,6 @@ pub fn share_left_by(network: Network, weights: [Fraction]) -> Fraction? {
     }
   }
 
-  prove network.edges[..network.edges.size] == network.edges
   if not needed.exceeds(available) { return none }
 
   share = available.div(needed)
@@ -124,7 +121,6 @@ fn worth(amounts: [Fraction], weights: [Fraction]) -> Fraction {
   var total = Fraction(0)
   for at, amount in amounts {
     invariant total.value() == rules.worth(exact(amounts)[..at], exact(weights))
-    invariant zero().at_most(total.value())
 
     proof algebra.total_is_not_negative(total.value(), amount.value(), weights[at].value())
     total = total.add(amount.mul(weights[at]))
@@ -203,7 +199,6 @@ proof fn shrinking_keeps_share(
   shrunk_flow_fits(network, share, stretch, entering)
   shrunk_balances_are_enough(network, share, left)
   prove rules.is_allowed(edges, supplies, flow)
-  prove rules.keeps_share(network, share, flow)
 }
 
 proof fn shrinking_undoes_stretching(amounts: [Rational], share: Rational, stretch: Rational) {
@@ -254,7 +249,6 @@ proof fn no_flow_keeps_nothing(network: Network) {
 
   flow = network.edges.map(_ => zero())
   ledger.no_flow_changes_nothing(network.edges, exact(network.supplies), flow)
-  prove every x: Rational { x.times(zero()) == zero() } by { algebra.zero_and_one(x) }
-  algebra.sign_of_difference(zero(), zero())
+  prove every x: Rational { x.times(zero()) == zero() }
   prove rules.keeps_share(network, zero(), flow)
 }
