@@ -3,7 +3,8 @@
 A Stet package that maximizes what arrives through a network whose edges multiply what passes along
 them: power that leaks, material that loses weight, or one currency that turns into another. It runs
 the loops that gain, feeds their surplus onward, and sends supplies along the paths with the best
-yield. Every number is an exact fraction.
+yield. It first keeps any commitments, or else says what share of them can be kept. Every number is
+an exact fraction.
 
 ## Using it
 
@@ -27,21 +28,61 @@ fn main() {
 }
 ```
 
-demo/main.stet has a larger grid, and a loop of currency trades.
+A node may have a demand that it must end up with, and an edge a least amount that must enter it.
+To meet demand the cheapest way, make cash the destination. Each node's value is then its price:
+
+```stet
+import local/gainflow { Fraction, Network, Shortfall }
+
+fn main() {
+  var market = Network()
+  cash = market.add_node(supply: Fraction(10_000))
+  (water, gas) = (market.add_node(), market.add_node())
+  city = market.add_node(demand: Fraction(92))
+  buy_water = market.add_edge(cash, water, capacity: Fraction(600), multiplier: Fraction(1, 10))
+  buy_gas = market.add_edge(cash, gas, capacity: Fraction(10_000), multiplier: Fraction(1, 50))
+  _ = market.add_edge(water, city, capacity: Fraction(100), multiplier: Fraction(9, 10))
+  _ = market.add_edge(gas, city, capacity: Fraction(100), multiplier: Fraction(19, 20))
+
+  best = gainflow.maximize(market, cash) catch Shortfall(short) {
+    // With a demand of 200: only 149/200 of the commitments can be kept
+    Console.print("{short}")
+    return
+  }
+
+  Console.print("{best.delivered()} is left")                // 7400 is left
+  Console.print("{best.flow(buy_water).entering} on water")  // 600 on water
+  Console.print("{best.flow(buy_gas).entering} on gas")      // 2000 on gas
+  Console.print("water power costs {best.value(water)}")     // water power costs 900/19
+  Console.print("gas power costs {best.value(gas)}")         // gas power costs 50
+  Console.print("the city pays {best.value(city)}")          // the city pays 1000/19
+}
+```
+
+demo/main.stet has that, a larger grid, and a loop of currency trades.
 
 | Call | What it does |
 |-|-|
-| `network.add_node(supply)` | Adds a node and returns its id. The supply is 0 if it's left out. |
-| `network.add_edge(from, to, capacity, multiplier)` | Adds a one-way edge and returns its id. The capacity limits what *enters* it. |
-| `gainflow.maximize(network, destination)` | Returns a `Best`. |
-| `best.delivered()` | What the destination ends up with, counting any supply of its own. |
+| `network.add_node(supply, demand)` | Adds a node and returns its id. Each is 0 if it's left out. |
+| `network.add_edge(from, to, capacity, multiplier, least)` | Adds a one-way edge and returns its id. The capacity and the least amount limit what *enters* it. The least amount is 0 if it's left out. |
+| `gainflow.maximize(network, destination)` | Returns a `Best`, or fails with a `Shortfall` if the commitments can't all be kept. |
+| `best.delivered()` | What the destination ends up with, counting any supply or demand of its own. |
 | `best.flow(edge)` | What's `entering` and `leaving` an edge. |
 | `best.value(node)` | How much more could be delivered, per unit, from a little more supply there. |
-| `best.balance(node)` | What a node ends up with, such as supply that couldn't get through. |
+| `best.balance(node)` | What a node ends up with, such as its demand, or supply that couldn't get through. |
 | `best.flows`, `best.values`, `best.balances` | The same as lists, in the order that things were added. |
-| `gainflow.gaining_loops(best)` | Loops that make a surplus, each with its `edges` and its `gain`. Any that runs and isn't listed shares an edge with one that is. |
+| `gainflow.gaining_loops(best)` | Loops that make a surplus above their least amounts, each with its `edges` and its `gain`. Any that runs and isn't listed shares an edge with one that is. |
+| `short.share` | The greatest fraction by which all demands and least amounts could be multiplied, and then be kept. |
+| `short.weight(node)`, `short.weights` | Where the trouble lies. More supply wouldn't help at a node whose weight is 0. |
 
-The first three fail with an `InputError` if a number is negative or a node isn't in the network.
+The first three fail with an `InputError` if a number is negative, a least amount is more than its
+capacity, or a node isn't in the network.
+
+The weights prove the share. An edge's margin is its multiplier times the weight at its end, minus
+the weight at its start. What's *available* is the sum of each supply times its node's weight, and
+each positive margin times its edge's capacity. What's *needed* is the sum of each demand times its
+node's weight, and the size of each negative margin times its edge's least amount. The share is
+what's available divided by what's needed.
 
 Write a number as `Fraction(80)`, `Fraction(9, 10)` or `Fraction.read("0.97")`. `read` also takes
 `"3/4"`, and returns none for text that isn't a number. Fractions have `add`, `sub`, `mul`, `div`,
@@ -53,25 +94,33 @@ Write a number as `Fraction(80)`, `Fraction(9, 10)` or `Fraction.read("0.97")`. 
 - What leaves an edge is exactly what entered it times its multiplier.
 - No node sends more than its supply plus what reaches it, and the balances are what's left.
 - What enters each edge is between 0 and its capacity, on a loop or not.
+- Every node ends up with at least its demand, and every edge takes in at least its least amount.
 - No flow that keeps those rules delivers more than a `Best` does. The proof goes by its node values.
 - A node's value is exact. Extra supply there never brings more than the value for each unit, and up
   to some amount that's more than 0, adding it and solving again brings just that much.
-- No flow is pointless. Nothing enters an edge that loses everything, or one to a node that has
-  something left over, other than the destination. Every loop that carries flow gains.
+- No flow is pointless. Here and in the next point, only what an edge carries above its least amount
+  counts. Nothing enters an edge that loses everything, or one to a node that has more than its
+  demand, other than the destination. Every loop that carries flow gains.
 - Each listed loop carries flow, passes no node twice, and has the gain that it states, which is more
   than 1. Every loop that carries flow shares an edge with a listed one.
+
+**Of every shortfall:**
+- No weight is negative, what's needed is above 0, and what's available is just the share of it.
+- The share is at least 0 and below 1, and some flow keeps that share of every commitment.
+- No flow keeps a greater share, so none keeps them all.
 
 These hold because the answer is **checked on every call**. What's proved is that any answer which
 passes the checks has those properties, and that `maximize` and `gaining_loops` return no other. If
 the solver were ever wrong, they would panic.
 
 **Of the code itself:**
-- A `Best` is for the network and the destination that were given. Input is refused just when a
-  number is negative or a node is unknown, and a refusal changes nothing.
+- A `Best` is for the network and the destination that were given, and a `Shortfall` for the network.
+  Input is refused just when a number is negative, a least amount is more than its capacity or a
+  node is unknown, and a refusal changes nothing.
 - An unknown destination or end of an edge is refused as `unknown_node`, and that refusal always
   holds a node that was given and is unknown.
-- `flow`, `value`, `balance` and `delivered` return the result's own entry for the edge or node that
-  was asked about, so all of the above holds of them.
+- `flow`, `value`, `balance`, `delivered` and `weight` return the answer's own entry for the edge or
+  node that was asked about, so all of the above holds of them.
 - Fractions add, subtract, multiply, divide and compare exactly. They're always in lowest terms, so
   two are `==` just when their values are equal. This relies on the claims of Stet's `big`, and on
   checks of the steps that reduce a fraction, which run on every call.
@@ -83,17 +132,23 @@ Each proof is about the calls that return. None says that a call ends, or that i
 - **That every accepted network gets an answer** is only tested: that the solver and the search for
   loops end, with answers that pass the checks.
   - Deliveries are compared with a separate simplex solver on thousands of networks of up to 12
-    nodes, and values on up to 7. Those include fractional amounts and near ties.
+    nodes, and values on up to 7. Those include fractional amounts, near ties and commitments.
+    Shares are compared with it on up to 10 nodes.
+  - Where there's a shortfall, solving again with the commitments scaled by its share has to give a
+    best flow.
   - Pointless flow and the list of loops are compared with a search of every path, on up to 25 nodes.
   - Near ties in five layouts have to get answers on up to 120 nodes, and test/large.sh adds one of
     600 nodes, and ordinary networks of 20,000 edges.
   - Long lines and rings, nested networks in which the best path keeps changing, markets with over a
     thousand loops, and nodes with thousands of edges have to get answers within a time limit.
     test/hubs.sh gives a built program 3 s for a hub of 20,000 edges, and 12 s for one of 80,000.
+    test/commitments.sh gives it 3 s for a depot with 10,000 demands, and 10 s for a grid of 20,000
+    edges, or 30 s for a shortfall.
 - **That flow takes the paths with the best yield**, even when there's more supply than can get
   through, is only tested, on up to 9 nodes and on hubs of about 150 edges. It's only promised for
   networks in which no loop gains.
-- Which `InputError` a negative number gets is only tested, and so is the text of each refusal.
+- Which `InputError` a bad number gets is only tested, and so is the text of each refusal and of a
+  shortfall.
 - That the same network gets the same flow, and that the order of its edges doesn't change the
   delivery or the values, is only tested.
 - That the list of loops is sorted, with no loop twice, is checked on every call but not proved.
@@ -117,6 +172,14 @@ networks that bench/main.stet and bench/hubs.stet make up, on one core.
 | `customers`: many served by one supply | 0.03 s | 0.2 s |
 | `side_by_side`: many edges between two nodes | 0.02 s | 0.2 s |
 
+These are for bench/commitments.stet. The slower times are where each edge has its own multiplier.
+
+| Network | Demands met | Shortfall |
+|-|-:|-:|
+| `depot`: 10,000 customers | 0.1 to 0.3 s | 0.1 to 1.3 s |
+| `narrow_grid`, `wide_grid`: 20,000 edges, 720 demands | 0.1 to 1 s | 0.3 to 5 s |
+| `one_plant`: the same, with one supply | 0.3 to 4.5 s | 0.3 to 1.2 s |
+
 Yields that differ by less than about a part in 10^8 have to be compared as exact fractions, which is
 why `ties` is so slow. No bound on the time is promised in general, and in these shapes it also grows
 faster than the size:
@@ -126,24 +189,30 @@ faster than the size:
 - **A hub at the end of a line of over 128 edges.** With 10,000 customers it takes 2 to 4 s if they
   have a hundred different yields, and 7 to 16 s if they all differ.
 - **Many hubs in a row.** Twenty stretches, each of 1,000 edges side by side, take 2 to 4 s.
+- **Commitments with thousands of digits.** A share is about as long as the exact total above, so
+  solving again at that share is slow where the total is. For a depot with 10,000 different
+  multipliers it takes over 100 s, and with a hundred 0.3 s. To avoid that, round the share down.
 
 To time one:
 
     stet build bench/main.stet -o tmp/bench && tmp/bench power 1000
     stet build bench/hubs.stet -o tmp/hubs && tmp/hubs customers mixed 10000
+    stet build bench/commitments.stet -o tmp/commitments && tmp/commitments depot mixed 20000
 
 ## Where things are
 
 | In src/ | |
 |-|-|
 | fraction, lehmer, network | The input, and reducing fractions |
-| solver, residual, routes, score | Finding a best flow, and returning what can't get through |
+| solver, residual, routes, score | Finding a best flow or a share, and returning what can't get through |
 | hubs, outward | Filling many of one node's edges at a time |
 | upstream, trim, loops | Taking back pointless flow, and listing loops |
 | best | The result, its claims and the check that it's best |
+| shortfall | The shortfall, its claims and its check |
 | waste, listing | The checks for pointless flow, and of the list of loops |
 | exits, ranks | Finding evidence for the checks |
 | rules, rational, algebra, divisors | The rules and the numbers that claims speak of |
-| earning, ledger | Why a little extra supply earns a node's value |
+| earning, ledger | Why a little extra supply earns a node's value, and how balances change |
 
-proved.stet shows why a flow that passes the check is best, and why its values are exact.
+proved.stet shows why a flow that passes the check is best, why its values are exact, and why a
+shortfall's weights rule out any greater share.

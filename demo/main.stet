@@ -1,6 +1,7 @@
-// Two programs that use the package: one for a grid that leaks, and one for trades that gain.
+// Three programs that use the package: for a grid that leaks, for trades that gain, and for a
+// demand that has to be met.
 
-import gainflow { Best, Fraction, Network }
+import gainflow { Best, Fraction, Network, Shortfall }
 
 // Two plants supply a city. The dam can reach it directly, or by a better line through a hub.
 fn show_power_grid() {
@@ -34,6 +35,26 @@ fn show_currency_trades() {
   print_details(best, ["dollars", "euros", "pounds"])
 }
 
+// Cash buys power for a city. Keeping the most cash means meeting its demand the cheapest way.
+fn show_cheapest_supply(demand: Int) {
+  var market = Network()
+  cash = market.add_node(supply: Fraction(10_000))
+  (water, gas) = (market.add_node(), market.add_node())
+  city = market.add_node(demand: Fraction(demand))
+  _ = market.add_edge(cash, water, capacity: Fraction(600), multiplier: Fraction(1, 10))
+  _ = market.add_edge(cash, gas, capacity: Fraction(10_000), multiplier: Fraction(1, 50))
+  _ = market.add_edge(water, city, capacity: Fraction(100), multiplier: Fraction(9, 10))
+  _ = market.add_edge(gas, city, capacity: Fraction(100), multiplier: Fraction(19, 20))
+
+  best = gainflow.maximize(market, cash) catch Shortfall(short) {
+    Console.print("A demand of {demand}: {short}")
+    return
+  }
+
+  Console.print("A demand of {demand}: {best.delivered()} in cash is left")
+  print_details(best, ["cash", "water", "gas", "city"])
+}
+
 // The names are in the order that the nodes were added.
 fn print_details(best: Best, names: [Str]) {
   edges = best.network.edges
@@ -55,4 +76,6 @@ fn print_details(best: Best, names: [Str]) {
 fn main() {
   show_power_grid()
   show_currency_trades()
+  show_cheapest_supply(92)
+  show_cheapest_supply(200)
 }

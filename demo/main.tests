@@ -18,10 +18,20 @@ const expected = """
     an extra unit at dollars is worth 1
     an extra unit at euros is worth 10/9
     an extra unit at pounds is worth 7/5
+  A demand of 92: 7400 in cash is left
+    cash -> water: 600 in, 60 out
+    cash -> gas: 2000 in, 40 out
+    water -> city: 60 in, 54 out
+    gas -> city: 40 in, 38 out
+    an extra unit at cash is worth 1
+    an extra unit at water is worth 900/19
+    an extra unit at gas is worth 50
+    an extra unit at city is worth 1000/19
+  A demand of 200: only 149/200 of the commitments can be kept
 
   """
 
-test "the demo prints both results" {
+test "the demo prints each result" {
   var stdout = FakeStdout.new()
   code = with Console = edit stdout, Log = FakeLog.new() { main() }
   expect code == 0

@@ -136,9 +136,9 @@ fn next_stretch(last: Fraction, needed: Fraction) -> Fraction {
   if rounded.exceeds(last) { rounded } else { needed }
 }
 
-// Rates a unit at each node by the most that it could become, so that no edge with room adds worth,
-// and a leftover is worth at least as much where it came from. No supply may have been sent yet,
-// since an edge that it filled would be left out.
+// Rates a unit at each node by the most that it could become, so that no edge with room adds worth.
+// If no supply has been sent yet, a leftover is also worth at least as much where it came from. Any
+// later, an edge that a supply filled would be left out.
 fn worth_if_left_over(residual: Residual) -> List<Fraction> {
   var routes = Routes(residual, _ => Fraction(1))
   routes.all_yields(residual)
