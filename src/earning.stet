@@ -111,6 +111,7 @@ proof fn step_is_sound(best: Best, node: Int, step: Step) {
 
   exit_is_open(best, node)
   prove not multiplier.at_most(zero())
+  prove amounts_entering(best.flows).get(best.exits[node].edge) == entering
   prove edge == best.network.edges[best.exits[node].edge]
   prove exact(best.values).get(Int(edge.from)) == best.values[Int(edge.from)].value()
   prove exact(best.values).get(Int(edge.to)) == best.values[Int(edge.to)].value()
