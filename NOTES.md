@@ -1,9 +1,17 @@
 # Notes
 
+## Open question
+**What should happen when there's no most to deliver?** If a gaining loop has no limit on any edge,
+and edges with no limit lead from it to the destination, then every flow can be beaten. The ticket
+for edges with no limit doesn't mention this, and such a network can't have either answer that rule 6
+allows. So `maximize` doesn't accept it, and fails with the `InputError` `endless_gain`, which lists
+the loop's edges. The owner may prefer a third kind of answer, which would change rule 6.
+
 ## Rules that must always hold
 1. What leaves an edge is exactly what entered it times its multiplier. Nothing is rounded.
 2. No node sends more than it has.
-3. No edge takes in more than its capacity, or less than nothing, even around a gaining loop.
+3. No edge takes in more than its capacity, if it has one, or less than nothing, even around a
+   gaining loop.
 4. A result keeps every demand and least amount. It's called best only when its node values prove
    that no other flow which keeps them delivers more.
 5. A node's value is what an extra unit there is really worth, no more and no less. That includes
@@ -20,11 +28,20 @@
 10. A refusal for an unknown node names the node that's unknown.
 11. A shortfall is reported only when its weights prove that no flow keeps every commitment, or any
     greater share of them. Its share can be kept, and is exact, at least 0 and below 1.
+12. An edge with no limit is never full, and never holds back a result or a share, however large or
+    small the network's numbers are.
+13. A network is refused for endless gain only if its commitments can be kept, and any flow that
+    keeps them can be beaten.
 
 ## Other rules that a user would notice
 - A gaining loop needs no supply to start it. A flow is a steady state, so what a node has is its
   supply plus all that reaches it, including what comes back round a loop.
 - A capacity limits what enters an edge.
+- `add_edge` accepts a gaining loop with no limit. If it can't reach the destination, or only by way
+  of an edge with a capacity, there's a best flow as usual. Each node that it reaches by edges with no
+  limit then has a value of 0, or in a shortfall a weight of 0.
+- A shortfall comes before a refusal for endless gain. If several loops could be named in that
+  refusal, it may be any of them, beginning with the edge that was added first.
 - A demand is the least that a node must end up with, and isn't taken off its balance. A least amount
   must enter its edge, even if that loses everything. Gaining loops may feed both.
 - What's delivered is the destination's own supply, plus what reaches it, minus what it sends. So it
@@ -34,7 +51,9 @@
 - A node's value is a rate: how much more could arrive, per unit, from a little more supply there. A
   whole unit may bring less, if an edge fills up first.
 - "The best yield" doesn't choose among gaining loops that could make more than can be delivered. An
-  edge that doubles may be full while one beside it that multiplies by 10 is empty.
+  edge that doubles may be full while one beside it that multiplies by 10 is empty. Nor does it choose
+  among the ways to a node that a gaining loop can give any amount, so a supply may stay unused while
+  such a loop runs.
 - No bound on the time is promised in general. Near ties and very long paths may be slow, and
   README.md lists what is.
 - Many supplies behind a narrow line, with or without feeders, one supply with many customers, and
@@ -43,6 +62,8 @@
 - In a built program, a depot with 10,000 customers takes 3 s at most, whether or not their demands
   can be met. A lossy grid of 20,000 edges with demands at a seventh of its nodes takes 10 s at most,
   or 30 s for a shortfall.
+- Those times also hold where edges have no limit. They don't cover commitments with thousands of
+  digits.
 - An id is a position. So a copy of a network shares its ids, and one from another network isn't
   refused if it's in range.
 - If both ends of an edge are unknown, the refusal names the one that it starts from.
