@@ -244,6 +244,52 @@ test "an edge whose least amount is its capacity may carry more than its share o
   expect shortfall_from(() => solved("5 0", edges, demands: "0 9")).share == Fraction(1, 2)
 }
 
+test "dollars go by way of rupiah, however many rupiah that takes" {
+  found = solved("10000 0 0", [(0, 1, "none 16000"), (1, 2, "none 1/17500"), (0, 2, "10000 9/10")])
+  expect found.delivered() == Fraction(64_000, 7)
+  expect entering(found) == fractions("10000 160000000 0")
+  expect found.values == fractions("32/35 1/17500 1")
+  expect found.network.edges.map(edge => edge.capacity) == [none, none, Fraction(10_000)]
+}
+
+test "a line with no limits carries amounts of any size" {
+  (multiplier, end) = each(("1000", "1" + "0".repeat(90)), ("1/1000", "1/1" + "0".repeat(90)))
+  numbers = "none {multiplier}"
+  found = solved("1" + " 0".repeat(30), List.filled_by(30, at => (at, at + 1, numbers[..])))
+  expect found.delivered() == Fraction.read(end)
+  expect found.value(NodeId(0)) == Fraction.read(end)
+}
+
+// The nodes are water power, gas power, the city and cash.
+fn with_unlimited_gas(demand: Int) -> Best {
+  edges = [(3, 0, "600 1/10"), (3, 1, "none 1/50"), (0, 2, "none 9/10"), (1, 2, "none 19/20")]
+  solved("0 0 0 10000", edges, demands: "0 0 {demand} 0")
+}
+
+test "gas with no limit meets a demand until the cash runs out" {
+  expect with_unlimited_gas(92).delivered() == Fraction(7400)
+  expect with_unlimited_gas(200).delivered() == Fraction(32_600, 19)
+  expect with_unlimited_gas(each(92, 200)).values == fractions("900/19 50 1000/19 1")
+  expect shortfall_from(() => with_unlimited_gas(300)).share == Fraction(1163, 1500)
+}
+
+test "an edge with no limit may have a least amount, even one that can't be kept" {
+  found = solved("100 0", [(0, 1, "none 1/2 60"), (0, 1, "100 9/10")])
+  expect found.delivered() == Fraction(66)
+  expect entering(found) == fractions("60 40")
+  expect found.value(NodeId(0)) == Fraction(9, 10)
+
+  short = shortfall_from(() => solved("100 0", [(0, 1, "none 1/2 1000"), (0, 1, "100 9/10")]))
+  expect short.share == Fraction(1, 10)
+}
+
+test "one capacity is enough to limit a gaining loop" {
+  found = solved("0 0 0", [(0, 1, "10 3/2"), (1, 0, "none 1"), (0, 2, "none 1")])
+  expect found.delivered() == Fraction(5)
+  expect entering(found) == fractions("10 15 5")
+  expect gaining_loops(found).map(listed => listed.gain) == fractions("3/2")
+}
+
 test "an unknown destination is refused, even if the commitments can't be kept" {
   expect maximize(network_of("0", [], demands: "1"), NodeId(1)) fails :unknown_node(_)
 }

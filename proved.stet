@@ -247,9 +247,9 @@ proof fn no_amount_profits_more(edge: Edge, values: [Rational], ours: Rational, 
 
   (before, after) = (values[Int(edge.from)], edge.multiplier.value().times(values[Int(edge.to)]))
   algebra.sign_of_difference(after, before)
-  if not after.at_most(before) {
+  if not after.at_most(before) and edge.capacity is some(capacity) {
     // The edge adds value, so ours fills it, and theirs can't be more.
-    algebra.order_is_transitive(theirs, edge.capacity.value(), ours)
+    algebra.order_is_transitive(theirs, capacity.value(), ours)
     algebra.product_keeps_or_flips_order(theirs, ours, after.minus(before))
   } else if not before.at_most(after) {
     algebra.product_keeps_or_flips_order(ours, theirs, after.minus(before))
@@ -385,6 +385,7 @@ proof fn margins_bound_worth(
   spec demanded = worth(demands, weights).times(share)
 
   require supplies.size == weights.size, rival.size <= edges.size
+  require rules.gains_are_limited(edges, weights)
   require every at in 0..rival.size {
     Int(edges[at].from) < weights.size
       and Int(edges[at].to) < weights.size
@@ -421,9 +422,9 @@ proof fn margins_bound_worth(
     algebra.sum_regroups(lower, added, cost.times(share))
     algebra.sum_keeps_order(lower, upper, added.plus(cost.times(share)), zero())
     algebra.zero_and_one(upper)
-  } else {
-    most = margin.times(edge.capacity.value())
-    algebra.product_keeps_or_flips_order(rival[last], edge.capacity.value(), margin)
+  } else if edge.capacity is some(capacity) {
+    most = margin.times(capacity.value())
+    algebra.product_keeps_or_flips_order(rival[last], capacity.value(), margin)
     algebra.sum_keeps_order(lower, upper, added, most)
   }
 }

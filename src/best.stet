@@ -224,15 +224,13 @@ fn check_edges(network: Network, flows: [Flow], values: [Fraction]) fails Flaw {
 
   for at, edge in network.edges {
     entering = flows[at].entering
-    if entering.is_negative() or entering.exceeds(edge.capacity) {
-      fail :outside_capacity(EdgeId(at))
-    }
+    if entering.is_negative() or not edge.can_take(entering) { fail :outside_capacity(EdgeId(at)) }
 
     above_least = entering.compare(edge.least)
     if above_least < 0 { fail :below_least(EdgeId(at)) }
 
     profit = profit_sign(edge, values)
-    if profit > 0 and edge.capacity.exceeds(entering) { fail :should_carry_more(EdgeId(at)) }
+    if profit > 0 and not edge.is_filled_by(entering) { fail :should_carry_more(EdgeId(at)) }
     if profit < 0 and above_least > 0 { fail :should_carry_less(EdgeId(at)) }
   }
 }
@@ -309,7 +307,7 @@ fn is_open(edges: [Edge], flows: [Flow], values: [Fraction], ways_out: [Exit], n
   // Nothing can be taken back from an edge that loses everything.
   if not edge.multiplier.is_positive() or profit_sign(edge, values) != 0 { return false }
   if from == node {
-    ways_out[to].hops < exit.hops and edge.capacity.exceeds(entering)
+    ways_out[to].hops < exit.hops and not edge.is_filled_by(entering)
   } else {
     ways_out[from].hops < exit.hops and to == node and entering.exceeds(edge.least)
   }

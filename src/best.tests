@@ -97,3 +97,10 @@ test "a value can't be earned by taking back a least amount" {
   expect verdict(forced, "4", "0 1") == "best"
   expect verdict(forced, "4", "2 1") == "wrong_value(0)"
 }
+
+test "an edge with no limit is never full, so it can't be said to add value" {
+  open = network_of("8 0", [(0, 1, "none 0.5")])
+  expect verdict(open, "8", "0.5 1") == "best"
+  expect verdict(open, "8", "0 1") == "should_carry_more(0)"
+  expect verdict(open, "9", "0.5 1") == "overdrawn(0)"
+}

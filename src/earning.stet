@@ -69,7 +69,8 @@ spec fn first_step(best: Best, node: Int) -> Step? {
     next: other_end(edge, node),
     gain: if is_forward { gain } else { gain.inverse() },
     room: if is_forward {
-      edge.capacity.value().minus(entering)
+      // With no limit, any amount would do.
+      if edge.capacity is some(capacity) { capacity.value().minus(entering) } else { one() }
     } else {
       entering.minus(edge.least.value()).times(gain)
     },
@@ -102,7 +103,7 @@ proof fn step_is_sound(best: Best, node: Int, step: Step) {
   claim if step.is_forward {
     (Int(edge.from), Int(edge.to)) == (node, step.next)
       and step.gain == multiplier
-      and entering.plus(step.room) == edge.capacity.value()
+      and if edge.capacity is some(most) { entering.plus(step.room) == most.value() } else { true }
   } else {
     (Int(edge.to), Int(edge.from)) == (node, step.next)
       and step.gain.times(multiplier) == one()
@@ -117,9 +118,11 @@ proof fn step_is_sound(best: Best, node: Int, step: Step) {
   prove exact(best.values).get(Int(edge.to)) == best.values[Int(edge.to)].value()
   prove best.values[Int(edge.from)].value() == multiplier.times(best.values[Int(edge.to)].value())
   if step.is_forward {
-    prove not edge.capacity.value().at_most(entering)
-    algebra.sign_of_difference(edge.capacity.value(), entering)
-    algebra.difference_adds_back(edge.capacity.value(), entering)
+    prove not rules.is_full(edge, entering)
+    if edge.capacity is some(capacity) {
+      algebra.sign_of_difference(capacity.value(), entering)
+      algebra.difference_adds_back(capacity.value(), entering)
+    }
   } else {
     above_least = entering.minus(edge.least.value())
     prove not entering.at_most(edge.least.value())
@@ -191,8 +194,10 @@ proof fn step_fits(best: Best, node: Int, step: Step, extra: Rational) {
     algebra.differences_swap(entering, least, taken_back)
     algebra.sign_of_difference(zero(), taken_back)
     algebra.zero_and_one(taken_back.negated())
-    algebra.zero_and_one(edge.capacity.value())
-    algebra.sum_keeps_order(entering, edge.capacity.value(), taken_back.negated(), zero())
+    if edge.capacity is some(capacity) {
+      algebra.zero_and_one(capacity.value())
+      algebra.sum_keeps_order(entering, capacity.value(), taken_back.negated(), zero())
+    }
   }
 
   algebra.order_is_transitive(zero(), least, entering.plus(step.change(extra)))

@@ -21,7 +21,7 @@ pub fn find(
   for at, edge in network.edges {
     (from, to) = (Int(edge.from), Int(edge.to))
     if values[from].is_zero() or edge.multiplier.mul(values[to]) != values[from] { continue }
-    if edge.capacity.exceeds(entering[at]) { feeders[to].push((from, at)) }
+    if not edge.is_filled_by(entering[at]) { feeders[to].push((from, at)) }
     if entering[at].exceeds(edge.least) { feeders[from].push((to, at)) }
   }
 

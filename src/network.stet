@@ -8,12 +8,21 @@ pub type NodeId = index of Network.supplies
 pub type EdgeId = index of Network.edges
 
 // From `least` to `capacity` enters at `from`, and `multiplier` times what entered leaves at `to`.
+// An edge whose capacity is none has no limit.
 pub data Edge {
   from: NodeId,
   to: NodeId,
-  capacity: Fraction,
+  capacity: Fraction?,
   multiplier: Fraction,
   least: Fraction = Fraction(0),
+}
+
+internal fn Edge.can_take(self, amount: Fraction) -> Bool {
+  if @capacity is some(capacity) { not amount.exceeds(capacity) } else { true }
+}
+
+internal fn Edge.is_filled_by(self, amount: Fraction) -> Bool {
+  @capacity is some(capacity) and not capacity.exceeds(amount)
 }
 
 pub type Network {
@@ -29,7 +38,7 @@ pub type Network {
 spec fn is_accepted(edge: Edge, node_count: Int) -> Bool {
   Int(edge.from) < node_count
     and Int(edge.to) < node_count
-    and zero().at_most(edge.capacity.value())
+    and (if edge.capacity is some(capacity) { zero().at_most(capacity.value()) } else { true })
     and zero().at_most(edge.least.value())
 }
 
@@ -85,12 +94,13 @@ pub fn Network.add_node(
 }
 
 // Adds a one-way edge. Two nodes may have several between them, and a node may have one to itself.
-// At least `least` has to enter it, even if it loses everything.
+// At least `least` has to enter it, even if it loses everything. With `capacity: none` it has no
+// limit.
 pub fn Network.add_edge(
   edit self,
   from: NodeId,
   to: NodeId,
-  capacity: Fraction,
+  capacity: Fraction?,
   multiplier: Fraction,
   least: Fraction = Fraction(0),
 ) -> EdgeId fails InputError {
@@ -99,10 +109,9 @@ pub fn Network.add_edge(
   claim succeeds
     == (@has_node(from)
       and @has_node(to)
-      and not capacity.is_negative()
       and not multiplier.is_negative()
       and not least.is_negative()
-      and not least.exceeds(capacity))
+      and not (capacity is some(most) and (most.is_negative() or least.exceeds(most))))
   claim @edges == if succeeds { old @edges + [added] } else { old @edges }
   claim @supplies == old @supplies and @demands == old @demands
   claim if succeeds { Int(result) == old @edges.size }
@@ -113,10 +122,10 @@ pub fn Network.add_edge(
 
   if not @has_node(from) { fail :unknown_node(from) }
   if not @has_node(to) { fail :unknown_node(to) }
-  if capacity.is_negative() { fail :negative_capacity }
+  if capacity is some(most) and most.is_negative() { fail :negative_capacity }
   if multiplier.is_negative() { fail :negative_multiplier }
   if least.is_negative() { fail :negative_least }
-  if least.exceeds(capacity) { fail :least_above_capacity }
+  if capacity is some(most) and least.exceeds(most) { fail :least_above_capacity }
 
   edge = EdgeId(@edges.size)
   @edges.push(Edge { from, to, capacity, multiplier, least })

@@ -18,8 +18,8 @@ pub type Residual {
   pub readonly arcs: List<Arc>,
   pub readonly arcs_from: List<List<ArcId>>,
   pub readonly arcs_to: List<List<ArcId>>,
-  // What may enter each edge above its least amount, and what does.
-  capacities: List<Fraction>,
+  // What may enter each edge above its least amount, if there's a limit, and what does.
+  capacities: List<Fraction?>,
   pub readonly entering: List<Fraction>,
   // What each node has left above its demand.
   pub readonly balances: List<Fraction>,
@@ -32,7 +32,7 @@ pub fn Residual.new(network: Network) -> Residual {
     arcs: [],
     arcs_from: List.filled(network.supplies.size, []),
     arcs_to: List.filled(network.supplies.size, []),
-    capacities: network.edges.map(edge => edge.capacity.sub(edge.least)),
+    capacities: network.edges.map(edge => edge.capacity.map(capacity => capacity.sub(edge.least))),
     entering: List.filled(network.edges.size, Fraction(0)),
     balances: List.filled(network.supplies.size, Fraction(0)),
   }
@@ -40,9 +40,9 @@ pub fn Residual.new(network: Network) -> Residual {
 
 // Adds the arcs of the chosen edges, apart from those that nothing could get through.
 pub fn Residual.open(edit self, is_chosen: fn(Edge) -> Bool) {
-  edges = @edges
+  (edges, nothing) = (@edges, Fraction(0))
   for at, edge in edges {
-    if not is_chosen(edge) or edge.capacity.is_zero() or edge.multiplier.is_zero() { continue }
+    if not is_chosen(edge) or edge.is_filled_by(nothing) or edge.multiplier.is_zero() { continue }
 
     (from, to) = (Int(edge.from), Int(edge.to))
     (inverse, score) = (Fraction(1).div(edge.multiplier), scores.of(edge.multiplier))
@@ -79,9 +79,10 @@ pub fn Residual.stretch(edit self, network: Network, more: Fraction, prices: [Fr
   for node, edit balance in @balances { balance = balance.add(network.supplies[node].mul(more)) }
 
   for id in @forward_arcs() {
+    capacity = network.edges[id.edge].capacity else continue
     stays_full = not @has_room(id) and prices[id.to].mul(id.gain).exceeds(prices[id.from])
-    added = network.edges[id.edge].capacity.mul(more)
-    @capacities[id.edge] = @capacities[id.edge].add(added)
+    added = capacity.mul(more)
+    @capacities[id.edge] = @capacities[id.edge].map(before => before.add(added))
     if stays_full { @send([id], added) }
   }
 }
@@ -115,14 +116,20 @@ pub fn Residual.has_debts(self) -> Bool { @balances.any(balance => balance.is_ne
 
 pub fn Residual.has_room(self, id: ArcId) -> Bool {
   entering = @entering[id.edge]
-  if id.is_backward { not entering.is_zero() } else { entering != @capacities[id.edge] }
+  if id.is_backward { return not entering.is_zero() }
+  if @capacities[id.edge] is some(capacity) { entering != capacity } else { true }
 }
 
-// How much more may enter an arc.
-fn Residual.room(self, id: ArcId) -> Fraction {
-  edge = @edges[id.edge]
+// How much more may enter an arc, or none if there's no limit.
+fn Residual.room(self, id: ArcId) -> Fraction? {
   entering = @entering[id.edge]
-  if id.is_backward { entering.mul(edge.multiplier) } else { @capacities[id.edge].sub(entering) }
+  if id.is_backward { return entering.mul(@edges[id.edge].multiplier) }
+  if @capacities[id.edge] is some(capacity) { capacity.sub(entering) } else { none }
+}
+
+// As much of an amount as there's room for.
+pub fn fitted(amount: Fraction, room: Fraction?) -> Fraction {
+  if room is some(most) { amount.min(most) } else { amount }
 }
 
 pub fn Residual.gain_along(self, path: [ArcId]) -> Fraction {
@@ -131,12 +138,15 @@ pub fn Residual.gain_along(self, path: [ArcId]) -> Fraction {
   gain
 }
 
-// The most that can enter a path without overfilling any of its arcs.
-pub fn Residual.room_along(self, path: [ArcId]) -> Fraction {
+// The most that can enter a path without overfilling any of its arcs, or none if there's no limit.
+pub fn Residual.room_along(self, path: [ArcId]) -> Fraction? {
   require not path.is_empty()
 
   var room = @room(path[path.size - 1])
-  for id in reverse path[..path.size - 1] { room = room.div(id.gain).min(@room(id)) }
+  for id in reverse path[..path.size - 1] {
+    room = if room is some(onward) { fitted(onward.div(id.gain), @room(id)) } else { @room(id) }
+  }
+
   room
 }
 
@@ -157,14 +167,19 @@ pub fn Residual.send(edit self, path: [ArcId], amount: Fraction) {
   @balances[last] = @balances[last].add(carried)
 }
 
+// Sends all that a path has room for, even if that leaves its first node in debt.
+pub fn Residual.fill(edit self, path: [ArcId]) {
+  @send(path, @room_along(path) else panic("a path with no limit is never filled"))
+}
+
 // Sends as much of what an arc's first node has left as the arc has room for.
 pub fn Residual.send_surplus(edit self, id: ArcId) {
-  @send([id], @balances[id.from].min(@room(id)))
+  @send([id], fitted(@balances[id.from], @room(id)))
 }
 
 // Pays as much of any debt at an arc's last node as the arc has room for, even if that leaves its
 // first node in debt.
 pub fn Residual.pass_debt_back(edit self, id: ArcId) {
   balance = @balances[id.to]
-  if balance.is_negative() { @send([id], balance.neg().div(id.gain).min(@room(id))) }
+  if balance.is_negative() { @send([id], fitted(balance.neg().div(id.gain), @room(id))) }
 }

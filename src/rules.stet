@@ -30,7 +30,13 @@ pub spec fn balances(edges: [Edge], supplies: [Rational], entering: [Rational]) 
 }
 
 pub spec fn fits(edge: Edge, entering: Rational) -> Bool {
-  zero().at_most(entering) and entering.at_most(edge.capacity.value())
+  zero().at_most(entering)
+    and if edge.capacity is some(capacity) { entering.at_most(capacity.value()) } else { true }
+}
+
+// An edge with no limit is never full.
+pub spec fn is_full(edge: Edge, entering: Rational) -> Bool {
+  edge.capacity is some(capacity) and capacity.value().at_most(entering)
 }
 
 // Every edge keeps to its capacity, and no node sends more than it has.
@@ -63,7 +69,7 @@ pub spec fn edge_agrees(edge: Edge, entering: Rational, values: [Rational]) -> B
   before = values.get(Int(edge.from)) else return false
   at_end = values.get(Int(edge.to)) else return false
   after = edge.multiplier.value().times(at_end)
-  (after.at_most(before) or edge.capacity.value().at_most(entering))
+  (after.at_most(before) or is_full(edge, entering))
     and (before.at_most(after) or entering == edge.least.value())
 }
 
@@ -93,11 +99,20 @@ pub spec fn margin(edge: Edge, weights: [Rational]) -> Rational {
   edge.multiplier.value().times(at_end).minus(before)
 }
 
-// Each supply times its node's weight, and each positive margin times its edge's capacity.
+// No edge with no limit has a positive margin, which would make any amount available.
+pub spec fn gains_are_limited(edges: [Edge], weights: [Rational]) -> Bool {
+  every edge in edges {
+    edge.capacity is not none or margin(edge, weights).at_most(zero())
+  }
+}
+
+// Each supply times its node's weight, and each positive margin times its edge's capacity. This
+// means nothing unless the gains are limited.
 pub spec fn available(edges: [Edge], supplies: [Rational], weights: [Rational]) -> Rational {
   edge = edges.last() else return worth(supplies, weights)
   (earlier, gained) = (available(edges[..edges.size - 1], supplies, weights), margin(edge, weights))
-  if gained.at_most(zero()) { earlier } else { earlier.plus(gained.times(edge.capacity.value())) }
+  capacity = edge.capacity else return earlier
+  if gained.at_most(zero()) { earlier } else { earlier.plus(gained.times(capacity.value())) }
 }
 
 // Each demand times its node's weight, and the size of each negative margin times its edge's least
@@ -150,7 +165,7 @@ pub spec fn exit_is_open(
     and not edge.multiplier.value().at_most(zero())
     and before == edge.multiplier.value().times(at_end)
     and if Int(edge.from) == node {
-      not edge.capacity.value().at_most(amount)
+      not is_full(edge, amount)
     } else {
       Int(edge.to) == node and is_above_least(edge, amount)
     }

@@ -9,7 +9,8 @@ pub fn fractions(text: Str) -> List<Fraction> {
 }
 
 // Each edge is where it starts, where it ends, and then its capacity and its multiplier, and
-// perhaps its least amount. The nodes have no demands if those are left out.
+// perhaps its least amount. A capacity of "none" is no limit. The nodes have no demands if those
+// are left out.
 pub fn network_of(supplies: Str, edges: [(Int, Int, Str)], demands: Str = "") -> Network {
   var network = Network()
   for at, supply in fractions(supplies) {
@@ -20,8 +21,9 @@ pub fn network_of(supplies: Str, edges: [(Int, Int, Str)], demands: Str = "") ->
   }
 
   for (from, to, numbers) in edges {
-    [capacity, multiplier, least, ..] =
-      fractions("{numbers} 0") else panic("an edge has two numbers")
+    (first, rest) = numbers.cut(' ')
+    capacity = if first == "none" { none } else { fractions(first).first() }
+    [multiplier, least, ..] = fractions("{rest else ""} 0") else panic("an edge has two numbers")
     _ = network.add_edge(NodeId(from), NodeId(to), capacity, multiplier, least)
   }
 

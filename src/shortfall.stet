@@ -29,7 +29,9 @@ Shortfall is Equal
 spec fn is_left_by(network: Network, weights: [Fraction], share: Fraction) -> Bool {
   needed = rules.needed(network.edges, exact(network.demands), exact(weights))
   available = rules.available(network.edges, exact(network.supplies), exact(weights))
-  not needed.at_most(zero()) and share.value().times(needed) == available
+  rules.gains_are_limited(network.edges, exact(weights))
+    and not needed.at_most(zero())
+    and share.value().times(needed) == available
 }
 
 pub Shortfall is Shown {
@@ -95,8 +97,9 @@ pub fn share_left_by(network: Network, weights: [Fraction]) -> Fraction? {
     margin = edge.multiplier.mul(weights[Int(edge.to)]).sub(weights[Int(edge.from)])
     prove margin.value() == rules.margin(edge, exact(weights))
     if margin.is_positive() {
-      proof algebra.total_is_not_negative(available.value(), margin.value(), edge.capacity.value())
-      available = available.add(margin.mul(edge.capacity))
+      capacity = try edge.capacity
+      proof algebra.total_is_not_negative(available.value(), margin.value(), capacity.value())
+      available = available.add(margin.mul(capacity))
     } else {
       needed = needed.add(margin.neg().mul(edge.least))
     }
@@ -149,7 +152,11 @@ fn check_share_is_kept(network: Network, share: Fraction, entering: [Fraction]) 
 spec fn all_fit(edges: [Edge], stretch: Rational, entering: [Rational]) -> Bool {
   entering.size == edges.size and every at in 0..edges.size {
     edges[at].least.value().at_most(entering[at])
-      and entering[at].at_most(edges[at].capacity.value().times(stretch))
+      and if edges[at].capacity is some(capacity) {
+        entering[at].at_most(capacity.value().times(stretch))
+      } else {
+        true
+      }
   }
 }
 
@@ -159,9 +166,8 @@ fn check_edges(edges: [Edge], stretch: Fraction, flows: [Flow]) fails Flaw {
 
   for at, edge in edges {
     entering = flows[at].entering
-    if edge.least.exceeds(entering) or entering.exceeds(edge.capacity.mul(stretch)) {
-      fail :edge_not_kept(EdgeId(at))
-    }
+    is_overfilled = edge.capacity is some(capacity) and entering.exceeds(capacity.mul(stretch))
+    if edge.least.exceeds(entering) or is_overfilled { fail :edge_not_kept(EdgeId(at)) }
   }
 }
 
@@ -224,11 +230,12 @@ proof fn shrunk_flow_fits(
   claim every at in 0..edges.size {
     rules.fits(edges[at], flow[at]) and edges[at].least.value().times(share).at_most(flow[at])
   } by {
-    capacity = edges[at].capacity.value()
     algebra.scaling_keeps_order(edges[at].least.value(), entering[at], share)
-    algebra.product_keeps_or_flips_order(entering[at], capacity.times(stretch), share)
-    algebra.product_regroups(capacity, stretch, share)
-    algebra.zero_and_one(capacity)
+    if edges[at].capacity is some(capacity) {
+      algebra.product_keeps_or_flips_order(entering[at], capacity.value().times(stretch), share)
+      algebra.product_regroups(capacity.value(), stretch, share)
+      algebra.zero_and_one(capacity.value())
+    }
   }
 }
 

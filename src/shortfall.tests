@@ -27,3 +27,9 @@ test "weights that leave a share which can't be kept are refused" {
   // These leave 3/4.
   expect verdict("1 1.5", each("8 2", "6 2", "8 0")).contains("not_kept")
 }
+
+test "weights show nothing if an edge with no limit gains by them" {
+  network = network_of("6 0", [(0, 1, "none 0.5")], demands: "0 4")
+  expect share_left_by(network, fractions("1 2")) == Fraction(3, 4)
+  expect certify(network, fractions("0 1"), fractions("8")) fails :nothing_is_short
+}

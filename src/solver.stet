@@ -55,7 +55,7 @@ fn components_of(network: Network) -> List<u32> {
 // back everything would clear every debt, so none is ever left unpaid.
 fn run_gaining_loops(edit residual: Residual) {
   for arc in residual.forward_arcs() {
-    if arc.gain.exceeds(Fraction(1)) { residual.send([arc], residual.room_along([arc])) }
+    if arc.gain.exceeds(Fraction(1)) { residual.fill([arc]) }
   }
 
   _ = pay_debts(edit residual)

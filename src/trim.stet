@@ -3,7 +3,7 @@
 // anywhere.
 
 import ./fraction { Fraction }
-import ./residual { ArcId, Residual }
+import ./residual { ArcId, Residual, fitted }
 import ./upstream { Walk }
 
 // The flow has to be a best one, and no arc with room may gain by the prices.
@@ -19,7 +19,7 @@ pub fn remove_pointless_flow(edit residual: Residual, destination: Size, prices:
 // gain. A loop breaks even just when each of its arcs does, by the prices.
 fn stop_loops_that_break_even(edit residual: Residual, prices: [Fraction]) {
   var walk = Walk(residual, arc => prices[arc.to].mul(arc.gain) == prices[arc.from])
-  while walk.next_loop(residual) is some(cycle) { residual.send(cycle, residual.room_along(cycle)) }
+  while walk.next_loop(residual) is some(cycle) { residual.fill(cycle) }
 }
 
 // A way back from a surplus. It ends at a node that nothing reaches, at another trail, or by going
@@ -64,5 +64,5 @@ fn trails_from(residual: Residual, edit walk: Walk, senders: [Size]) -> List<Tra
 fn slow_loop(edit residual: Residual, cycle: [ArcId]) {
   lost_per_unit = Fraction(1).sub(residual.gain_along(cycle))
   surplus = residual.balances[cycle[0].from]
-  residual.send(cycle, surplus.div(lost_per_unit).min(residual.room_along(cycle)))
+  residual.send(cycle, fitted(surplus.div(lost_per_unit), residual.room_along(cycle)))
 }

@@ -34,12 +34,12 @@ pub fn solved_with_commitments(edit rng: random.Rng, network: Network) -> Best {
   }
 }
 
-// Each edge's least amount is a part of its capacity.
+// Each edge's least amount is a part of its capacity, or of 9 if it has none.
 fn committed(network: Network, demands: [Fraction], parts: [Fraction], share: Fraction) -> Network {
   var bound = Network()
   for node, supply in network.supplies { _ = bound.add_node(supply, demands[node].mul(share)) }
   for at, edge in network.edges {
-    least = edge.capacity.mul(parts[at]).mul(share)
+    least = (edge.capacity else Fraction(9)).mul(parts[at]).mul(share)
     _ = bound.add_edge(edge.from, edge.to, edge.capacity, edge.multiplier, least)
   }
 
@@ -53,7 +53,7 @@ pub fn has_better_detour(best: Best) -> Bool {
   var steps = List<(Int, Int, Fraction)>()
   for at, edge in best.network.edges {
     (from, to, entering) = (Int(edge.from), Int(edge.to), best.flows[at].entering)
-    if edge.capacity.exceeds(entering) { steps.push((from, to, edge.multiplier)) }
+    if edge.capacity != entering { steps.push((from, to, edge.multiplier)) }
     if entering.exceeds(edge.least) { steps.push((to, from, Fraction(1).div(edge.multiplier))) }
   }
 

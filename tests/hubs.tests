@@ -106,25 +106,25 @@ test "the best of 40,000 edges is found, when each is better than the one before
   expect best.delivered() == Fraction(94, 100)
 }
 
-fn depot(supply: Int) -> Best {
+fn depot(supply: Int, capacity: Fraction?) -> Best {
   var network = Network()
   _ = network.add_node(Fraction(supply))
   for _ in 0..10_000 {
     customer = network.add_node(demand: Fraction(3))
-    _ = network.add_edge(destination, customer, Fraction(4), Fraction(97, 100))
+    _ = network.add_edge(destination, customer, capacity, Fraction(97, 100))
   }
 
   gainflow.maximize(network, destination)
 }
 
 test "a depot keeps what's left once 10,000 demands are met" {
-  best = depot(1_000_000)
+  best = depot(1_000_000, each(some(Fraction(4)), none))
   expect best.delivered() == Fraction(94_000_000, 97)
   expect best.values[1..].all(value => value == Fraction(100, 97))
 }
 
 test "a depot that can't meet 10,000 demands gets its share of them" {
-  _ = depot(20_000) catch Shortfall(found) {
+  _ = depot(20_000, each(some(Fraction(4)), none)) catch Shortfall(found) {
     expect found.share == Fraction(97, 150)
     return
   }
