@@ -290,6 +290,19 @@ test "one capacity is enough to limit a gaining loop" {
   expect gaining_loops(found).map(listed => listed.gain) == fractions("3/2")
 }
 
+test "a gaining loop is limited by its one capacity, even if that edge loses" {
+  found = solved("0 0 0", [(0, 1, "none 3"), (1, 0, "12 1/2"), (0, 2, "none 1")])
+  expect entering(found) == fractions("4 12 2")
+}
+
+test "a loop with no limit that breaks even or loses creates nothing, and carries nothing" {
+  way_back = each("none 1/2", "none 0.49")
+  found = solved("100 0 0", [(0, 1, "none 2"), (1, 0, way_back), (1, 2, "10 1")])
+  expect found.delivered() == Fraction(10)
+  expect entering(found) == fractions("5 0 10")
+  expect found.values == fractions("0 0 1")
+}
+
 test "an unknown destination is refused, even if the commitments can't be kept" {
   expect maximize(network_of("0", [], demands: "1"), NodeId(1)) fails :unknown_node(_)
 }

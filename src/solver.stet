@@ -6,7 +6,7 @@ import big { Integer }
 import graph
 import ./fraction { Fraction }
 import ./hubs { Hubs }
-import ./network { Network }
+import ./network { Edge, Network }
 import ./residual { Residual }
 import ./routes { Routes }
 import ./shortfall
@@ -22,8 +22,7 @@ pub data Short { weights: List<Fraction>, entering: List<Fraction> }
 pub fn solve(network: Network, destination: Size) -> Proposal fails Short {
   var residual = Residual(network)
   component = components_of(network)
-  residual.open(edge => component[Int(edge.from)] == component[Int(edge.to)])
-  run_gaining_loops(edit residual)
+  run_gaining_loops(edit residual, edge => component[Int(edge.from)] == component[Int(edge.to)])
 
   residual.open(edge => component[Int(edge.from)] != component[Int(edge.to)])
   worth = worth_if_left_over(residual)
@@ -46,16 +45,23 @@ fn components_of(network: Network) -> List<u32> {
   graph.Graph.of_lists(successors).strongly_connected_components().labels
 }
 
-// Leaves no gaining loop with room, and its surplus in the nodes' balances.
+// Opens the edges that are on loops. Leaves no gaining loop with room, and its surplus in the
+// nodes' balances.
 //
 // Filling one loop at a time can make room in another, over and over. So this fills every edge that
 // gains, which blocks all the loops at once, and lets the nodes that feed those edges go into debt.
 // The debts are then paid from surpluses, along best routes, which unblocks no loop. A payment
 // either goes on round a loop and completes it, or takes back what its edge couldn't be fed. Taking
 // back everything would clear every debt, so none is ever left unpaid.
-fn run_gaining_loops(edit residual: Residual) {
+//
+// An edge with no limit can't be filled, so gains are measured by prices at which none of those has
+// any. Prices cancel round a loop, so a gaining loop still has an edge that gains.
+fn run_gaining_loops(edit residual: Residual, is_on_loop: fn(Edge) -> Bool) {
+  residual.open(edge => is_on_loop(edge) and edge.capacity is none)
+  prices = worth_if_left_over(residual)
+  residual.open(edge => is_on_loop(edge) and edge.capacity is not none)
   for arc in residual.forward_arcs() {
-    if arc.gain.exceeds(Fraction(1)) { residual.fill([arc]) }
+    if prices[arc.to].mul(arc.gain).exceeds(prices[arc.from]) { residual.fill([arc]) }
   }
 
   _ = pay_debts(edit residual)
@@ -140,6 +146,8 @@ fn next_stretch(last: Fraction, needed: Fraction) -> Fraction {
 // If no supply has been sent yet, a leftover is also worth at least as much where it came from. Any
 // later, an edge that a supply filled would be left out.
 fn worth_if_left_over(residual: Residual) -> List<Fraction> {
+  if residual.arcs.is_empty() { return List.filled(residual.node_count(), Fraction(1)) }
+
   var routes = Routes(residual, _ => Fraction(1))
   routes.all_yields(residual)
 }
