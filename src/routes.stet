@@ -1,8 +1,9 @@
 // The route with the best yield from each node to any of some targets, kept up to date as arcs
 // fill. A route's yield is how much of a unit reaches its end, times what a unit is worth there.
 //
-// No loop of arcs with room may gain, or there would be no best route. Sending along a best route
-// never makes such a loop, and never improves any node's route.
+// A node that can get to a gaining loop with room has no best route, so it's given none, and the
+// loop is reported. Sending along a best route never makes such a loop, and never improves any
+// node's route.
 
 import ./fraction { Fraction }
 import ./residual { ArcId, Residual }
@@ -12,6 +13,9 @@ import ./score as scores
 // left where it is, at a target. The score is a sum, so it's off by at most one for each hop, and
 // one for the target's worth.
 data Route { first_arc: ArcId?, hops: Size, score: Int }
+
+// A gaining loop, and the first arc from each other node that can get to it, nearest first.
+pub data LoopWithRoom { cycle: List<ArcId>, ways_in: List<ArcId> }
 
 pub type Routes {
   // What a unit that ends at each node is worth, if that node is a target.
@@ -23,6 +27,11 @@ pub type Routes {
   former_scores: List<Int?>,
   // Whether each node's route has been offered to its neighbors, and so may be part of theirs.
   is_offered: List<Bool>,
+  // The first arc that each node had, when it last lost its route along with the next node.
+  former_arcs: List<ArcId?>,
+  // No two of these have a node in common, and their nodes have been given up on.
+  pub readonly loops_with_room: List<LoopWithRoom> = [],
+  given_up: Set<Size> = Set(),
 }
 
 pub fn Routes.new(residual: Residual, worth_at: fn(Size) -> Fraction?) -> Routes {
@@ -33,6 +42,7 @@ pub fn Routes.new(residual: Residual, worth_at: fn(Size) -> Fraction?) -> Routes
     yields: List.filled(count, none),
     former_scores: List.filled(count, none),
     is_offered: List.filled(count, false),
+    former_arcs: List.filled(count, none),
   }
 
   for node in 0..count { routes.stay_if_target(node) }
@@ -122,6 +132,7 @@ fn Routes.forget_routes_through(edit self, residual: Residual, nodes: [Size]) ->
     for arc in residual.arcs_to[lost[done]] {
       if @first_arc(arc.from) != arc { continue }
       @set_route(arc.from, none)
+      @former_arcs[arc.from] = arc
       lost.push(arc.from)
     }
 
@@ -158,11 +169,43 @@ fn Routes.spread(edit self, residual: Residual, nodes: [Size]) {
     @is_offered[next.node] = true
     for arc in residual.arcs_to[next.node] {
       route = @better_route(residual, arc) else continue
+      if @given_up.has(arc.from) { continue }
       if @is_offered[arc.from] { _ = @forget_routes_through(residual, [arc.from]) }
+
+      // If the better route led back through the node that it's for, it went round a gaining loop.
+      if @best[arc.to] is none {
+        @give_up_on_loop(residual, arc)
+        break
+      }
+
       @set_route(arc.from, route)
       queue.push(@pending(arc.from) else panic("it was just given a route"), is_sooner)
     }
   }
+}
+
+// The loop is this arc, and then the route that its last node has just lost.
+fn Routes.give_up_on_loop(edit self, residual: Residual, first: ArcId) {
+  var cycle: List<ArcId> = [first]
+  while cycle.last() is some(arc) and arc.to != first.from {
+    cycle.push(@former_arcs[arc.to] else panic("the route led through the loop's start"))
+  }
+
+  var nodes = cycle.map(arc => arc.from), ways_in = List<ArcId>(), done = 0
+  @given_up.extend(nodes)
+  while done < nodes.size {
+    @set_route(nodes[done], none)
+    for arc in residual.arcs_to[nodes[done]] {
+      if @given_up.has(arc.from) or not residual.has_room(arc) { continue }
+      @given_up.add(arc.from)
+      nodes.push(arc.from)
+      ways_in.push(arc)
+    }
+
+    done += 1
+  }
+
+  @loops_with_room.push(LoopWithRoom { cycle, ways_in })
 }
 
 // Returns the route that starts with an arc, if it beats the one that the arc's node has now.
