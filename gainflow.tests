@@ -303,6 +303,35 @@ test "a loop with no limit that breaks even or loses creates nothing, and carrie
   expect found.values == fractions("0 0 1")
 }
 
+test "a gaining loop with no limit makes just what a narrow line can take" {
+  found = solved("0 0 0", [(0, 1, "none 1.5"), (1, 0, "none 0.8"), (1, 2, "1 1")])
+  expect entering(found) == fractions("4 5 1")
+  expect found.values == fractions("0 0 1")
+  expect gaining_loops(found).map(listed => listed.gain) == fractions("1.2")
+}
+
+test "a loop with no limit makes enough, however little it gains and however much is lost" {
+  (tiny, huge) = ("0." + "0".repeat(59) + "1", "1" + "0".repeat(60))
+  edges = [(0, 0, "none 1{tiny[1..]}"), (0, 1, "none {tiny}"), (1, 2, "{huge} 1")]
+  found = solved("0 0 0", edges.map(edge => (edge.0, edge.1, edge.2[..])))
+  expect entering(found) == fractions("1{"0".repeat(180)} 1{"0".repeat(120)} {huge}")
+}
+
+test "a gaining loop with no limit stays idle if nothing needs it" {
+  found = solved("0 0 5", [(0, 1, "none 2"), (1, 0, "none 2"), (2, 0, "none 1"), (1, 2, "none 0")])
+  expect entering(found) == fractions("0 0 0 0")
+  expect found.delivered() == Fraction(5)
+}
+
+test "a loop with no limit keeps any commitment that it reaches, but not one behind a capacity" {
+  edges = [(0, 0, "none 2"), (0, 1, "none 1/2"), (0, 1, "none 0 7"), (1, 2, "4 1")]
+  expect entering(solved("0 0 0", edges, demands: "0 1000 4")) == fractions("2015 2008 7 4")
+
+  short = shortfall_from(() => solved("0 0 0", edges, demands: "0 1000 5"))
+  expect short.share == Fraction(4, 5)
+  expect short.weights[..2] == fractions("0 0")
+}
+
 test "an unknown destination is refused, even if the commitments can't be kept" {
   expect maximize(network_of("0", [], demands: "1"), NodeId(1)) fails :unknown_node(_)
 }

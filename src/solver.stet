@@ -11,6 +11,7 @@ import ./residual { Residual }
 import ./routes { Routes }
 import ./shortfall
 import ./trim
+import ./wells
 
 // The values are evidence that the flow is best, and the prices that all of its loops gain.
 pub data Proposal { entering: List<Fraction>, values: List<Fraction>, prices: List<Fraction> }
@@ -20,6 +21,12 @@ pub data Proposal { entering: List<Fraction>, values: List<Fraction>, prices: Li
 pub data Short { weights: List<Fraction>, entering: List<Fraction> }
 
 pub fn solve(network: Network, destination: Size) -> Proposal fails Short {
+  found = wells.find(network)
+  if found.is_empty() { return solve_without_wells(network, destination) }
+  solve_without_wells(wells.capped(network, found), destination)
+}
+
+fn solve_without_wells(network: Network, destination: Size) -> Proposal fails Short {
   var residual = Residual(network)
   component = components_of(network)
   run_gaining_loops(edit residual, edge => component[Int(edge.from)] == component[Int(edge.to)])
