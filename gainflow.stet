@@ -3,11 +3,13 @@
 pub module
 
 import ./src/best
+import ./src/endless
 import ./src/fraction
 import ./src/listing
 import ./src/loops
 import ./src/network as networks
 import ./src/rational
+import ./src/rules
 import ./src/shortfall
 import ./src/solver
 import ./src/waste
@@ -28,14 +30,16 @@ pub type Rational = rational.Rational
 
 // Finds a flow that keeps every commitment, and leaves the destination with as much as any such
 // flow can. It fails with a Shortfall if there's no such flow, and with an InputError only if the
-// destination isn't one of the network's nodes.
+// destination isn't one of the network's nodes, or a gaining loop could bring it any amount.
 pub fn maximize(network: Network, destination: NodeId) -> Best fails InputError | Shortfall {
   claim if network.has_node(destination) {
-    succeeds or fails Shortfall(_)
+    succeeds or fails Shortfall(_) or fails :endless_gain(_)
   } else {
     fails :unknown_node(_)
   }
 
+  claim if fails :endless_gain(_) { rules.gains_endlessly(network, Int(destination)) }
+  claim if fails :endless_gain(_) { network.edges.any(edge => edge.capacity is none) }
   claim if fails Shortfall(found) { found.network == network }
   claim if fails :unknown_node(named) { named == destination }
   claim if succeeds {
@@ -48,9 +52,20 @@ pub fn maximize(network: Network, destination: NodeId) -> Best fails InputError 
 
   if not network.has_node(destination) { fail :unknown_node(destination) }
 
-  proposal = solver.solve(network, Int(destination)) catch short {
-    fail shortfall.certify(network, short.weights, short.entering) catch flaw {
-      panic("the solver's shortfall failed its check: {flaw}")
+  proposal = solver.solve(network, Int(destination)) catch reason {
+    match reason {
+      solver.Short(short) => {
+        fail shortfall.certify(network, short.weights, short.entering) catch flaw {
+          panic("the solver's shortfall failed its check: {flaw}")
+        }
+      }
+      solver.Endless(gain) => {
+        endless.check(network, destination, gain.entering, gain.more) catch flaw {
+          panic("the solver's endless gain failed its check: {flaw}")
+        }
+
+        fail :endless_gain(gain.cycle)
+      }
     }
   }
 

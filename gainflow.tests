@@ -332,6 +332,28 @@ test "a loop with no limit keeps any commitment that it reaches, but not one beh
   expect short.weights[..2] == fractions("0 0")
 }
 
+fn loop_refused_in(solve: fn() -> Best fails InputError | Shortfall) -> List<Int> {
+  _ = solve() catch :endless_gain(edges) { return edges.map(edge => Int(edge)) }
+  panic("there was a best flow")
+}
+
+test "a network with no most to deliver is refused, with the loop that's the cause" {
+  edges = [
+    (0, 0, "none 2"),
+    (0, 3, "5 1"),
+    (2, 1, "none 1"),
+    (1, 2, "none 1.5"),
+    (1, 3, "none 0.1"),
+  ]
+  expect loop_refused_in(() => solved("0 0 0 0", edges)) == [2, 3]
+  expect loop_refused_in(() => solved("0", [(0, 0, "none 1.01")], demands: "9")) == [0]
+}
+
+test "a shortfall comes before a refusal for endless gain" {
+  edges = [(1, 1, "none 2"), (1, 0, "3 1")]
+  expect shortfall_from(() => solved("0 0", edges, demands: "4 0")).share == Fraction(3, 4)
+}
+
 test "an unknown destination is refused, even if the commitments can't be kept" {
   expect maximize(network_of("0", [], demands: "1"), NodeId(1)) fails :unknown_node(_)
 }

@@ -50,6 +50,8 @@ pub type InputError =
   | negative_demand
   | negative_least
   | least_above_capacity
+  // These edges make a gaining loop, and nothing limits what it could bring the destination.
+  | endless_gain(List<EdgeId>)
 
 pub InputError is Shown {
   fn text(self) -> Text {
@@ -61,6 +63,10 @@ pub InputError is Shown {
       :negative_demand => "a demand can't be negative"
       :negative_least => "a least amount can't be negative"
       :least_above_capacity => "a least amount can't be more than the capacity"
+      :endless_gain(edges) => {
+        listed = edges.map(edge => "edge {Int(edge)}").join(", ")
+        "there's no most to deliver, since nothing limits the gaining loop of {listed}"
+      }
     }
   }
 }

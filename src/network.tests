@@ -73,6 +73,9 @@ test "an edge with no limit is refused for a bad number, and that changes nothin
 
 fn message(error: InputError) -> Text { "{error}" }
 
+expect message(:endless_gain([EdgeId(0), EdgeId(4)]))
+  == "there's no most to deliver, since nothing limits the gaining loop of edge 0, edge 4"
+
 test message {
   :unknown_node(NodeId(7)) => "the network has no node 7"
   :negative_supply         => "a supply can't be negative"

@@ -140,6 +140,23 @@ pub spec fn can_keep(network: Network, share: Rational) -> Bool {
   any entering: List<Rational> { keeps_share(network, share, entering) }
 }
 
+// This much more could be added to any flow. It only takes edges with no limit, needs no supply,
+// and brings the destination at least 1.
+pub spec fn is_free_gain(network: Network, destination: Int, more: [Rational]) -> Bool {
+  made = balances(network.edges, network.supplies.map(_ => zero()), more)
+  more.size == network.edges.size
+    and (every at, edge in network.edges {
+      zero().at_most(more[at]) and (edge.capacity is none or more[at] == zero())
+    })
+    and (every amount in made { zero().at_most(amount) })
+    and 0 <= destination < made.size
+    and one().at_most(made[destination])
+}
+
+pub spec fn gains_endlessly(network: Network, destination: Int) -> Bool {
+  can_keep(network, one()) and any more: List<Rational> { is_free_gain(network, destination, more) }
+}
+
 pub spec fn other_end(edge: Edge, node: Int) -> Int {
   if Int(edge.from) == node { Int(edge.to) } else { Int(edge.from) }
 }

@@ -135,7 +135,7 @@ fn worth(amounts: [Fraction], weights: [Fraction]) -> Fraction {
 
 // The flow has to keep the whole of the commitments, with the supplies and capacities divided by
 // the share. Multiplying the flow by the share instead could give every amount thousands of digits.
-fn check_share_is_kept(network: Network, share: Fraction, entering: [Fraction]) fails Flaw {
+pub fn check_share_is_kept(network: Network, share: Fraction, entering: [Fraction]) fails Flaw {
   require share.is_positive(), entering.size == network.edges.size
   claim if succeeds { rules.can_keep(network, share.value()) }
 

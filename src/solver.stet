@@ -6,7 +6,7 @@ import big { Integer }
 import graph
 import ./fraction { Fraction }
 import ./hubs { Hubs }
-import ./network { Edge, Network }
+import ./network { Edge, EdgeId, Network }
 import ./residual { Residual }
 import ./routes { Routes }
 import ./shortfall
@@ -20,10 +20,19 @@ pub data Proposal { entering: List<Fraction>, values: List<Fraction>, prices: Li
 // and the flow, once it's multiplied by their share, that this one can.
 pub data Short { weights: List<Fraction>, entering: List<Fraction> }
 
-pub fn solve(network: Network, destination: Size) -> Proposal fails Short {
+// This loop could bring the destination any amount. The flow is evidence that the commitments can
+// be kept, and `more` that any flow can be beaten.
+pub data Endless { cycle: List<EdgeId>, entering: List<Fraction>, more: List<Fraction> }
+
+pub fn solve(network: Network, destination: Size) -> Proposal fails Short | Endless {
   found = wells.find(network)
   if found.is_empty() { return solve_without_wells(network, destination) }
-  solve_without_wells(wells.capped(network, found), destination)
+
+  proposal = solve_without_wells(wells.capped(network, found), destination)
+  well = found.first_where(each => each.nodes_fed(network).has(destination)) else return proposal
+  wanted = List.filled_by(network.supplies.size, node => Fraction(Int(node == destination)))
+  more = wells.flow_that_gives(network, [well], wanted)
+  fail Endless { cycle: well.cycle, entering: proposal.entering, more }
 }
 
 fn solve_without_wells(network: Network, destination: Size) -> Proposal fails Short {

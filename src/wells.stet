@@ -66,7 +66,11 @@ pub fn capped(network: Network, wells: [Well]) -> Network {
 }
 
 // What has to enter each edge for the wells to leave each node that they feed with what it wants.
-fn flow_that_gives(network: Network, wells: [Well], take wanted: List<Fraction>) -> List<Fraction> {
+pub fn flow_that_gives(
+  network: Network,
+  wells: [Well],
+  take wanted: List<Fraction>,
+) -> List<Fraction> {
   var entering = List.filled(network.edges.size, Fraction(0))
   for well in wells {
     for id in reverse well.branches {
