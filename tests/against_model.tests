@@ -50,11 +50,22 @@ fn about(edit rng: random.Rng, sixtieth: Integer, count: Int) -> Integer {
   sixtieth.mul_int(count).add_int(if count == 0 { 0 } else { rng.below(2) * rng.between(-2, 3) })
 }
 
-// `count` problems in sixths, and then `tied` near ties.
+// Takes the limits off a few of the links, or most, or all.
+fn loosened(edit rng: random.Rng, take problem: Problem) -> Problem {
+  quarters = rng.between(1, 4)
+  for edit link in problem.links {
+    if rng.below(4) < quarters { link.capacity = none }
+  }
+
+  problem
+}
+
+// `count` problems in sixths, and then `tied` near ties. Each comes again with fewer limits.
 fn uncommitted(seed: u64, count: Size, tied: Size, most_nodes: Int) -> List<Problem> {
   var rng = random.new(seed)
   plain = List.filled_by(count, _ => in_sixths(edit rng))
-  plain + List.filled_by(tied, _ => nearly_tied(edit rng, most_nodes))
+  limited = plain + List.filled_by(tied, _ => nearly_tied(edit rng, most_nodes))
+  limited + limited.map(problem => loosened(edit rng, problem))
 }
 
 // The same problems with commitments, which may be few or many, and may be too much.
@@ -67,7 +78,9 @@ fn committed(seed: u64, count: Size, tied: Size, most_nodes: Int) -> List<Proble
     }
 
     for edit link in problem.links {
-      if rng.below(least_odds) == 0 { link.least = link.capacity.shr(rng.below(4)) }
+      if rng.below(least_odds) == 0 {
+        link.least = (link.capacity else problem.whole).shr(rng.below(4))
+      }
     }
   }
 
@@ -84,7 +97,7 @@ fn scaled_by(problem: Problem, share: Fraction) -> Problem {
     demands: problem.demands.map(demand => demand.mul(top)),
     links: problem.links.map(link => Link {
       ..link,
-      capacity: link.capacity.mul(bottom),
+      capacity: link.capacity.map(capacity => capacity.mul(bottom)),
       multiplier: link.multiplier.mul(bottom),
       least: link.least.mul(top),
     }),
@@ -92,13 +105,16 @@ fn scaled_by(problem: Problem, share: Fraction) -> Problem {
 }
 
 // Each problem with no commitments, and again with some. Where those fall short they're scaled by
-// their share, after which they have to be kept, with nothing to spare.
+// their share, after which they have to be kept, with nothing to spare. Those that are refused
+// for endless gain are left out, and have a test of their own.
 fn samples(seed: u64, count: Size, tied: Size, most_nodes: Int) -> List<Problem> {
   kept = committed(seed, count, tied, most_nodes).map(problem => {
     scaled_by(problem, shortfall_of(problem)?.share else Fraction(1))
   })
 
-  uncommitted(seed, count, tied, most_nodes) + kept
+  (uncommitted(seed, count, tied, most_nodes) + kept).filter(
+    problem => endless_loop_of(problem) is none
+  )
 }
 
 fn fraction(problem: Problem, parts: Integer) -> Fraction {
@@ -112,8 +128,8 @@ fn solved(problem: Problem) -> Best {
   }
 
   for link in problem.links {
-    (capacity, multiplier) = (fraction(problem, link.capacity), fraction(problem, link.multiplier))
-    least = fraction(problem, link.least)
+    capacity = link.capacity.map(parts => fraction(problem, parts))
+    (multiplier, least) = (fraction(problem, link.multiplier), fraction(problem, link.least))
     _ = network.add_edge(NodeId(link.from), NodeId(link.to), capacity, multiplier, least)
   }
 
@@ -121,14 +137,61 @@ fn solved(problem: Problem) -> Best {
 }
 
 fn shortfall_of(problem: Problem) -> Shortfall? {
-  _ = solved(problem) catch Shortfall(found) { return found }
+  _ = solved(problem) catch reason {
+    match reason {
+      Shortfall(found) => return found
+      :endless_gain(_) => return none
+      else => fail reason
+    }
+  }
+
+  none
+}
+
+// The links of the loop that the problem is refused for.
+fn endless_loop_of(problem: Problem) -> List<Int>? {
+  _ = solved(problem) catch :endless_gain(edges) { return edges.map(edge => Int(edge)) }
   none
 }
 
 fn modeled(problem: Problem) -> Fraction {
   answer = simplex.solve(problem)
   if answer.share.0 != answer.share.1 { panic("the model can't keep the commitments") }
-  Fraction.from_big(answer.delivered.0, answer.delivered.1)
+  (top, bottom) = answer.delivered else panic("the model finds no most to deliver")
+  Fraction.from_big(top, bottom)
+}
+
+test "a refusal for endless gain comes just when the model finds no most, and names a cause" (
+  seed: u64,
+) {
+  set_time_limit(120s)
+  for sample in uncommitted(seed, 10, tied: 1, most_nodes: 8)
+      + committed(seed, 10, tied: 1, most_nodes: 8) {
+    answer = simplex.solve(sample)
+    if answer.share.0 != answer.share.1 { continue }
+
+    refused = endless_loop_of(sample)
+    expect (refused is none) == (answer.delivered is not none)
+    path = refused else continue
+    expect path.min() == path[0] and gain_along(sample, path).exceeds(Fraction(1))
+    for at, link in path.map(each => sample.links[each]) {
+      expect link.capacity is none and link.to == sample.links[path[(at + 1) % path.size]].from
+    }
+
+    expect reaches_with_no_limit(sample, sample.links[path[0]].from)
+  }
+}
+
+fn reaches_with_no_limit(problem: Problem, start: Int) -> Bool {
+  var reached = Set.of([start])
+  for _ in problem.supplies {
+    for link in problem.links {
+      is_open = link.capacity is none and not link.multiplier.is_zero()
+      if is_open and reached.has(link.from) { reached.add(link.to) }
+    }
+  }
+
+  reached.has(problem.destination)
 }
 
 test "there's a shortfall just when the model finds one, and it has the model's share" (seed: u64) {
@@ -155,8 +218,10 @@ test "by a shortfall's weights, what's available is its share of what's needed" 
       margin = at_end.sub(found.weights[link.from])
       if margin.is_negative() {
         needed = needed.sub(margin.mul(fraction(sample, link.least)))
+      } else if link.capacity is some(capacity) {
+        available = available.add(margin.mul(fraction(sample, capacity)))
       } else {
-        available = available.add(margin.mul(fraction(sample, link.capacity)))
+        expect margin.is_zero()
       }
     }
 
@@ -181,7 +246,11 @@ test "a node's value is what a little more supply there brings in the model" (se
       supplies: sample.supplies.map(supply => supply.mul(scale)),
       demands: sample.demands.map(demand => demand.mul(scale)),
       links: sample.links.map(link => {
-        Link { ..link, capacity: link.capacity.mul(scale), least: link.least.mul(scale) }
+        Link {
+          ..link,
+          capacity: link.capacity.map(most => most.mul(scale)),
+          least: link.least.mul(scale),
+        }
       }),
     }
 
@@ -205,7 +274,10 @@ test "every edge multiplies exactly and keeps to its limits, and no node is left
       expect flow.leaving == flow.entering.mul(fraction(sample, link.multiplier))
       expect not flow.entering.is_negative()
       expect not fraction(sample, link.least).exceeds(flow.entering)
-      expect not flow.entering.exceeds(fraction(sample, link.capacity))
+      if link.capacity is some(capacity) {
+        expect not flow.entering.exceeds(fraction(sample, capacity))
+      }
+
       balances[link.from] = balances[link.from].sub(flow.entering)
       balances[link.to] = balances[link.to].add(flow.leaving)
     }

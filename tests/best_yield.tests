@@ -75,6 +75,28 @@ test "where no loop gains, nothing takes a path while a better one has room" (se
   }
 }
 
+// Takes the limits off a few of the edges, or most, or all.
+pub fn loosened(edit rng: random.Rng, network: Network) -> Network {
+  var loose = Network()
+  quarters = rng.between(1, 4)
+  for supply in network.supplies { _ = loose.add_node(supply) }
+  for edge in network.edges {
+    capacity = if rng.below(4) < quarters { none } else { edge.capacity }
+    _ = loose.add_edge(edge.from, edge.to, capacity, edge.multiplier)
+  }
+
+  loose
+}
+
+test "nothing takes a path while a better one has no limit" (seed: u64) {
+  var rng = random.new(seed)
+  for _ in 0..20 {
+    network = loosened(edit rng, without_gaining_loops(edit rng))
+    expect not has_better_detour(gainflow.maximize(network, NodeId(0)))
+    expect not has_better_detour(solved_with_commitments(edit rng, network))
+  }
+}
+
 test "above the least amounts, nothing takes a path while a better one has room" (seed: u64) {
   var rng = random.new(seed)
   for _ in 0..20 {

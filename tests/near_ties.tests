@@ -4,7 +4,7 @@
 import big { Integer }
 import gainflow { Fraction, Network, NodeId }
 import random
-import ./best_yield { solved_with_commitments }
+import ./best_yield { loosened, solved_with_commitments }
 
 type Layout = tangle | grid | ring | layers | dense
 
@@ -109,4 +109,19 @@ test "near ties with commitments get an answer, and their share can be kept" (
   digits = error_sizes[rng.below(error_sizes.size)]
   network = nearly_tied(edit rng, layout, rng.between(2, 40), digits)
   _ = gainflow.gaining_loops(solved_with_commitments(edit rng, network))
+}
+
+// `maximize` checks a refusal for endless gain too, and panics unless it's right.
+test "near ties with no limits get an answer, unless they gain endlessly" (
+  seed: u64,
+  layout: Layout,
+) {
+  set_time_limit(120s)
+  var rng = random.new(seed)
+  digits = error_sizes[rng.below(error_sizes.size)]
+  network = loosened(edit rng, nearly_tied(edit rng, layout, rng.between(2, 40), digits))
+  expect_answers(edit rng, network) catch :endless_gain(_) {}
+  _ = gainflow.gaining_loops(solved_with_commitments(edit rng, network)) catch :endless_gain(_) {
+    return
+  }
 }

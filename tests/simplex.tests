@@ -15,14 +15,16 @@ pub data Problem {
 pub data Link {
   from: Int,
   to: Int,
-  capacity: Integer,
+  // None is no limit.
+  capacity: Integer?,
   multiplier: Integer,
   least: Integer = Integer.from_int(0),
 }
 
 // The greatest share of the commitments that can be kept, up to 1, and the most that the
-// destination can then end up with. Each is a numerator and a denominator.
-pub data Answer { share: (Integer, Integer), delivered: (Integer, Integer) }
+// destination can then end up with. Each is a numerator and a denominator, and there may be no
+// most.
+pub data Answer { share: (Integer, Integer), delivered: (Integer, Integer)? }
 
 pub fn solve(problem: Problem) -> Answer {
   // A row is a limit, followed by how much the share and each link's flow count toward it.
@@ -33,7 +35,10 @@ pub fn solve(problem: Problem) -> Answer {
   })
 
   for at, link in links {
-    rows.push([link.capacity, zero] + only_at(links.size, at, problem.whole))
+    if link.capacity is some(capacity) {
+      rows.push([capacity, zero] + only_at(links.size, at, problem.whole))
+    }
+
     if link.least.is_zero() { continue }
     rows.push([zero, link.least] + only_at(links.size, at, problem.whole.neg()))
   }
@@ -53,10 +58,24 @@ pub fn solve(problem: Problem) -> Answer {
     row_names: List.filled_by(limits, at => 2 + links.size + at),
   }
 
-  while table.improving_column() is some(column) { table.pivot(table.tightest_row(column), column) }
+  var has_most = true
+  while table.improving_column() is some(column) {
+    if table.tightest_row(column) is some(row) {
+      table.pivot(row, column)
+    } else {
+      // Nothing limits the second goal, so only the share is left to find.
+      has_most = false
+      table.rows[limits + 1] = List.filled(2 + links.size, zero)
+    }
+  }
+
   Answer {
     share: (table.rows[limits][0], table.scale),
-    delivered: (table.rows[limits + 1][0], table.scale.mul(problem.whole)),
+    delivered: if has_most {
+      (table.rows[limits + 1][0], table.scale.mul(problem.whole))
+    } else {
+      none
+    },
   }
 }
 
@@ -89,14 +108,14 @@ fn Table.improving_column(self) -> Int? {
   columns.min_by(column => @column_names[column])
 }
 
-fn Table.tightest_row(self, column: Int) -> Int {
+fn Table.tightest_row(self, column: Int) -> Int? {
   var limiting = List.filled_by(@rows.size - 2, at => at).filter(at => @rows[at][column].sign() > 0)
   limiting.sort_with((a, b) => {
     order = @rows[a][0].mul(@rows[b][column]).compare(@rows[b][0].mul(@rows[a][column]))
     order < 0 or (order == 0 and @row_names[a] < @row_names[b])
   })
 
-  limiting[0]
+  limiting.first()
 }
 
 fn Table.pivot(edit self, pivot_at: Int, column: Int) {
@@ -128,7 +147,7 @@ test "the model solves a loop that was worked by hand" {
     destination: 1,
   })
 
-  expect answer.delivered.0 == answer.delivered.1.mul_int(4)
+  expect answer.delivered is some((top, bottom)) and top == bottom.mul_int(4)
 }
 
 test "the model finds a share that was worked by hand" {
