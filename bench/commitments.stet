@@ -9,20 +9,24 @@ type Shape = depot | narrow_grid | wide_grid | one_plant
 // How many different multipliers there are: one, a hundred, or about one for each edge.
 type Yields = equal | mixed | distinct
 
+// Whether the lines have capacities. Those from a grid to the destination always do.
+type Limits = limited | no_limit
+
 const destination = NodeId(0)
 
 fn main() -> u8 {
-  [shape_name, yields_name, amount] = Env.args() else return usage()
+  [shape_name, yields_name, amount, ..] = Env.args() else return usage()
   shape = Shape.from_name("{shape_name}") else return usage()
   yields = Yields.from_name("{yields_name}") else return usage()
   supply = amount.to_int() else return usage()
+  limits = Limits.from_name("{Env.args().get(3) else "limited"}") else return usage()
   if supply < 0 { return usage() }
 
   network = match shape {
-    :depot => depot(yields, supply)
-    :narrow_grid => grid(yields, supply, spacing: 10, widest: 100)
-    :wide_grid => grid(yields, supply, spacing: 10, widest: 1 << 30)
-    :one_plant => grid(yields, supply, spacing: 1 << 30, widest: 1 << 30)
+    :depot => depot(yields, limits, supply)
+    :narrow_grid => grid(yields, limits, supply, spacing: 10, widest: 100)
+    :wide_grid => grid(yields, limits, supply, spacing: 10, widest: 1 << 30)
+    :one_plant => grid(yields, limits, supply, spacing: 1 << 30, widest: 1 << 30)
   }
 
   start = Clock.monotonic()
@@ -36,6 +40,7 @@ fn main() -> u8 {
 
 fn usage() -> u8 {
   Log.line("usage: commitments depot|narrow_grid|wide_grid|one_plant equal|mixed|distinct SUPPLY")
+  Log.line("Add no_limit to take the capacities off the lines.")
   2
 }
 
@@ -59,13 +64,22 @@ fn multiplier(yields: Yields, edit rng: random.Rng) -> Fraction {
   }
 }
 
+fn line_capacity(limits: Limits, amount: Int) -> Fraction? {
+  if limits == :limited { Fraction(amount) } else { none }
+}
+
 // The destination has the supply, and an edge to each of 10,000 customers.
-fn depot(yields: Yields, supply: Int) -> Network {
+fn depot(yields: Yields, limits: Limits, supply: Int) -> Network {
   var rng = random.new(1), network = Network()
   _ = network.add_node(Fraction(supply))
   for _ in 0..10_000 {
     customer = network.add_node(demand: Fraction(3))
-    _ = network.add_edge(destination, customer, Fraction(4), multiplier(yields, edit rng))
+    _ = network.add_edge(
+      destination,
+      customer,
+      line_capacity(limits, 4),
+      multiplier(yields, edit rng),
+    )
   }
 
   network
@@ -73,7 +87,7 @@ fn depot(yields: Yields, supply: Int) -> Network {
 
 // One node in each `spacing` has the supply, every seventh a demand, and every twentieth an edge to
 // the destination.
-fn grid(yields: Yields, supply: Int, spacing: Int, widest: Int) -> Network {
+fn grid(yields: Yields, limits: Limits, supply: Int, spacing: Int, widest: Int) -> Network {
   var rng = random.new(1), network = Network()
   side = 71
   _ = network.add_node()
@@ -84,7 +98,7 @@ fn grid(yields: Yields, supply: Int, spacing: Int, widest: Int) -> Network {
 
   for at, from in nodes {
     for to in [at - 1, at + 1, at - side, at + side].filter_map(near => nodes.get(near)) {
-      capacity = Fraction(rng.between(1, widest))
+      capacity = line_capacity(limits, rng.between(1, widest))
       _ = network.add_edge(from, to, capacity, multiplier(yields, edit rng))
     }
 

@@ -5,16 +5,20 @@ import gainflow { Fraction, Network, NodeId }
 type Shape = supplies | feeders | customers | side_by_side
 type Yields = equal | mixed
 
+// Whether the many edges that meet at the hub or its feeders have capacities.
+type Limits = limited | no_limit
+
 const destination = NodeId(0)
 
 fn main() -> u8 {
-  [shape_name, yields_name, size] = Env.args() else return usage()
+  [shape_name, yields_name, size, ..] = Env.args() else return usage()
   shape = Shape.from_name("{shape_name}") else return usage()
   yields = Yields.from_name("{yields_name}") else return usage()
   count = size.to_int() else return usage()
+  limits = Limits.from_name("{Env.args().get(3) else "limited"}") else return usage()
   if count < 1 { return usage() }
 
-  network = made_up(shape, yields, count)
+  network = made_up(shape, yields, limits, count)
   start = Clock.monotonic()
   best = gainflow.maximize(network, destination)
   took = Clock.monotonic() - start
@@ -25,11 +29,11 @@ fn main() -> u8 {
 }
 
 fn usage() -> u8 {
-  Log.line("usage: hubs supplies|feeders|customers|side_by_side equal|mixed COUNT")
+  Log.line("usage: hubs supplies|feeders|customers|side_by_side equal|mixed COUNT [no_limit]")
   2
 }
 
-fn made_up(shape: Shape, yields: Yields, count: Int) -> Network {
+fn made_up(shape: Shape, yields: Yields, limits: Limits, count: Int) -> Network {
   var network = Network()
   _ = network.add_node()
   hub = network.add_node(match shape {
@@ -52,7 +56,7 @@ fn made_up(shape: Shape, yields: Yields, count: Int) -> Network {
     }
 
     multiplier = Fraction(if yields == :equal { 970 } else { 900 + number % 100 }, 1000)
-    _ = network.add_edge(from, to, Fraction(4), multiplier)
+    _ = network.add_edge(from, to, if limits == :limited { Fraction(4) } else { none }, multiplier)
     if shape == :customers {
       _ = network.add_edge(to, destination, Fraction(3), Fraction(1))
     }

@@ -7,10 +7,10 @@ bench=tmp/commitments-bench
 mkdir -p tmp
 stet build bench/commitments.stet -o "$bench"
 
-# The arguments are the seconds, the shape, the yields, the supply, and the answer.
+# The arguments are the seconds, the shape, the yields, the supply, the answer, and perhaps no_limit.
 expect() {
-  timeout "$1" "$bench" "$2" "$3" "$4" > "$bench.out" ||
-    { echo "$2 $3 $4: no answer in time"; exit 1; }
+  timeout "$1" "$bench" "$2" "$3" "$4" $6 > "$bench.out" ||
+    { echo "$2 $3 $4 $6: no answer in time"; exit 1; }
   grep -F ", $5" "$bench.out" || { cat "$bench.out"; echo "expected $5"; exit 1; }
 }
 
@@ -30,3 +30,13 @@ expect 30 narrow_grid equal 100 "0.99771 kept"
 expect 30 wide_grid mixed 30 "0.77011 kept"
 expect 30 narrow_grid mixed 30 "0.76186 kept"
 expect 30 narrow_grid distinct 30 "0.76307 kept"
+
+expect 3 depot equal 1000000 "969072.16495 delivered" no_limit
+expect 3 depot equal 20000 "0.64667 kept" no_limit
+expect 3 depot distinct 20000 "0.63259 kept" no_limit
+
+# The wide lines never fill, so the answers are the same without their capacities.
+expect 10 wide_grid equal 100 "30000.77412 delivered" no_limit
+expect 10 one_plant distinct 100000 "3639.79608 delivered" no_limit
+expect 30 one_plant distinct 50000 "0.52903 kept" no_limit
+expect 30 wide_grid mixed 30 "0.77011 kept" no_limit

@@ -6,12 +6,12 @@ bench=tmp/hubs-bench
 mkdir -p tmp
 stet build bench/hubs.stet -o "$bench"
 
-# The arguments are the shape, the yields, the count, and what's delivered.
+# The arguments are the shape, the yields, the count, what's delivered, and perhaps no_limit.
 expect() {
   for scale in 1 4; do
     count=$(($3 * scale)) delivered=$(($4 * scale))
-    timeout $((3 * scale)) "$bench" "$1" "$2" $count > "$bench.out" ||
-      { echo "$1 $2 $count: no answer in time"; exit 1; }
+    timeout $((3 * scale)) "$bench" "$1" "$2" $count $5 > "$bench.out" ||
+      { echo "$1 $2 $count $5: no answer in time"; exit 1; }
     grep -F ", $delivered delivered" "$bench.out" ||
       { cat "$bench.out"; echo "expected $delivered"; exit 1; }
   done
@@ -23,3 +23,8 @@ expect feeders mixed 20000 39600
 expect customers equal 10000 30000
 expect customers mixed 10000 30000
 expect side_by_side equal 20000 48500
+
+expect supplies mixed 20000 40000 no_limit
+expect feeders mixed 20000 39600 no_limit
+expect customers mixed 10000 30000 no_limit
+expect side_by_side equal 20000 48500 no_limit

@@ -3,7 +3,7 @@
 
 import gainflow { Fraction, Network, NodeId }
 import random
-import ./best_yield { has_better_detour, solved_with_commitments }
+import ./best_yield { has_better_detour, loosened, solved_with_commitments }
 
 // What lies at the far ends of a hub's edges.
 type Kind = supplies | customers | both | side_by_side | side_by_side_twice | gaining_loops
@@ -151,6 +151,18 @@ test "with commitments too, nothing takes a path through a hub while a better on
   var rng = random.new(seed)
   best = solved_with_commitments(edit rng, drawn(seed, kind, order, 150))
   expect kind == :gaining_loops or not has_better_detour(best)
+}
+
+test "a hub of any kind gets an answer in time when edges have no limit" {
+  set_time_limit(120s)
+  (kind, order) = (each(Kind.all), each(Order.all))
+  var rng = random.new(u64(10 * Int(kind) + Int(order)))
+  var network = loosened(edit rng, drawn(u64(rng.below(1000)), kind, order, 10_000))
+
+  // This capacity leaves a most to deliver, whatever loops have lost theirs.
+  outlet = network.add_node()
+  _ = network.add_edge(destination, outlet, Fraction(10_000), Fraction(1))
+  expect gainflow.maximize(network, outlet).delivered().is_positive()
 }
 
 // Here a node has many ways in, hubs reach each other, and loops gain, lose and break even.

@@ -131,3 +131,27 @@ test "a depot that can't meet 10,000 demands gets its share of them" {
 
   panic("every demand was met")
 }
+
+test "a gaining loop with no limit meets 10,000 demands, and makes no more than they take" {
+  var network = Network(), needed = Fraction(0)
+  (_, mint) = (network.add_node(), network.add_node())
+  doubling = network.add_edge(mint, mint, none, Fraction(2))
+  for number in 0..10_000 {
+    _ = network.add_edge(mint, network.add_node(demand: Fraction(3)), none, mixed(number))
+    needed = needed.add(Fraction(3).div(mixed(number)))
+  }
+
+  expect gainflow.maximize(network, destination).flow(doubling).entering == needed
+}
+
+test "10,000 separate gaining loops with no limit each fill their own line" {
+  var network = Network()
+  _ = network.add_node()
+  for number in 0..10_000 {
+    mint = network.add_node()
+    _ = network.add_edge(mint, mint, none, Fraction(1).div(mixed(number)))
+    _ = network.add_edge(mint, destination, Fraction(3), Fraction(1))
+  }
+
+  expect gainflow.maximize(network, destination).delivered() == Fraction(30_000)
+}

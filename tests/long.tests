@@ -93,3 +93,16 @@ test "a long line with a demand at every node gets just the share that its suppl
 
   panic("every demand was met")
 }
+
+test "a long loop with no limit fills a narrow line, whether it gains or loses" {
+  var network = Network()
+  nodes = List.filled_by(length, at => network.add_node(Fraction(if at == 0 { 1000 } else { 0 })))
+  multiplier = Fraction(each(997, 1003), 1000)
+  for at, node in nodes {
+    _ = network.add_edge(node, nodes[(at + 1) % length], none, multiplier)
+  }
+
+  destination = network.add_node()
+  _ = network.add_edge(nodes[length - 1], destination, Fraction(100), Fraction(1))
+  expect gainflow.maximize(network, destination).delivered() == Fraction(100)
+}
