@@ -64,6 +64,7 @@ pub fn maximize(network: Network, destination: NodeId) -> Best fails InputError 
           panic("the solver's endless gain failed its check: {flaw}")
         }
 
+        proof endless.needs_an_edge_with_no_limit(network, Int(destination))
         fail :endless_gain(gain.cycle)
       }
     }

@@ -1,5 +1,5 @@
-// Why node values prove that a flow is best, and why weights prove a shortfall. This file is only
-// here for its proofs.
+// Why node values prove that a flow is best, why weights prove a shortfall, and why a free gain
+// leaves no most to deliver. This file is only here for its proofs.
 //
 // Price all that the nodes end up with at their values. No flow ends up with more worth than one
 // that fills each edge that adds value and gives each that loses it just its least amount. That
@@ -9,7 +9,8 @@
 import ./src/algebra
 import ./src/best { Best, amounts_entering }
 import ./src/earning { flow_with_extra, room_for_extra }
-import ./src/network { Edge, NodeId }
+import ./src/ledger { summed }
+import ./src/network { Edge, Network, NodeId }
 import ./src/rational { Rational, one, zero }
 import ./src/shortfall { Shortfall }
 import ./src/rules {
@@ -141,6 +142,75 @@ pub proof fn no_flow_keeps_them_all(found: Shortfall, rival: [Rational]) {
   if keeps_commitments(edges, supplies, exact(found.network.demands), rival) {
     no_greater_share_can_be_kept(found, one(), rival)
   }
+}
+
+// `better` keeps the rules and the commitments, and delivers at least 1 more than the rival.
+spec fn beats(network: Network, destination: Int, better: [Rational], rival: [Rational]) -> Bool {
+  (edges, supplies) = (network.edges, exact(network.supplies))
+  is_allowed(edges, supplies, better)
+    and keeps_commitments(edges, supplies, exact(network.demands), better)
+    and 0 <= destination < supplies.size
+    and balances(edges, supplies, rival)[destination]
+      .plus(one())
+      .at_most(balances(edges, supplies, better)[destination])
+}
+
+// So nobody is refused for endless gain when some flow would have been best.
+pub proof fn every_flow_can_be_beaten(network: Network, destination: Int, rival: [Rational]) {
+  spec (edges, supplies) = (network.edges, exact(network.supplies))
+
+  require rules.gains_endlessly(network, destination), is_allowed(edges, supplies, rival)
+  require keeps_commitments(edges, supplies, exact(network.demands), rival)
+
+  claim any better: List<Rational> { beats(network, destination, better, rival) }
+
+  prove every more: List<Rational> {
+    if rules.is_free_gain(network, destination, more) {
+      any better: List<Rational> { beats(network, destination, better, rival) }
+    }
+  } by {
+    free_gain_adds(network, destination, rival, more)
+  }
+}
+
+proof fn free_gain_adds(network: Network, destination: Int, rival: [Rational], more: [Rational]) {
+  spec (edges, supplies) = (network.edges, exact(network.supplies))
+
+  require rules.is_free_gain(network, destination, more), is_allowed(edges, supplies, rival)
+  require keeps_commitments(edges, supplies, exact(network.demands), rival)
+
+  claim beats(network, destination, summed(rival, more), rival)
+
+  (nothing, better) = (network.supplies.map(_ => zero()), summed(rival, more))
+  (left, made) = (balances(edges, supplies, rival), balances(edges, nothing, more))
+  prove every at in 0..supplies.size { summed(supplies, nothing)[at] == supplies[at] } by {
+    algebra.zero_and_one(supplies[at])
+  }
+
+  prove summed(supplies, nothing) == supplies
+  ledger.balances_sum(edges, supplies, rival, nothing, more)
+  prove balances(edges, supplies, better) == summed(left, made)
+  prove summed(left, made)[destination] == left[destination].plus(made[destination])
+  prove balances(edges, supplies, better)[destination] == left[destination].plus(made[destination])
+  prove every at in 0..edges.size {
+    fits(edges[at], better[at]) and edges[at].least.value().at_most(better[at])
+  } by {
+    algebra.adding_keeps_above(zero(), rival[at], more[at])
+    algebra.adding_keeps_above(edges[at].least.value(), rival[at], more[at])
+    algebra.zero_and_one(rival[at])
+  }
+
+  prove every at in 0..left.size {
+    zero().at_most(summed(left, made)[at])
+      and network.demands[at].value().at_most(summed(left, made)[at])
+  } by {
+    algebra.adding_keeps_above(zero(), left[at], made[at])
+    algebra.adding_keeps_above(network.demands[at].value(), left[at], made[at])
+  }
+
+  algebra.sum_keeps_order(left[destination], left[destination], one(), made[destination])
+  prove is_allowed(edges, supplies, better)
+  prove keeps_commitments(edges, supplies, exact(network.demands), better)
 }
 
 // The worth of every demand but the destination's.

@@ -225,3 +225,11 @@ pub proof fn total_is_not_negative(total: Rational, x: Rational, y: Rational) {
 
   scaling_keeps_order(x, x, y)
 }
+
+pub proof fn adding_keeps_above(least: Rational, x: Rational, more: Rational) {
+  require least.at_most(x), zero().at_most(more)
+  claim least.at_most(x.plus(more))
+
+  sum_keeps_order(least, x, zero(), more)
+  zero_and_one(least)
+}

@@ -3,8 +3,9 @@
 
 import ./best { amounts_entering }
 import ./fraction { Fraction }
+import ./ledger
 import ./network { EdgeId, Network, NodeId }
-import ./rational { one }
+import ./rational { Rational, one, zero }
 import ./rules { exact }
 import ./shortfall
 
@@ -30,7 +31,28 @@ pub fn check(network: Network, destination: NodeId, entering: [Fraction], more: 
     }
   }
 
-  made = best.balances_after(network.edges, network.supplies.map(_ => Fraction(0)), flows)
+  nothing = List.filled(network.supplies.size, Fraction(0))
+  made = best.balances_after(network.edges, nothing, flows)
   if made.find_where(amount => amount.is_negative()) is some(at) { fail :overdrawn(NodeId(at)) }
   if Fraction(1).exceeds(made[Int(destination)]) { fail :no_gain }
+
+  prove exact(nothing) == network.supplies.map(_ => zero())
+  prove Fraction(1).value() == one()
+  prove rules.is_free_gain(network, Int(destination), amounts_entering(flows))
+}
+
+// So a network in which every edge has a capacity is never refused.
+pub proof fn needs_an_edge_with_no_limit(network: Network, destination: Int) {
+  require rules.gains_endlessly(network, destination)
+  claim network.edges.any(edge => edge.capacity is none)
+
+  prove every more: List<Rational> {
+    if rules.is_free_gain(network, destination, more) {
+      network.edges.any(edge => edge.capacity is none)
+    }
+  } by {
+    if network.edges.all(edge => edge.capacity is not none) {
+      ledger.no_flow_changes_nothing(network.edges, network.supplies.map(_ => zero()), more)
+    }
+  }
 }

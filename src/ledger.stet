@@ -143,3 +143,61 @@ pub proof fn no_flow_changes_nothing(edges: [Edge], supplies: [Rational], enteri
   algebra.zero_and_one(edge.multiplier.value())
   prove every node: Int { credited(supplies, node, zero()) == supplies }
 }
+
+pub spec fn summed(first: [Rational], second: [Rational]) -> List<Rational> {
+  require first.size == second.size
+  claim result.size == first.size
+  claim every at in 0..first.size { result[at] == first[at].plus(second[at]) }
+
+  range_list(0, first.size).map(at => first[at].plus(second[at]))
+}
+
+proof fn credits_sum(first: [Rational], second: [Rational], node: Int, x: Rational, y: Rational) {
+  require first.size == second.size
+  claim credited(summed(first, second), node, x.plus(y))
+    == summed(credited(first, node, x), credited(second, node, y))
+
+  if 0 <= node < first.size {
+    algebra.sum_regroups(first[node].plus(second[node]), x, y)
+    algebra.sum_reorders(first[node], second[node], x)
+    algebra.sum_regroups(first[node].plus(x), second[node], y)
+  }
+}
+
+// Two flows together leave what each leaves of its own supplies.
+pub proof fn balances_sum(
+  edges: [Edge],
+  our_supplies: [Rational],
+  ours: [Rational],
+  their_supplies: [Rational],
+  theirs: [Rational],
+) {
+  require our_supplies.size == their_supplies.size, ours.size == theirs.size
+  decreases ours.size
+  claim balances(edges, summed(our_supplies, their_supplies), summed(ours, theirs))
+    == summed(balances(edges, our_supplies, ours), balances(edges, their_supplies, theirs))
+
+  last = ours.size - 1
+  edge = edges.get(last) else return
+  balances_sum(edges, our_supplies, ours[..last], their_supplies, theirs[..last])
+  prove summed(ours, theirs)[..last] == summed(ours[..last], theirs[..last])
+
+  (from, to, gain) = (Int(edge.from), Int(edge.to), edge.multiplier.value())
+  (x, y) = (ours[last], theirs[last])
+  first = balances(edges, our_supplies, ours[..last])
+  second = balances(edges, their_supplies, theirs[..last])
+  prove balances(edges, summed(our_supplies, their_supplies), summed(ours, theirs))
+    == moved(summed(first, second), edge, x.plus(y))
+  prove balances(edges, our_supplies, ours) == moved(first, edge, x)
+  prove balances(edges, their_supplies, theirs) == moved(second, edge, y)
+  algebra.negation_distributes(x, y)
+  algebra.sum_scales(x, y, gain)
+  credits_sum(first, second, from, x.negated(), y.negated())
+  credits_sum(
+    credited(first, from, x.negated()),
+    credited(second, from, y.negated()),
+    to,
+    x.times(gain),
+    y.times(gain),
+  )
+}
