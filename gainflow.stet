@@ -64,6 +64,7 @@ pub fn maximize(network: Network, destination: NodeId) -> Best fails InputError 
           panic("the solver's endless gain failed its check: {flaw}")
         }
 
+        // If every edge had a capacity, no more could have been added, and the check would fail.
         proof endless.needs_an_edge_with_no_limit(network, Int(destination))
         fail :endless_gain(gain.cycle)
       }

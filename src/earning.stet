@@ -111,26 +111,22 @@ proof fn step_is_sound(best: Best, node: Int, step: Step) {
   }
 
   exit_is_open(best, node)
-  prove not multiplier.at_most(zero())
   prove amounts_entering(best.flows).get(best.exits[node].edge) == entering
   prove edge == best.network.edges[best.exits[node].edge]
   prove exact(best.values).get(Int(edge.from)) == best.values[Int(edge.from)].value()
   prove exact(best.values).get(Int(edge.to)) == best.values[Int(edge.to)].value()
   prove best.values[Int(edge.from)].value() == multiplier.times(best.values[Int(edge.to)].value())
   if step.is_forward {
-    prove not rules.is_full(edge, entering)
     if edge.capacity is some(capacity) {
       algebra.sign_of_difference(capacity.value(), entering)
       algebra.difference_adds_back(capacity.value(), entering)
     }
   } else {
     above_least = entering.minus(edge.least.value())
-    prove not entering.at_most(edge.least.value())
     algebra.sign_of_difference(entering, edge.least.value())
     algebra.inverse_undoes(multiplier, above_least)
     algebra.inverse_undoes(multiplier, best.values[node].value())
     algebra.product_is_positive(above_least, multiplier)
-    algebra.product_commutes(multiplier, best.values[node].value())
   }
 }
 

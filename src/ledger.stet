@@ -158,7 +158,6 @@ proof fn credits_sum(first: [Rational], second: [Rational], node: Int, x: Ration
     == summed(credited(first, node, x), credited(second, node, y))
 
   if 0 <= node < first.size {
-    algebra.sum_regroups(first[node].plus(second[node]), x, y)
     algebra.sum_reorders(first[node], second[node], x)
     algebra.sum_regroups(first[node].plus(x), second[node], y)
   }
@@ -186,10 +185,6 @@ pub proof fn balances_sum(
   (x, y) = (ours[last], theirs[last])
   first = balances(edges, our_supplies, ours[..last])
   second = balances(edges, their_supplies, theirs[..last])
-  prove balances(edges, summed(our_supplies, their_supplies), summed(ours, theirs))
-    == moved(summed(first, second), edge, x.plus(y))
-  prove balances(edges, our_supplies, ours) == moved(first, edge, x)
-  prove balances(edges, their_supplies, theirs) == moved(second, edge, y)
   algebra.negation_distributes(x, y)
   algebra.sum_scales(x, y, gain)
   credits_sum(first, second, from, x.negated(), y.negated())
