@@ -3,9 +3,9 @@
 ## Open question
 **What should happen when there's no most to deliver?** If a gaining loop has no limit on any edge,
 and edges with no limit lead from it to the destination, then every flow can be beaten. The ticket
-for edges with no limit doesn't mention this, and such a network can't have either answer that rule 6
-allows. So `maximize` doesn't accept it, and fails with the `InputError` `endless_gain`, which lists
-the loop's edges. The owner may prefer a third kind of answer, which would change rule 6.
+for edges with no limit doesn't mention this, and such a network can't have either answer that rule
+6 allows. So `maximize` doesn't accept it, and fails with the `InputError` `endless_gain`, which
+lists the loop's edges. The owner may prefer a third kind of answer, which would change rule 6.
 
 ## Rules that must always hold
 1. What leaves an edge is exactly what entered it times its multiplier. Nothing is rounded.
@@ -38,8 +38,8 @@ the loop's edges. The owner may prefer a third kind of answer, which would chang
   supply plus all that reaches it, including what comes back round a loop.
 - A capacity limits what enters an edge.
 - `add_edge` accepts a gaining loop with no limit. If it can't reach the destination, or only by way
-  of an edge with a capacity, there's a best flow as usual. Each node that it reaches by edges with no
-  limit then has a value of 0, or in a shortfall a weight of 0.
+  of an edge with a capacity, there's a best flow as usual. Each node that it reaches by edges with
+  no limit then has a value of 0, or in a shortfall a weight of 0.
 - A shortfall comes before a refusal for endless gain. If several loops could be named in that
   refusal, it may be any of them, beginning with the edge that was added first.
 - A demand is the least that a node must end up with, and isn't taken off its balance. A least amount
@@ -51,9 +51,9 @@ the loop's edges. The owner may prefer a third kind of answer, which would chang
 - A node's value is a rate: how much more could arrive, per unit, from a little more supply there. A
   whole unit may bring less, if an edge fills up first.
 - "The best yield" doesn't choose among gaining loops that could make more than can be delivered. An
-  edge that doubles may be full while one beside it that multiplies by 10 is empty. Nor does it choose
-  among the ways to a node that a gaining loop can give any amount, so a supply may stay unused while
-  such a loop runs.
+  edge that doubles may be full while one beside it that multiplies by 10 is empty. Nor does it
+  choose among the ways to a node that a gaining loop can give any amount, so a supply may stay
+  unused while such a loop runs.
 - No bound on the time is promised in general. Near ties and very long paths may be slow, and
   README.md lists what is.
 - Many supplies behind a narrow line, with or without feeders, one supply with many customers, and

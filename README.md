@@ -28,8 +28,9 @@ fn main() {
 }
 ```
 
-A node may have a demand that it must end up with, and an edge a least amount that must enter it.
-To meet demand the cheapest way, make cash the destination. Each node's value is then its price:
+A node may have a demand that it must end up with, and an edge a least amount that must enter it. An
+edge with `capacity: none` has no limit. To meet demand the cheapest way, make cash the destination.
+Each node's value is then its price:
 
 ```stet
 import local/gainflow { Fraction, Network, Shortfall }
@@ -40,12 +41,12 @@ fn main() {
   (water, gas) = (market.add_node(), market.add_node())
   city = market.add_node(demand: Fraction(92))
   buy_water = market.add_edge(cash, water, capacity: Fraction(600), multiplier: Fraction(1, 10))
-  buy_gas = market.add_edge(cash, gas, capacity: Fraction(10_000), multiplier: Fraction(1, 50))
-  _ = market.add_edge(water, city, capacity: Fraction(100), multiplier: Fraction(9, 10))
-  _ = market.add_edge(gas, city, capacity: Fraction(100), multiplier: Fraction(19, 20))
+  buy_gas = market.add_edge(cash, gas, capacity: none, multiplier: Fraction(1, 50))
+  _ = market.add_edge(water, city, capacity: none, multiplier: Fraction(9, 10))
+  _ = market.add_edge(gas, city, capacity: none, multiplier: Fraction(19, 20))
 
   best = gainflow.maximize(market, cash) catch Shortfall(short) {
-    // With a demand of 200: only 149/200 of the commitments can be kept
+    // With a demand of 300: only 1163/1500 of the commitments can be kept
     Console.print("{short}")
     return
   }
@@ -64,7 +65,8 @@ demo/main.stet has that, a larger grid, and a loop of currency trades.
 | Call | What it does |
 |-|-|
 | `network.add_node(supply, demand)` | Adds a node and returns its id. Each is 0 if it's left out. |
-| `network.add_edge(from, to, capacity, multiplier, least)` | Adds a one-way edge and returns its id. The capacity and the least amount limit what *enters* it. The least amount is 0 if it's left out. |
+| `network.add_edge(from, to, capacity, multiplier, least)` | Adds a one-way edge and returns its id. The capacity and the least amount limit what *enters* it. A capacity of `none` is no limit. The least amount is 0 if it's left out. |
+| `network.edges[edge]` | The edge as it was added. Its `capacity` is none if it has no limit. |
 | `gainflow.maximize(network, destination)` | Returns a `Best`, or fails with a `Shortfall` if the commitments can't all be kept. |
 | `best.delivered()` | What the destination ends up with, counting any supply or demand of its own. |
 | `best.flow(edge)` | What's `entering` and `leaving` an edge. |
@@ -75,27 +77,34 @@ demo/main.stet has that, a larger grid, and a loop of currency trades.
 | `short.share` | The greatest fraction by which all demands and least amounts could be multiplied, and then be kept. |
 | `short.weight(node)`, `short.weights` | Where the trouble lies. More supply wouldn't help at a node whose weight is 0. |
 
-The first three fail with an `InputError` if a number is negative, a least amount is more than its
-capacity, or a node isn't in the network.
+`add_node`, `add_edge` and `maximize` fail with an `InputError` if a number is negative, a least
+amount is more than its capacity, or a node isn't in the network.
+
+A gaining loop whose edges have no limit can make any amount. If edges with no limit also lead from
+it to the destination, there's no most to deliver. Unless there's a shortfall, `maximize` then fails
+with the `InputError` `:endless_gain(edges)`, which lists that loop's edges. Give one of them a
+capacity.
 
 The weights prove the share. An edge's margin is its multiplier times the weight at its end, minus
 the weight at its start. What's *available* is the sum of each supply times its node's weight, and
 each positive margin times its edge's capacity. What's *needed* is the sum of each demand times its
 node's weight, and the size of each negative margin times its edge's least amount. The share is
-what's available divided by what's needed.
+what's available divided by what's needed. An edge with no limit never has a positive margin.
 
 Write a number as `Fraction(80)`, `Fraction(9, 10)` or `Fraction.read("0.97")`. `read` also takes
 `"3/4"`, and returns none for text that isn't a number. Fractions have `add`, `sub`, `mul`, `div`,
-`compare`, `==` and `to_float`. A denominator or a divisor of 0 panics, except in `read`.
+`compare`, `==` and `to_float`. A denominator or a divisor of 0 panics, except in `read`. Deal with
+a none from `read` before you pass it as a capacity, or a mistyped number will mean no limit.
 
 ## What's proved
 
 **Of every result:**
 - What leaves an edge is exactly what entered it times its multiplier.
 - No node sends more than its supply plus what reaches it, and the balances are what's left.
-- What enters each edge is between 0 and its capacity, on a loop or not.
+- What enters each edge is at least 0, and at most its capacity if it has one, on a loop or not.
 - Every node ends up with at least its demand, and every edge takes in at least its least amount.
-- No flow that keeps those rules delivers more than a `Best` does. The proof goes by its node values.
+- No flow that keeps those rules delivers more than a `Best` does, however much it sends along edges
+  with no limit. The proof goes by its node values.
 - A node's value is exact. Extra supply there never brings more than the value for each unit, and up
   to some amount that's more than 0, adding it and solving again brings just that much.
 - No flow is pointless. Here and in the next point, only what an edge carries above its least amount
@@ -105,9 +114,14 @@ Write a number as `Fraction(80)`, `Fraction(9, 10)` or `Fraction.read("0.97")`. 
   than 1. Every loop that carries flow shares an edge with a listed one.
 
 **Of every shortfall:**
-- No weight is negative, what's needed is above 0, and what's available is just the share of it.
+- No weight is negative, what's needed is above 0, and what's available is just the share of it. No
+  edge with no limit has a positive margin.
 - The share is at least 0 and below 1, and some flow keeps that share of every commitment.
 - No flow keeps a greater share, so none keeps them all.
+
+**Of every refusal for endless gain:**
+- Some flow keeps every commitment, and for each that does, another delivers at least 1 more.
+- The network has an edge with no limit.
 
 These hold because the answer is **checked on every call**. What's proved is that any answer which
 passes the checks has those properties, and that `maximize` and `gaining_loops` return no other. If
@@ -115,8 +129,9 @@ the solver were ever wrong, they would panic.
 
 **Of the code itself:**
 - A `Best` is for the network and the destination that were given, and a `Shortfall` for the network.
-  Input is refused just when a number is negative, a least amount is more than its capacity or a
-  node is unknown, and a refusal changes nothing.
+  Apart from endless gain, input is refused just when a number is negative, a least amount is more
+  than its capacity or a node is unknown. A refusal changes nothing, and an edge is stored as it was
+  given.
 - An unknown destination or end of an edge is refused as `unknown_node`, and that refusal always
   holds a node that was given and is unknown.
 - `flow`, `value`, `balance`, `delivered` and `weight` return the answer's own entry for the edge or
@@ -132,8 +147,9 @@ Each proof is about the calls that return. None says that a call ends, or that i
 - **That every accepted network gets an answer** is only tested: that the solver and the search for
   loops end, with answers that pass the checks.
   - Deliveries are compared with a separate simplex solver on thousands of networks of up to 12
-    nodes, and values on up to 7. Those include fractional amounts, near ties and commitments.
-    Shares are compared with it on up to 10 nodes.
+    nodes, and values on up to 7. Those include fractional amounts, near ties, commitments and edges
+    with no limit. Shares are compared with it on up to 10 nodes, and refusals for endless gain on
+    up to 8.
   - Where there's a shortfall, solving again with the commitments scaled by its share has to give a
     best flow.
   - Pointless flow and the list of loops are compared with a search of every path, on up to 25 nodes.
@@ -143,10 +159,12 @@ Each proof is about the calls that return. None says that a call ends, or that i
     thousand loops, and nodes with thousands of edges have to get answers within a time limit.
     test/hubs.sh gives a built program 3 s for a hub of 20,000 edges, and 12 s for one of 80,000.
     test/commitments.sh gives it 3 s for a depot with 10,000 demands, and 10 s for a grid of 20,000
-    edges, or 30 s for a shortfall.
+    edges, or 30 s for a shortfall. Both scripts also try edges with no limit.
 - **That flow takes the paths with the best yield**, even when there's more supply than can get
   through, is only tested, on up to 9 nodes and on hubs of about 150 edges. It's only promised for
   networks in which no loop gains.
+- That the edges in a refusal for endless gain make a gaining loop with no limit, which reaches the
+  destination, is only tested.
 - Which `InputError` a bad number gets is only tested, and so is the text of each refusal and of a
   shortfall.
 - That the same network gets the same flow, and that the order of its edges doesn't change the
@@ -180,6 +198,9 @@ These are for bench/commitments.stet. The slower times are where each edge has i
 | `narrow_grid`, `wide_grid`: 20,000 edges, 720 demands | 0.1 to 1 s | 0.3 to 5 s |
 | `one_plant`: the same, with one supply | 0.3 to 4.5 s | 0.3 to 1.2 s |
 
+The hubs, the depot and the grids take about as long when their edges have no limit. To try that,
+add `no_limit` to the arguments of bench/hubs.stet or bench/commitments.stet.
+
 Yields that differ by less than about a part in 10^8 have to be compared as exact fractions, which is
 why `ties` is so slow. No bound on the time is promised in general, and in these shapes it also grows
 faster than the size:
@@ -206,13 +227,16 @@ To time one:
 | fraction, lehmer, network | The input, and reducing fractions |
 | solver, residual, routes, score | Finding a best flow or a share, and returning what can't get through |
 | hubs, outward | Filling many of one node's edges at a time |
+| wells | Finding gaining loops with no limit, and capacities that are enough for them |
 | upstream, trim, loops | Taking back pointless flow, and listing loops |
 | best | The result, its claims and the check that it's best |
 | shortfall | The shortfall, its claims and its check |
+| endless | The check that a network has no most to deliver |
 | waste, listing | The checks for pointless flow, and of the list of loops |
 | exits, ranks | Finding evidence for the checks |
 | rules, rational, algebra, divisors | The rules and the numbers that claims speak of |
 | earning, ledger | Why a little extra supply earns a node's value, and how balances change |
 
-proved.stet shows why a flow that passes the check is best, why its values are exact, and why a
-shortfall's weights rule out any greater share.
+proved.stet shows why a flow that passes the check is best, why its values are exact, why a
+shortfall's weights rule out any greater share, and why a network with endless gain has no best
+flow.

@@ -42,9 +42,9 @@ fn show_cheapest_supply(demand: Int) {
   (water, gas) = (market.add_node(), market.add_node())
   city = market.add_node(demand: Fraction(demand))
   _ = market.add_edge(cash, water, capacity: Fraction(600), multiplier: Fraction(1, 10))
-  _ = market.add_edge(cash, gas, capacity: Fraction(10_000), multiplier: Fraction(1, 50))
-  _ = market.add_edge(water, city, capacity: Fraction(100), multiplier: Fraction(9, 10))
-  _ = market.add_edge(gas, city, capacity: Fraction(100), multiplier: Fraction(19, 20))
+  _ = market.add_edge(cash, gas, capacity: none, multiplier: Fraction(1, 50))
+  _ = market.add_edge(water, city, capacity: none, multiplier: Fraction(9, 10))
+  _ = market.add_edge(gas, city, capacity: none, multiplier: Fraction(19, 20))
 
   best = gainflow.maximize(market, cash) catch Shortfall(short) {
     Console.print("A demand of {demand}: {short}")
@@ -77,5 +77,5 @@ fn main() {
   show_power_grid()
   show_currency_trades()
   show_cheapest_supply(92)
-  show_cheapest_supply(200)
+  show_cheapest_supply(300)
 }

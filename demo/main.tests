@@ -27,7 +27,7 @@ const expected = """
     an extra unit at water is worth 900/19
     an extra unit at gas is worth 50
     an extra unit at city is worth 1000/19
-  A demand of 200: only 149/200 of the commitments can be kept
+  A demand of 300: only 1163/1500 of the commitments can be kept
 
   """
 
