@@ -38,7 +38,7 @@ lists the loop's edges. The owner may prefer a third kind of answer, which would
   supply plus all that reaches it, including what comes back round a loop.
 - A capacity limits what enters an edge.
 - `add_edge` accepts a gaining loop with no limit. If it can't reach the destination, or only by way
-  of an edge with a capacity, there's a best flow as usual. Each node that it reaches by edges with
+  of an edge with a capacity, there's an answer as usual. Each node that it reaches by edges with
   no limit then has a value of 0, or in a shortfall a weight of 0.
 - A shortfall comes before a refusal for endless gain. If several loops could be named in that
   refusal, it may be any of them, beginning with the edge that was added first.
