@@ -105,35 +105,38 @@ a none from `read` before you pass it as a capacity, or a mistyped number will m
 - Every node ends up with at least its demand, and every edge takes in at least its least amount.
 - No flow that keeps those rules delivers more than a `Best` does, however much it sends along edges
   with no limit. The proof goes by its node values.
-- A node's value is exact. Extra supply there never brings more than the value for each unit, and up
-  to some amount that's more than 0, adding it and solving again brings just that much.
+- A node's value is exact. Extra supply there never brings more than the value for each unit. If you
+  add a small enough amount and solve again, it brings just that much. A whole unit may bring less.
 - No flow is pointless. Here and in the next point, only what an edge carries above its least amount
-  counts. Nothing enters an edge that loses everything, or one to a node that has more than its
-  demand, other than the destination. Every loop that carries flow gains.
+  counts. Nothing enters an edge that loses everything. Apart from the destination, a node that ends
+  up with more than its demand receives nothing. Every loop that carries flow gains, though it may
+  not be the loop that gains most, or feed the path with the best yield.
 - Each listed loop carries flow, passes no node twice, and has the gain that it states, which is more
   than 1. Every loop that carries flow shares an edge with a listed one.
 
 **Of every shortfall:**
-- No weight is negative, what's needed is above 0, and what's available is just the share of it. No
-  edge with no limit has a positive margin.
 - The share is at least 0 and below 1, and some flow keeps that share of every commitment.
 - No flow keeps a greater share, so none keeps them all.
+- The weights prove the share, by the sums given above: it's exactly what's available divided by
+  what's needed, which is above 0. No weight is negative, and an edge with no limit never has a
+  positive margin.
 
 **Of every refusal for endless gain:**
-- Some flow keeps every commitment, and for each that does, another delivers at least 1 more.
+- The commitments can be kept, but no flow is best. For any flow that keeps them, another keeps them
+  too and delivers at least 1 more.
 - The network has an edge with no limit.
 
-These hold because the answer is **checked on every call**. What's proved is that any answer which
-passes the checks has those properties, and that `maximize` and `gaining_loops` return no other. If
-the solver were ever wrong, they would panic.
+All three lists hold because the answer is **checked on every call**. What's proved is that any
+answer which passes the checks has those properties, and that `maximize` and `gaining_loops` return
+no other. If the solver were ever wrong, they would panic.
 
 **Of the code itself:**
 - A `Best` is for the network and the destination that were given, and a `Shortfall` for the network.
-  Apart from endless gain, input is refused just when a number is negative, a least amount is more
-  than its capacity or a node is unknown. A refusal changes nothing, and an edge is stored as it was
-  given.
-- An unknown destination or end of an edge is refused as `unknown_node`, and that refusal always
-  holds a node that was given and is unknown.
+- Apart from endless gain, input is refused just when a number is negative, a least amount is more
+  than its capacity or a node is unknown. A refusal changes nothing, and a node or an edge is stored
+  as it was given.
+- An unknown destination or end of an edge is refused as `unknown_node`, which names the node that's
+  unknown.
 - `flow`, `value`, `balance`, `delivered` and `weight` return the answer's own entry for the edge or
   node that was asked about, so all of the above holds of them.
 - Fractions add, subtract, multiply, divide and compare exactly. They're always in lowest terms, so
@@ -151,7 +154,7 @@ Each proof is about the calls that return. None says that a call ends, or that i
     with no limit. Shares are compared with it on up to 10 nodes, and refusals for endless gain on
     up to 8.
   - Where there's a shortfall, solving again with the commitments scaled by its share has to give a
-    best flow.
+    best flow, unless the network is then refused for endless gain.
   - Pointless flow and the list of loops are compared with a search of every path, on up to 25 nodes.
   - Near ties in five layouts have to get answers on up to 120 nodes, and test/large.sh adds one of
     600 nodes, and ordinary networks of 20,000 edges.
