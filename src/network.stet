@@ -34,6 +34,12 @@ pub type Network {
   claim every supply in @supplies { zero().at_most(supply.value()) }
   claim every demand in @demands { zero().at_most(demand.value()) }
   claim every edge in @edges { is_accepted(edge, @supplies.size) }
+  // An edge has no limit only if its caller asked for that by name.
+  claim every pub method {
+    every at, edge in @edges {
+      edge.capacity is not none or (at < old @edges.size and edge == (old @edges)[at])
+    }
+  }
 
 spec fn is_accepted(edge: Edge, node_count: Int) -> Bool {
   Int(edge.from) < node_count
