@@ -1,12 +1,5 @@
 # Notes
 
-## Open question
-**What should happen when there's no most to deliver?** If a gaining loop has no limit on any edge,
-and edges with no limit lead from it to the destination, then every flow can be beaten. The ticket
-for edges with no limit doesn't mention this, and such a network can't have either answer that rule
-6 allows. So `maximize` doesn't accept it, and fails with the `InputError` `endless_gain`, which
-lists the loop's edges. The owner may prefer a third kind of answer, which would change rule 6.
-
 ## Rules that must always hold
 1. What leaves an edge is exactly what entered it times its multiplier. Nothing is rounded.
 2. No node sends more than it has.
@@ -32,16 +25,18 @@ lists the loop's edges. The owner may prefer a third kind of answer, which would
     small the network's numbers are.
 13. A network is refused for endless gain only if its commitments can be kept, and any flow that
     keeps them can be beaten.
+14. An edge has no limit only if its caller asked for that by name.
 
 ## Other rules that a user would notice
 - A gaining loop needs no supply to start it. A flow is a steady state, so what a node has is its
   supply plus all that reaches it, including what comes back round a loop.
 - A capacity limits what enters an edge.
-- `add_edge` accepts a gaining loop with no limit. If it can't reach the destination, or only by way
+- A gaining loop with no limit may be added. If it can't reach the destination, or only by way
   of an edge with a capacity, there's an answer as usual. Each node that it reaches by edges with
   no limit then has a value of 0, or in a shortfall a weight of 0.
-- A shortfall comes before a refusal for endless gain. If several loops could be named in that
-  refusal, it may be any of them, beginning with the edge that was added first.
+- A shortfall comes before a refusal for endless gain, so solving again at its share may be refused.
+  If several loops could be named in that refusal, it may be any of them, beginning with the edge
+  that was added first.
 - A demand is the least that a node must end up with, and isn't taken off its balance. A least amount
   must enter its edge, even if that loses everything. Gaining loops may feed both.
 - What's delivered is the destination's own supply, plus what reaches it, minus what it sends. So it

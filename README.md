@@ -29,8 +29,8 @@ fn main() {
 ```
 
 A node may have a demand that it must end up with, and an edge a least amount that must enter it. An
-edge with `capacity: none` has no limit. To meet demand the cheapest way, make cash the destination.
-Each node's value is then its price:
+edge from `add_unlimited_edge` has no limit. To meet demand the cheapest way, make cash the
+destination. Each node's value is then its price:
 
 ```stet
 import local/gainflow { Fraction, Network, Shortfall }
@@ -41,9 +41,9 @@ fn main() {
   (water, gas) = (market.add_node(), market.add_node())
   city = market.add_node(demand: Fraction(92))
   buy_water = market.add_edge(cash, water, capacity: Fraction(600), multiplier: Fraction(1, 10))
-  buy_gas = market.add_edge(cash, gas, capacity: none, multiplier: Fraction(1, 50))
-  _ = market.add_edge(water, city, capacity: none, multiplier: Fraction(9, 10))
-  _ = market.add_edge(gas, city, capacity: none, multiplier: Fraction(19, 20))
+  buy_gas = market.add_unlimited_edge(cash, gas, multiplier: Fraction(1, 50))
+  _ = market.add_unlimited_edge(water, city, multiplier: Fraction(9, 10))
+  _ = market.add_unlimited_edge(gas, city, multiplier: Fraction(19, 20))
 
   best = gainflow.maximize(market, cash) catch Shortfall(short) {
     // With a demand of 300: only 1163/1500 of the commitments can be kept
@@ -65,7 +65,8 @@ demo/main.stet has that, a larger grid, and a loop of currency trades.
 | Call | What it does |
 |-|-|
 | `network.add_node(supply, demand)` | Adds a node and returns its id. Each is 0 if it's left out. |
-| `network.add_edge(from, to, capacity, multiplier, least)` | Adds a one-way edge and returns its id. The capacity and the least amount limit what *enters* it. A capacity of `none` is no limit. The least amount is 0 if it's left out. |
+| `network.add_edge(from, to, capacity, multiplier, least)` | Adds a one-way edge and returns its id. The capacity and the least amount limit what *enters* it. The least amount is 0 if it's left out. |
+| `network.add_unlimited_edge(from, to, multiplier, least)` | The same, for an edge that has no limit. It's the only way to get one. |
 | `network.edges[edge]` | The edge as it was added. Its `capacity` is none if it has no limit. |
 | `gainflow.maximize(network, destination)` | Returns a `Best`, or fails with a `Shortfall` if the commitments can't all be kept. |
 | `best.delivered()` | What the destination ends up with, counting any supply or demand of its own. |
@@ -77,8 +78,8 @@ demo/main.stet has that, a larger grid, and a loop of currency trades.
 | `short.share` | The greatest fraction by which all demands and least amounts could be multiplied, and then be kept. |
 | `short.weight(node)`, `short.weights` | Where the trouble lies. More supply wouldn't help at a node whose weight is 0. |
 
-`add_node`, `add_edge` and `maximize` fail with an `InputError` if a number is negative, a least
-amount is more than its capacity, or a node isn't in the network.
+`add_node`, `add_edge`, `add_unlimited_edge` and `maximize` fail with an `InputError` if a number is
+negative, a least amount is more than its capacity, or a node isn't in the network.
 
 A gaining loop whose edges have no limit can make any amount. If edges with no limit also lead from
 it to the destination, there's no most to deliver. Unless there's a shortfall, `maximize` then fails
@@ -93,8 +94,8 @@ what's available divided by what's needed. An edge with no limit never has a pos
 
 Write a number as `Fraction(80)`, `Fraction(9, 10)` or `Fraction.read("0.97")`. `read` also takes
 `"3/4"`, and returns none for text that isn't a number. Fractions have `add`, `sub`, `mul`, `div`,
-`compare`, `==` and `to_float`. A denominator or a divisor of 0 panics, except in `read`. Deal with
-a none from `read` before you pass it as a capacity, or a mistyped number will mean no limit.
+`compare`, `==` and `to_float`. A denominator or a divisor of 0 panics, except in `read`. A program
+that passes on what `read` returned, without dealing with a none, doesn't build.
 
 ## What's proved
 
@@ -135,6 +136,7 @@ no other. If the solver were ever wrong, they would panic.
 - Apart from endless gain, input is refused just when a number is negative, a least amount is more
   than its capacity or a node is unknown. A refusal changes nothing, and a node or an edge is stored
   as it was given.
+- No method but `add_unlimited_edge` gives a network an edge with no limit.
 - An unknown destination or end of an edge is refused as `unknown_node`, which names the node that's
   unknown.
 - `flow`, `value`, `balance`, `delivered` and `weight` return the answer's own entry for the edge or

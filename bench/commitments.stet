@@ -64,8 +64,18 @@ fn multiplier(yields: Yields, edit rng: random.Rng) -> Fraction {
   }
 }
 
-fn line_capacity(limits: Limits, amount: Int) -> Fraction? {
-  if limits == :limited { Fraction(amount) } else { none }
+fn add_line(
+  edit network: Network,
+  from: NodeId,
+  to: NodeId,
+  limits: Limits,
+  capacity: Int,
+  gain: Fraction,
+) {
+  _ = match limits {
+    :limited => network.add_edge(from, to, Fraction(capacity), gain)
+    :no_limit => network.add_unlimited_edge(from, to, gain)
+  }
 }
 
 // The destination has the supply, and an edge to each of 10,000 customers.
@@ -74,12 +84,7 @@ fn depot(yields: Yields, limits: Limits, supply: Int) -> Network {
   _ = network.add_node(Fraction(supply))
   for _ in 0..10_000 {
     customer = network.add_node(demand: Fraction(3))
-    _ = network.add_edge(
-      destination,
-      customer,
-      line_capacity(limits, 4),
-      multiplier(yields, edit rng),
-    )
+    add_line(edit network, destination, customer, limits, 4, multiplier(yields, edit rng))
   }
 
   network
@@ -98,8 +103,7 @@ fn grid(yields: Yields, limits: Limits, supply: Int, spacing: Int, widest: Int) 
 
   for at, from in nodes {
     for to in [at - 1, at + 1, at - side, at + side].filter_map(near => nodes.get(near)) {
-      capacity = line_capacity(limits, rng.between(1, widest))
-      _ = network.add_edge(from, to, capacity, multiplier(yields, edit rng))
+      add_line(edit network, from, to, limits, rng.between(1, widest), multiplier(yields, edit rng))
     }
 
     if at % 20 == 19 {

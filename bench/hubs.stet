@@ -56,7 +56,11 @@ fn made_up(shape: Shape, yields: Yields, limits: Limits, count: Int) -> Network 
     }
 
     multiplier = Fraction(if yields == :equal { 970 } else { 900 + number % 100 }, 1000)
-    _ = network.add_edge(from, to, if limits == :limited { Fraction(4) } else { none }, multiplier)
+    _ = match limits {
+      :limited => network.add_edge(from, to, Fraction(4), multiplier)
+      :no_limit => network.add_unlimited_edge(from, to, multiplier)
+    }
+
     if shape == :customers {
       _ = network.add_edge(to, destination, Fraction(3), Fraction(1))
     }

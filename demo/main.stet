@@ -42,9 +42,9 @@ fn show_cheapest_supply(demand: Int) {
   (water, gas) = (market.add_node(), market.add_node())
   city = market.add_node(demand: Fraction(demand))
   _ = market.add_edge(cash, water, capacity: Fraction(600), multiplier: Fraction(1, 10))
-  _ = market.add_edge(cash, gas, capacity: none, multiplier: Fraction(1, 50))
-  _ = market.add_edge(water, city, capacity: none, multiplier: Fraction(9, 10))
-  _ = market.add_edge(gas, city, capacity: none, multiplier: Fraction(19, 20))
+  _ = market.add_unlimited_edge(cash, gas, multiplier: Fraction(1, 50))
+  _ = market.add_unlimited_edge(water, city, multiplier: Fraction(9, 10))
+  _ = market.add_unlimited_edge(gas, city, multiplier: Fraction(19, 20))
 
   best = gainflow.maximize(market, cash) catch Shortfall(short) {
     Console.print("A demand of {demand}: {short}")

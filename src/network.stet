@@ -35,7 +35,7 @@ pub type Network {
   claim every demand in @demands { zero().at_most(demand.value()) }
   claim every edge in @edges { is_accepted(edge, @supplies.size) }
   // An edge has no limit only if its caller asked for that by name.
-  claim every pub method {
+  claim every pub method except [add_unlimited_edge] {
     every at, edge in @edges {
       edge.capacity is not none or (at < old @edges.size and edge == (old @edges)[at])
     }
@@ -106,13 +106,12 @@ pub fn Network.add_node(
 }
 
 // Adds a one-way edge. Two nodes may have several between them, and a node may have one to itself.
-// At least `least` has to enter it, even if it loses everything. With `capacity: none` it has no
-// limit.
+// At least `least` has to enter it, even if it loses everything.
 pub fn Network.add_edge(
   edit self,
   from: NodeId,
   to: NodeId,
-  capacity: Fraction?,
+  capacity: Fraction,
   multiplier: Fraction,
   least: Fraction = Fraction(0),
 ) -> EdgeId fails InputError {
@@ -121,9 +120,8 @@ pub fn Network.add_edge(
   claim succeeds
     == (@has_node(from)
       and @has_node(to)
-      and not multiplier.is_negative()
-      and not least.is_negative()
-      and not (capacity is some(most) and (most.is_negative() or least.exceeds(most))))
+      and not (capacity.is_negative() or multiplier.is_negative() or least.is_negative())
+      and not least.exceeds(capacity))
   claim @edges == if succeeds { old @edges + [added] } else { old @edges }
   claim @supplies == old @supplies and @demands == old @demands
   claim if succeeds { Int(result) == old @edges.size }
@@ -132,16 +130,46 @@ pub fn Network.add_edge(
   claim if not @has_node(from) or not @has_node(to) { fails :unknown_node(_) }
   claim if fails :unknown_node(named) { (named == from or named == to) and not @has_node(named) }
 
-  if not @has_node(from) { fail :unknown_node(from) }
-  if not @has_node(to) { fail :unknown_node(to) }
-  if capacity is some(most) and most.is_negative() { fail :negative_capacity }
-  if multiplier.is_negative() { fail :negative_multiplier }
-  if least.is_negative() { fail :negative_least }
-  if capacity is some(most) and least.exceeds(most) { fail :least_above_capacity }
+  @accept(Edge { from, to, capacity, multiplier, least })
+}
 
-  edge = EdgeId(@edges.size)
-  @edges.push(Edge { from, to, capacity, multiplier, least })
-  edge
+// The same as `add_edge`, for an edge that has no limit.
+pub fn Network.add_unlimited_edge(
+  edit self,
+  from: NodeId,
+  to: NodeId,
+  multiplier: Fraction,
+  least: Fraction = Fraction(0),
+) -> EdgeId fails InputError {
+  spec added = Edge { from, to, capacity: none, multiplier, least }
+
+  claim succeeds
+    == (@has_node(from)
+      and @has_node(to)
+      and not multiplier.is_negative()
+      and not least.is_negative())
+  claim @edges == if succeeds { old @edges + [added] } else { old @edges }
+  claim @supplies == old @supplies and @demands == old @demands
+  claim if succeeds { Int(result) == old @edges.size }
+
+  // An unknown end is what's reported, and the node that's named is the unknown one.
+  claim if not @has_node(from) or not @has_node(to) { fails :unknown_node(_) }
+  claim if fails :unknown_node(named) { (named == from or named == to) and not @has_node(named) }
+
+  @accept(Edge { from, to, capacity: none, multiplier, least })
+}
+
+fn Network.accept(edit self, take edge: Edge) -> EdgeId fails InputError {
+  if not @has_node(edge.from) { fail :unknown_node(edge.from) }
+  if not @has_node(edge.to) { fail :unknown_node(edge.to) }
+  if edge.capacity is some(most) and most.is_negative() { fail :negative_capacity }
+  if edge.multiplier.is_negative() { fail :negative_multiplier }
+  if edge.least.is_negative() { fail :negative_least }
+  if not edge.can_take(edge.least) { fail :least_above_capacity }
+
+  id = EdgeId(@edges.size)
+  @edges.push(edge)
+  id
 }
 
 pub fn Network.has_node(self, node: NodeId) -> Bool {

@@ -57,7 +57,7 @@ test "of several bad numbers, the first is refused" {
 test "an edge with no limit is read back with no capacity, and no least amount is too large" {
   var network = Network()
   (node, huge) = (network.add_node(), Fraction(Int.max_value()).mul(Fraction(Int.max_value())))
-  edge = network.add_edge(node, node, capacity: none, multiplier: Fraction(2), least: huge)
+  edge = network.add_unlimited_edge(node, node, multiplier: Fraction(2), least: huge)
   expect network.edges[edge].capacity is none and network.edges[edge].least == huge
 }
 
@@ -66,8 +66,8 @@ test "an edge with no limit is refused for a bad number, and that changes nothin
   node = network.add_node()
   (before, negative) = (copy network, Fraction(-1))
 
-  expect network.add_edge(node, node, none, negative) fails :negative_multiplier
-  expect network.add_edge(node, node, none, Fraction(1), least: negative) fails :negative_least
+  expect network.add_unlimited_edge(node, node, negative) fails :negative_multiplier
+  expect network.add_unlimited_edge(node, node, Fraction(1), least: negative) fails :negative_least
   expect network == before
 }
 

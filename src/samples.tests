@@ -8,6 +8,22 @@ pub fn fractions(text: Str) -> List<Fraction> {
   text.words().map(word => Fraction.read(word) else panic("a test has a bad number"))
 }
 
+// Adds an edge that has no limit if its capacity is none.
+pub fn add_edge(
+  edit network: Network,
+  from: NodeId,
+  to: NodeId,
+  capacity: Fraction?,
+  multiplier: Fraction,
+  least: Fraction = Fraction(0),
+) {
+  _ = if capacity is some(most) {
+    network.add_edge(from, to, most, multiplier, least)
+  } else {
+    network.add_unlimited_edge(from, to, multiplier, least)
+  }
+}
+
 // Each edge is where it starts, where it ends, and then its capacity and its multiplier, and
 // perhaps its least amount. A capacity of "none" is no limit. The nodes have no demands if those
 // are left out.
@@ -24,7 +40,7 @@ pub fn network_of(supplies: Str, edges: [(Int, Int, Str)], demands: Str = "") ->
     (first, rest) = numbers.cut(' ')
     capacity = if first == "none" { none } else { fractions(first).first() }
     [multiplier, least, ..] = fractions("{rest else ""} 0") else panic("an edge has two numbers")
-    _ = network.add_edge(NodeId(from), NodeId(to), capacity, multiplier, least)
+    add_edge(edit network, NodeId(from), NodeId(to), capacity, multiplier, least)
   }
 
   network

@@ -50,13 +50,17 @@ pub fn capped(network: Network, wells: [Well]) -> Network {
   {
     for node, supply in network.supplies { _ = bounded.add_node(supply, network.demands[node]) }
     for at, edge in network.edges {
-      capacity = if fed.has(Int(edge.to)) {
+      limit = if fed.has(Int(edge.to)) {
         edge.least.add(rounded_up(feeding[at]))
       } else {
         edge.capacity
       }
 
-      _ = bounded.add_edge(edge.from, edge.to, capacity, edge.multiplier, edge.least)
+      _ = if limit is some(capacity) {
+        bounded.add_edge(edge.from, edge.to, capacity, edge.multiplier, edge.least)
+      } else {
+        bounded.add_unlimited_edge(edge.from, edge.to, edge.multiplier, edge.least)
+      }
     }
   } catch error {
     panic("a network that was accepted is refused: {error}")

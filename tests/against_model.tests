@@ -3,6 +3,7 @@
 import big { Integer }
 import gainflow { Best, Fraction, Network, NodeId, Shortfall }
 import random
+import /src/samples { add_edge }
 import ./simplex { Link, Problem }
 
 // Whole amounts and multipliers in sixths, which make ties and loops that break even common.
@@ -130,7 +131,7 @@ fn solved(problem: Problem) -> Best {
   for link in problem.links {
     capacity = link.capacity.map(parts => fraction(problem, parts))
     (multiplier, least) = (fraction(problem, link.multiplier), fraction(problem, link.least))
-    _ = network.add_edge(NodeId(link.from), NodeId(link.to), capacity, multiplier, least)
+    add_edge(edit network, NodeId(link.from), NodeId(link.to), capacity, multiplier, least)
   }
 
   gainflow.maximize(network, NodeId(problem.destination))

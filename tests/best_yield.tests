@@ -2,6 +2,7 @@
 
 import gainflow { Best, Fraction, Network, NodeId, Shortfall }
 import random
+import /src/samples
 
 // Conversions between units, less a loss, so that edges may gain but no loop does. There's often
 // more supply than can get through.
@@ -40,7 +41,7 @@ fn committed(network: Network, demands: [Fraction], parts: [Fraction], share: Fr
   for node, supply in network.supplies { _ = bound.add_node(supply, demands[node].mul(share)) }
   for at, edge in network.edges {
     least = (edge.capacity else Fraction(9)).mul(parts[at]).mul(share)
-    _ = bound.add_edge(edge.from, edge.to, edge.capacity, edge.multiplier, least)
+    samples.add_edge(edit bound, edge.from, edge.to, edge.capacity, edge.multiplier, least)
   }
 
   bound
@@ -82,7 +83,7 @@ pub fn loosened(edit rng: random.Rng, network: Network) -> Network {
   for supply in network.supplies { _ = loose.add_node(supply) }
   for edge in network.edges {
     capacity = if rng.below(4) < quarters { none } else { edge.capacity }
-    _ = loose.add_edge(edge.from, edge.to, capacity, edge.multiplier)
+    samples.add_edge(edit loose, edge.from, edge.to, capacity, edge.multiplier)
   }
 
   loose

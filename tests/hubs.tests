@@ -2,6 +2,7 @@
 // each one that fills takes minutes, and so misses these tests' time limit.
 
 import gainflow { Best, Fraction, Network, NodeId, Shortfall }
+import /src/samples
 
 const destination = NodeId(0)
 
@@ -111,7 +112,7 @@ fn depot(supply: Int, capacity: Fraction?) -> Best {
   _ = network.add_node(Fraction(supply))
   for _ in 0..10_000 {
     customer = network.add_node(demand: Fraction(3))
-    _ = network.add_edge(destination, customer, capacity, Fraction(97, 100))
+    samples.add_edge(edit network, destination, customer, capacity, Fraction(97, 100))
   }
 
   gainflow.maximize(network, destination)
@@ -135,9 +136,9 @@ test "a depot that can't meet 10,000 demands gets its share of them" {
 test "a gaining loop with no limit meets 10,000 demands, and makes no more than they take" {
   var network = Network(), needed = Fraction(0)
   (_, mint) = (network.add_node(), network.add_node())
-  doubling = network.add_edge(mint, mint, none, Fraction(2))
+  doubling = network.add_unlimited_edge(mint, mint, Fraction(2))
   for number in 0..10_000 {
-    _ = network.add_edge(mint, network.add_node(demand: Fraction(3)), none, mixed(number))
+    _ = network.add_unlimited_edge(mint, network.add_node(demand: Fraction(3)), mixed(number))
     needed = needed.add(Fraction(3).div(mixed(number)))
   }
 
@@ -149,7 +150,7 @@ test "10,000 separate gaining loops with no limit each fill their own line" {
   _ = network.add_node()
   for number in 0..10_000 {
     mint = network.add_node()
-    _ = network.add_edge(mint, mint, none, Fraction(1).div(mixed(number)))
+    _ = network.add_unlimited_edge(mint, mint, Fraction(1).div(mixed(number)))
     _ = network.add_edge(mint, destination, Fraction(3), Fraction(1))
   }
 

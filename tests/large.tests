@@ -4,6 +4,7 @@
 import big { Integer }
 import gainflow { Fraction, Network, NodeId }
 import random
+import /src/samples
 
 // Each multiplier is a conversion between units, which is off by a few parts in 10^digits.
 fn near_break_even(seed: u64, node_count: Int, digits: Size) -> Network {
@@ -28,7 +29,7 @@ fn with_edges_in_reverse(network: Network) -> Network {
   var reordered = Network()
   for supply in network.supplies { _ = reordered.add_node(supply) }
   for edge in reverse network.edges {
-    _ = reordered.add_edge(edge.from, edge.to, edge.capacity, edge.multiplier)
+    samples.add_edge(edit reordered, edge.from, edge.to, edge.capacity, edge.multiplier)
   }
 
   reordered

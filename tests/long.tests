@@ -99,7 +99,7 @@ test "a long loop with no limit fills a narrow line, whether it gains or loses" 
   nodes = List.filled_by(length, at => network.add_node(Fraction(if at == 0 { 1000 } else { 0 })))
   multiplier = Fraction(each(997, 1003), 1000)
   for at, node in nodes {
-    _ = network.add_edge(node, nodes[(at + 1) % length], none, multiplier)
+    _ = network.add_unlimited_edge(node, nodes[(at + 1) % length], multiplier)
   }
 
   destination = network.add_node()

@@ -4,6 +4,7 @@
 import big { Integer }
 import gainflow { Fraction, Network, NodeId }
 import random
+import /src/samples
 import ./best_yield { loosened, solved_with_commitments }
 
 type Layout = tangle | grid | ring | layers | dense
@@ -65,7 +66,7 @@ fn expect_answers(edit rng: random.Rng, network: Network) {
   rng.shuffle(edit edges)
   for supply in network.supplies { _ = shuffled.add_node(supply) }
   for edge in edges {
-    _ = shuffled.add_edge(edge.from, edge.to, edge.capacity, edge.multiplier)
+    samples.add_edge(edit shuffled, edge.from, edge.to, edge.capacity, edge.multiplier)
   }
 
   destination = NodeId(rng.below(network.supplies.size))
