@@ -1,18 +1,14 @@
 // Times the package on a network with many demands, which may or may not all be met.
 
-import gainflow { Fraction, Network, NodeId, Shortfall }
+import gainflow { Fraction, Network }
 import random
+import ./common { Limits, add_line, destination }
 
 // The lines of a grid are narrow enough to fill, or too wide to. The last has just one supply.
 type Shape = depot | narrow_grid | wide_grid | one_plant
 
 // How many different multipliers there are: one, a hundred, or about one for each edge.
 type Yields = equal | mixed | distinct
-
-// Whether the lines have capacities. Those from a grid to the destination always do.
-type Limits = limited | no_limit
-
-const destination = NodeId(0)
 
 fn main() -> u8 {
   [shape_name, yields_name, amount, ..] = Env.args() else return usage()
@@ -29,12 +25,7 @@ fn main() -> u8 {
     :one_plant => grid(yields, limits, supply, spacing: 1 << 30, widest: 1 << 30)
   }
 
-  start = Clock.monotonic()
-  answer = answer_for(network)
-  took = Clock.monotonic() - start
-
-  Console.print("{shape} {yields}: {network.edges.size} edges, {answer}")
-  Console.print("took {took.ms()} ms")
+  common.report("{shape} {yields}", network, places: 5)
   0
 }
 
@@ -44,37 +35,11 @@ fn usage() -> u8 {
   2
 }
 
-fn answer_for(network: Network) -> Text {
-  best = gainflow.maximize(network, destination) catch Shortfall(found) {
-    return "{rounded(found.share)} kept"
-  }
-
-  "{rounded(best.delivered())} delivered"
-}
-
-fn rounded(number: Fraction) -> Text {
-  (number.to_float() else panic("the amounts are small")).to_fixed(5)
-}
-
 fn multiplier(yields: Yields, edit rng: random.Rng) -> Fraction {
   match yields {
     :equal => Fraction(97, 100)
     :mixed => Fraction(900 + rng.below(100), 1000)
     :distinct => Fraction(90_000 + rng.below(10_000), 100_000)
-  }
-}
-
-fn add_line(
-  edit network: Network,
-  from: NodeId,
-  to: NodeId,
-  limits: Limits,
-  capacity: Int,
-  gain: Fraction,
-) {
-  _ = match limits {
-    :limited => network.add_edge(from, to, Fraction(capacity), gain)
-    :no_limit => network.add_unlimited_edge(from, to, gain)
   }
 }
 

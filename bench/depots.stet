@@ -1,0 +1,53 @@
+// Times the package on a depot with 10,000 customers, whose multipliers nearly all differ. Its
+// exact totals, and so any share, then have thousands of digits.
+
+import gainflow { Fraction, Network }
+import ./common { Limits, add_line, distinct }
+
+type Shape = suppliers | own_supplies | two_ways | selling_back
+
+const customer_count = 10_000
+
+fn main() -> u8 {
+  [shape_name, limits_name] = Env.args() else return usage()
+  limits = Limits.from_name("{limits_name}") else return usage()
+  network = made_up(Shape.from_name("{shape_name}") else return usage(), limits)
+  common.report("{shape_name} {limits}", network)
+  0
+}
+
+fn usage() -> u8 {
+  Log.line("usage: depots suppliers|own_supplies|two_ways|selling_back limited|no_limit")
+  2
+}
+
+fn made_up(shape: Shape, limits: Limits) -> Network {
+  var network = Network()
+  depot = network.add_node(Fraction(match shape {
+    :suppliers => 0
+    :own_supplies => 5000
+    :two_ways | :selling_back => 20_000
+  }))
+
+  for number in 0..if shape == :suppliers { customer_count } else { 0 } {
+    supplier = network.add_node(Fraction(2))
+    add_line(edit network, supplier, depot, limits, 20, distinct(number))
+  }
+
+  for number in 0..customer_count {
+    supply = Fraction(if shape == :own_supplies { number % 5 } else { 0 })
+    customer = network.add_node(supply, demand: Fraction(3))
+    if shape == :two_ways {
+      _ = network.add_edge(depot, customer, Fraction(1), Fraction(1))
+    }
+
+    add_line(edit network, depot, customer, limits, 20, distinct(number))
+    match shape {
+      :own_supplies => add_line(edit network, customer, depot, limits, 20, distinct(number))
+      :selling_back => _ = network.add_edge(customer, depot, Fraction(1), Fraction(11, 10))
+      :suppliers | :two_ways => {}
+    }
+  }
+
+  network
+}
