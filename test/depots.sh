@@ -19,3 +19,8 @@ for limits in no_limit limited; do
   expect two_ways $limits "0.649706 kept"
   expect selling_back $limits "0.647580 kept"
 done
+
+for seed in 1 2 3 4 5 6 7 8; do
+  expect $seed no_limit ""
+  expect 1$seed limited ""
+done
