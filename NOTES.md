@@ -26,6 +26,8 @@
 13. A network is refused for endless gain only if its commitments can be kept, and any flow that
     keeps them can be beaten.
 14. An edge has no limit only if its caller asked for that by name.
+15. In a built program, a depot with 10,000 customers gets its exact answer in 3 s at most, whether
+    or not their demands can be met.
 
 ## Other rules that a user would notice
 - A gaining loop needs no supply to start it. A flow is a steady state, so what a node has is its
@@ -54,11 +56,10 @@
 - Many supplies behind a narrow line, with or without feeders, one supply with many customers, and
   many edges side by side each take 3 s at most for 20,000 edges in a built program. Their time grows
   about in step with their size, whatever order their edges were added in.
-- In a built program, a depot with 10,000 customers takes 3 s at most, whether or not their demands
-  can be met. A lossy grid of 20,000 edges with demands at a seventh of its nodes takes 10 s at most,
-  or 30 s for a shortfall.
-- Those times also hold where edges have no limit. They don't cover commitments with thousands of
-  digits.
+- In a built program, a lossy grid of 20,000 edges with demands at a seventh of its nodes takes 10 s
+  at most, or 30 s for a shortfall.
+- Those times and the depot's also hold where edges have no limit. They don't cover commitments with
+  thousands of digits.
 - An id is a position. So a copy of a network shares its ids, and one from another network isn't
   refused if it's in range.
 - If both ends of an edge are unknown, the refusal names the one that it starts from.

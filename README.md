@@ -164,7 +164,8 @@ Each proof is about the calls that return. None says that a call ends, or that i
     thousand loops, and nodes with thousands of edges have to get answers within a time limit.
     test/hubs.sh gives a built program 3 s for a hub of 20,000 edges, and 12 s for one of 80,000.
     test/commitments.sh gives it 3 s for a depot with 10,000 demands, and 10 s for a grid of 20,000
-    edges, or 30 s for a shortfall. Both scripts also try edges with no limit.
+    edges, or 30 s for a shortfall. test/depots.sh gives it 3 s for each of 24 more depots, with
+    suppliers, second edges, gaining loops and least amounts. All three also try edges with no limit.
 - **That flow takes the paths with the best yield**, even when there's more supply than can get
   through, is only tested, on up to 9 nodes and on hubs of about 150 edges. It's only promised for
   networks in which no loop gains.
@@ -229,8 +230,9 @@ To time one:
 
 | In src/ | |
 |-|-|
-| fraction, lehmer, network | The input, and reducing fractions |
+| fraction, lehmer, total, network | The input, and reducing and adding up fractions |
 | solver, residual, routes, score | Finding a best flow or a share, and returning what can't get through |
+| amount, stretched | Keeping a share's thousands of digits out of the flow, and out of its check |
 | hubs, outward | Filling many of one node's edges at a time |
 | wells | Finding gaining loops with no limit, and capacities that are enough for them |
 | upstream, trim, loops | Taking back pointless flow, and listing loops |

@@ -244,6 +244,13 @@ test "an edge whose least amount is its capacity may carry more than its share o
   expect shortfall_from(() => solved("5 0", edges, demands: "0 9")).share == Fraction(1, 2)
 }
 
+test "of shares that no float could tell apart, the least is found" {
+  (tiny, edges) = ("0".repeat(29), [(0, 3, "none 1"), (1, 4, "none 1"), (2, 5, "none 1")])
+  demands = "0 0 0 3.{tiny}1 3.{tiny}3 3.{tiny}2"
+  expect shortfall_from(() => solved("1 1 1 0 0 0", edges, demands)).share
+    == Fraction(1).div(fractions(demands)[4])
+}
+
 test "dollars go by way of rupiah, however many rupiah that takes" {
   found = solved("10000 0 0", [(0, 1, "none 16000"), (1, 2, "none 1/17500"), (0, 2, "10000 9/10")])
   expect found.delivered() == Fraction(64_000, 7)

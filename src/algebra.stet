@@ -173,6 +173,20 @@ pub proof fn differences_swap(total: Rational, x: Rational, y: Rational) {
   sign_of_difference(total.minus(y), x)
 }
 
+pub proof fn term_changes_sides(total: Rational, x: Rational, y: Rational) {
+  claim total.minus(x).at_most(y) == total.at_most(x.plus(y))
+  claim y.at_most(total.minus(x)) == x.plus(y).at_most(total)
+
+  rest = total.minus(x)
+  difference_adds_back(total, x)
+  sum_commutes(x, rest)
+  sum_commutes(x, y)
+  if rest.at_most(y) { sum_keeps_order(x, x, rest, y) }
+  if y.at_most(rest) { sum_keeps_order(x, x, y, rest) }
+  if total.at_most(x.plus(y)) { sum_cancels(rest, y, x) }
+  if x.plus(y).at_most(total) { sum_cancels(y, rest, x) }
+}
+
 pub proof fn product_is_positive(x: Rational, y: Rational) {
   require not x.at_most(zero()), not y.at_most(zero())
   claim not x.times(y).at_most(zero())

@@ -165,6 +165,7 @@ pub fn certify(
 
 pub fn flows_from(edges: [Edge], entering: [Fraction]) -> List<Flow> {
   claim result.size == edges.size and multiply_exactly(edges, result)
+  claim every at, flow in result { at < entering.size and flow.entering == entering[at] }
 
   var flows = List<Flow>()
   for at, edge in edges {

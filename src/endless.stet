@@ -8,6 +8,7 @@ import ./network { EdgeId, Network, NodeId }
 import ./rational { Rational, one, zero }
 import ./rules { exact }
 import ./shortfall
+import ./stretched { Stretched }
 
 pub type Flaw = wrong_size | commitments_not_kept | not_free(EdgeId) | overdrawn(NodeId) | no_gain
 
@@ -19,7 +20,7 @@ pub fn check(network: Network, destination: NodeId, entering: [Fraction], more: 
 
   if entering.size != network.edges.size or more.size != network.edges.size { fail :wrong_size }
 
-  shortfall.check_share_is_kept(network, Fraction(1), entering) catch _ {
+  shortfall.check_share_is_kept(network, Fraction(1), Stretched.all_fixed(entering)) catch _ {
     fail :commitments_not_kept
   }
 

@@ -1,5 +1,6 @@
 // Tells a user which loops make the surplus in a result.
 
+import ./amount { Amount }
 import ./best { Best }
 import ./fraction { Fraction }
 import ./network { EdgeId }
@@ -18,7 +19,7 @@ pub fn running_in(best: Best) -> List<Loop> {
   residual.open(_ => true)
   for arc in residual.forward_arcs() {
     at = residual.arcs[arc].edge
-    residual.send([arc], best.flows[at].entering.sub(best.network.edges[at].least))
+    residual.send([arc], Amount(best.flows[at].entering.sub(best.network.edges[at].least)))
   }
 
   // Taking each loop's flow back would leave amounts with the digits of all the loops before it.
@@ -37,7 +38,7 @@ fn narrowest(residual: Residual, backward: [ArcId]) -> ArcId {
   var widths = List<(Int, ArcId)>(), gained = 0
   for arc in backward {
     gained += arc.score
-    widths.push((scores.of(residual.entering[arc.edge]) - gained, arc))
+    widths.push((scores.of(residual.entering[arc.edge].base) - gained, arc))
   }
 
   (widths.min() else panic("a loop has an edge")).1

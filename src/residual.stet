@@ -2,6 +2,7 @@
 // aside: an edge is empty when it carries its least amount, and a node is in debt when it has less
 // than its demand.
 
+import ./amount as amounts { Amount }
 import ./fraction { Fraction }
 import ./network { Edge, Network }
 import ./score as scores
@@ -19,10 +20,11 @@ pub type Residual {
   pub readonly arcs_from: List<List<ArcId>>,
   pub readonly arcs_to: List<List<ArcId>>,
   // What may enter each edge above its least amount, if there's a limit, and what does.
-  capacities: List<Fraction?>,
-  pub readonly entering: List<Fraction>,
+  capacities: List<Amount?>,
+  pub readonly entering: List<Amount>,
+  is_full: List<Bool>,
   // What each node has left above its demand.
-  pub readonly balances: List<Fraction>,
+  pub readonly balances: List<Amount>,
 }
 
 // Starts with every edge empty and closed, and with no supplies.
@@ -32,9 +34,10 @@ pub fn Residual.new(network: Network) -> Residual {
     arcs: [],
     arcs_from: List.filled(network.supplies.size, []),
     arcs_to: List.filled(network.supplies.size, []),
-    capacities: network.edges.map(edge => edge.capacity.map(capacity => capacity.sub(edge.least))),
-    entering: List.filled(network.edges.size, Fraction(0)),
-    balances: List.filled(network.supplies.size, Fraction(0)),
+    capacities: network.edges.map(edge => edge.capacity.map(most => Amount(most.sub(edge.least)))),
+    entering: List.filled(network.edges.size, Amount(Fraction(0))),
+    is_full: network.edges.map(edge => edge.capacity == edge.least),
+    balances: List.filled(network.supplies.size, Amount(Fraction(0))),
   }
 }
 
@@ -61,35 +64,36 @@ fn Residual.add_arc(edit self, take arc: Arc) {
 // Gives each node its supply and what least amounts bring it, less its demand and what they take.
 pub fn Residual.add_supplies(edit self, network: Network) {
   for node, edit balance in @balances {
-    balance = balance.add(network.supplies[node]).sub(network.demands[node])
+    balance = balance.add(Amount(network.supplies[node].sub(network.demands[node])))
   }
 
   for edge in network.edges {
     if edge.least.is_zero() { continue }
 
     (from, to) = (Int(edge.from), Int(edge.to))
-    @balances[from] = @balances[from].sub(edge.least)
-    @balances[to] = @balances[to].add(edge.least.mul(edge.multiplier))
+    @balances[from] = @balances[from].sub(Amount(edge.least))
+    @balances[to] = @balances[to].add(Amount(edge.least.mul(edge.multiplier)))
   }
 }
 
 // Adds `more` times each supply and capacity. No arc with room may gain by the prices, and an edge
 // that would is kept full.
-pub fn Residual.stretch(edit self, network: Network, more: Fraction, prices: [Fraction]) {
-  for node, edit balance in @balances { balance = balance.add(network.supplies[node].mul(more)) }
+pub fn Residual.stretch(edit self, network: Network, more: Amount, prices: [Fraction]) {
+  for node, edit balance in @balances { balance = balance.add(more.mul(network.supplies[node])) }
 
   for id in @forward_arcs() {
     capacity = network.edges[id.edge].capacity else continue
     stays_full = not @has_room(id) and prices[id.to].mul(id.gain).exceeds(prices[id.from])
-    added = capacity.mul(more)
+    added = more.mul(capacity)
     @capacities[id.edge] = @capacities[id.edge].map(before => before.add(added))
+    @is_full[id.edge] = false
     if stays_full { @send([id], added) }
   }
 }
 
-// All that enters each edge, including its least amount.
+// All that enters each edge, including its least amount, but not its slivers.
 pub fn Residual.whole_flow(self) -> List<Fraction> {
-  List.filled_by(@edges.size, at => @entering[at].add(@edges[at].least))
+  List.filled_by(@edges.size, at => @entering[at].base.add(@edges[at].least))
 }
 
 pub fn Residual.node_count(self) -> Size { @balances.size }
@@ -115,20 +119,18 @@ pub fn Residual.turn_arcs_around(edit self) {
 pub fn Residual.has_debts(self) -> Bool { @balances.any(balance => balance.is_negative()) }
 
 pub fn Residual.has_room(self, id: ArcId) -> Bool {
-  entering = @entering[id.edge]
-  if id.is_backward { return not entering.is_zero() }
-  if @capacities[id.edge] is some(capacity) { entering != capacity } else { true }
+  if id.is_backward { not @entering[id.edge].is_zero() } else { not @is_full[id.edge] }
 }
 
 // How much more may enter an arc, or none if there's no limit.
-fn Residual.room(self, id: ArcId) -> Fraction? {
+fn Residual.room(self, id: ArcId) -> Amount? {
   entering = @entering[id.edge]
   if id.is_backward { return entering.mul(@edges[id.edge].multiplier) }
   if @capacities[id.edge] is some(capacity) { capacity.sub(entering) } else { none }
 }
 
 // As much of an amount as there's room for.
-pub fn fitted(amount: Fraction, room: Fraction?) -> Fraction {
+pub fn fitted(amount: Amount, room: Amount?) -> Amount {
   if room is some(most) { amount.min(most) } else { amount }
 }
 
@@ -139,7 +141,7 @@ pub fn Residual.gain_along(self, path: [ArcId]) -> Fraction {
 }
 
 // The most that can enter a path without overfilling any of its arcs, or none if there's no limit.
-pub fn Residual.room_along(self, path: [ArcId]) -> Fraction? {
+pub fn Residual.room_along(self, path: [ArcId]) -> Amount? {
   require not path.is_empty()
 
   var room = @room(path[path.size - 1])
@@ -151,7 +153,7 @@ pub fn Residual.room_along(self, path: [ArcId]) -> Fraction? {
 }
 
 // Takes `amount` from a path's first node, and gives what becomes of it to the last.
-pub fn Residual.send(edit self, path: [ArcId], amount: Fraction) {
+pub fn Residual.send(edit self, path: [ArcId], amount: Amount) {
   require not path.is_empty()
 
   var carried = amount
@@ -159,6 +161,7 @@ pub fn Residual.send(edit self, path: [ArcId], amount: Fraction) {
     arriving = carried.mul(id.gain)
     edit entering = @entering[id.edge]
     entering = if id.is_backward { entering.sub(arriving) } else { entering.add(carried) }
+    @is_full[id.edge] = @capacities[id.edge] is some(capacity) and entering.equals(capacity)
     carried = arriving
   }
 

@@ -2,12 +2,13 @@
 // The search just proposes weights and a flow, and nothing here relies on how it found them.
 
 import ./algebra
-import ./best { Flow, amounts_entering }
 import ./fraction { Fraction }
 import ./ledger { scaled }
 import ./network { Edge, EdgeId, Network, NodeId }
 import ./rational { Rational, one, zero }
 import ./rules { exact }
+import ./stretched { Stretched }
+import ./total as totals { Total }
 
 pub type Shortfall {
   pub readonly network: Network,
@@ -55,11 +56,10 @@ pub type Flaw =
   | node_not_kept(NodeId)
 
 // Checks weights that rule out any greater share, and a flow that keeps the share that they leave.
-pub fn certify(network: Network, weights: [Fraction], entering: [Fraction]) -> Shortfall
-    fails Flaw {
+pub fn certify(network: Network, weights: [Fraction], flow: Stretched) -> Shortfall fails Flaw {
   claim if succeeds { result.network == network }
 
-  if weights.size != network.supplies.size or entering.size != network.edges.size {
+  if weights.size != network.supplies.size or flow.fixed.size != network.edges.size {
     fail :wrong_size
   }
 
@@ -69,7 +69,7 @@ pub fn certify(network: Network, weights: [Fraction], entering: [Fraction]) -> S
 
   share = share_left_by(network, weights) else fail :nothing_is_short
   if share.is_positive() {
-    check_share_is_kept(network, share, entering)
+    check_share_is_kept(network, share, flow)
   } else {
     proof algebra.order_is_antisymmetric(share.value(), zero())
     proof no_flow_keeps_nothing(network)
@@ -99,20 +99,20 @@ pub fn share_left_by(network: Network, weights: [Fraction]) -> Fraction? {
     if margin.is_positive() {
       capacity = try edge.capacity
       proof algebra.total_is_not_negative(available.value(), margin.value(), capacity.value())
-      available = available.add(margin.mul(capacity))
+      available.add(margin.mul(capacity))
     } else {
-      needed = needed.add(margin.neg().mul(edge.least))
+      needed.add(margin.neg().mul(edge.least))
     }
   }
 
-  if not needed.exceeds(available) { return none }
+  if not needed.sum().exceeds(available.sum()) { return none }
 
-  share = available.div(needed)
+  share = available.sum().div(needed.sum())
   proof algebra.part_of_a_whole(share.value(), needed.value())
   share
 }
 
-fn worth(amounts: [Fraction], weights: [Fraction]) -> Fraction {
+fn worth(amounts: [Fraction], weights: [Fraction]) -> Total {
   require amounts.size == weights.size
   proved require every at, amount in amounts {
     zero().at_most(amount.value()) and zero().at_most(weights[at].value())
@@ -121,12 +121,12 @@ fn worth(amounts: [Fraction], weights: [Fraction]) -> Fraction {
   claim zero().at_most(result.value())
   claim result.value() == rules.worth(exact(amounts), exact(weights))
 
-  var total = Fraction(0)
+  var total = Total()
   for at, amount in amounts {
     invariant total.value() == rules.worth(exact(amounts)[..at], exact(weights))
 
     proof algebra.total_is_not_negative(total.value(), amount.value(), weights[at].value())
-    total = total.add(amount.mul(weights[at]))
+    total.add(amount.mul(weights[at]))
     prove exact(amounts)[..at + 1][..at] == exact(amounts)[..at]
   }
 
@@ -135,18 +135,14 @@ fn worth(amounts: [Fraction], weights: [Fraction]) -> Fraction {
 
 // The flow has to keep the whole of the commitments, with the supplies and capacities divided by
 // the share. Multiplying the flow by the share instead could give every amount thousands of digits.
-pub fn check_share_is_kept(network: Network, share: Fraction, entering: [Fraction]) fails Flaw {
-  require share.is_positive(), entering.size == network.edges.size
+pub fn check_share_is_kept(network: Network, share: Fraction, flow: Stretched) fails Flaw {
+  require share.is_positive(), flow.fixed.size == network.edges.size
   claim if succeeds { rules.can_keep(network, share.value()) }
 
   stretch = Fraction(1).div(share)
-  supplies = network.supplies.map(supply => supply.mul(stretch))
-  flows = best.flows_from(network.edges, entering)
-  check_edges(network.edges, stretch, flows)
-  check_nodes(network.demands, best.balances_after(network.edges, supplies, flows))
-
-  prove exact(supplies) == scaled(exact(network.supplies), stretch.value())
-  proof shrinking_keeps_share(network, share.value(), stretch.value(), amounts_entering(flows))
+  check_edges(network.edges, stretch, flow)
+  check_nodes(network.demands, stretch, flow.balances_in(network))
+  proof shrinking_keeps_share(network, share.value(), stretch.value(), flow.values(stretch.value()))
 }
 
 spec fn all_fit(edges: [Edge], stretch: Rational, entering: [Rational]) -> Bool {
@@ -160,14 +156,17 @@ spec fn all_fit(edges: [Edge], stretch: Rational, entering: [Rational]) -> Bool 
   }
 }
 
-fn check_edges(edges: [Edge], stretch: Fraction, flows: [Flow]) fails Flaw {
-  require flows.size == edges.size
-  claim if succeeds { all_fit(edges, stretch.value(), amounts_entering(flows)) }
+fn check_edges(edges: [Edge], stretch: Fraction, flow: Stretched) fails Flaw {
+  require flow.fixed.size == edges.size
+  claim if succeeds {
+    all_fit(edges, stretch.value(), flow.values(stretch.value()))
+  }
 
   for at, edge in edges {
-    entering = flows[at].entering
-    is_overfilled = edge.capacity is some(capacity) and entering.exceeds(capacity.mul(stretch))
-    if edge.least.exceeds(entering) or is_overfilled { fail :edge_not_kept(EdgeId(at)) }
+    is_overfilled = edge.capacity is some(capacity) and not flow.fits(at, stretch, capacity)
+    if not flow.reaches(at, stretch, edge.least) or is_overfilled {
+      fail :edge_not_kept(EdgeId(at))
+    }
   }
 }
 
@@ -175,12 +174,12 @@ spec fn all_are_met(demands: [Fraction], left: [Rational]) -> Bool {
   left.size == demands.size and every at in 0..left.size { demands[at].value().at_most(left[at]) }
 }
 
-fn check_nodes(demands: [Fraction], balances: [Fraction]) fails Flaw {
-  require balances.size == demands.size
-  claim if succeeds { all_are_met(demands, exact(balances)) }
+fn check_nodes(demands: [Fraction], stretch: Fraction, balances: Stretched) fails Flaw {
+  require balances.fixed.size == demands.size
+  claim if succeeds { all_are_met(demands, balances.values(stretch.value())) }
 
   for at, demand in demands {
-    if demand.exceeds(balances[at]) { fail :node_not_kept(NodeId(at)) }
+    if not balances.reaches(at, stretch, demand) { fail :node_not_kept(NodeId(at)) }
   }
 }
 

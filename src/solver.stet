@@ -4,12 +4,14 @@
 
 import big { Integer }
 import graph
+import ./amount { Amount }
 import ./fraction { Fraction }
 import ./hubs { Hubs }
 import ./network { Edge, EdgeId, Network }
 import ./residual { Residual }
 import ./routes { Routes }
 import ./shortfall
+import ./stretched { Stretched }
 import ./trim
 import ./wells
 
@@ -18,7 +20,7 @@ pub data Proposal { entering: List<Fraction>, values: List<Fraction>, prices: Li
 
 // The commitments can't all be kept. The weights are evidence that no greater share of them can be,
 // and the flow, once it's multiplied by their share, that this one can.
-pub data Short { weights: List<Fraction>, entering: List<Fraction> }
+pub data Short { weights: List<Fraction>, entering: Stretched }
 
 // This loop could bring the destination any amount. The flow is evidence that the commitments can
 // be kept, and `more` that any flow can be beaten.
@@ -124,15 +126,39 @@ fn stretch_until_paid(
     share = shortfall.share_left_by(network, weights) else panic("the weights show a debt")
     if share.is_zero() { break }
 
-    next = next_stretch(stretch, needed: Fraction(1).div(share))
-    in_debt = residual.balances.map(balance => balance.is_negative())
-    residual.stretch(network, next.sub(stretch), worth_if_left_over(residual))
-    gather_at(edit residual, in_debt)
-    stretch = next
-    weights = pay_debts(edit residual) else break
+    // What's needed can have thousands of digits, and the flow would keep those of every try. So
+    // it's rounded down, until that gets no further.
+    needed = Fraction(1).div(share)
+    rounded = rounded_down(needed)
+    if rounded.exceeds(stretch) {
+      weights = stretch_and_pay(edit residual, network, Amount(rounded.sub(stretch))) else break
+      stretch = rounded
+    } else {
+      // Slivers of two sizes can't be mixed, so each is tried on a copy.
+      var tried = copy residual
+      weights = stretch_and_pay(edit tried, network, Amount.one_sliver(needed.sub(stretch)))
+        else return Short { weights, entering: in_parts(tried, stretch) }
+    }
   }
 
-  Short { weights, entering: residual.whole_flow() }
+  Short { weights, entering: in_parts(residual, stretch) }
+}
+
+// Returns the weights of any debts that are still unpaid.
+fn stretch_and_pay(edit residual: Residual, network: Network, more: Amount) -> List<Fraction>? {
+  in_debt = residual.balances.map(balance => balance.is_negative())
+  residual.stretch(network, more, worth_if_left_over(residual))
+  gather_at(edit residual, in_debt)
+  pay_debts(edit residual)
+}
+
+// What enters each edge, given that a sliver is the whole stretch less `rounded`.
+fn in_parts(residual: Residual, rounded: Fraction) -> Stretched {
+  (bases, growing) = (residual.whole_flow(), residual.entering.map(each => each.sliver_count()))
+  Stretched {
+    fixed: List.filled_by(bases.size, at => bases[at].sub(growing[at].mul(rounded))),
+    growing,
+  }
 }
 
 // A stretch leaves a small surplus or debt wherever there's a supply or a full edge. Paying each of
@@ -149,13 +175,10 @@ fn gather_at(edit residual: Residual, is_target: [Bool]) {
   }
 }
 
-// What's needed can have thousands of digits, and the flow would keep those of every try. So it's
-// rounded down, until that gets no further.
-fn next_stretch(last: Fraction, needed: Fraction) -> Fraction {
-  steps = needed.numerator.shl(32).div_rem_floor(needed.denominator)
+fn rounded_down(stretch: Fraction) -> Fraction {
+  steps = stretch.numerator.shl(32).div_rem_floor(stretch.denominator)
     else panic("a denominator is never 0")
-  rounded = Fraction.from_big(steps.quotient, Integer.from_int(1 << 32))
-  if rounded.exceeds(last) { rounded } else { needed }
+  Fraction.from_big(steps.quotient, Integer.from_int(1 << 32))
 }
 
 // Rates a unit at each node by the most that it could become, so that no edge with room adds worth.

@@ -1,0 +1,35 @@
+// A sum of many fractions. Adding to a long total takes time in step with its digits, so short
+// terms are first added to each other, a few dozen at a time.
+
+import ./algebra
+import ./fraction { Fraction }
+import ./rational { Rational, zero }
+
+pub type Total { earlier: Fraction, recent: Fraction }
+
+const most_recent_bits = 1024
+
+pub spec fn Total.value(self) -> Rational { @earlier.value().plus(@recent.value()) }
+
+pub fn Total.new() -> Total {
+  claim result.value() == zero() by { algebra.zero_and_one(zero()) }
+
+  Total { earlier: Fraction(0), recent: Fraction(0) }
+}
+
+pub fn Total.add(edit self, term: Fraction) {
+  claim @value() == (old self).value().plus(term.value())
+
+  proof algebra.sum_regroups(@earlier.value(), @recent.value(), term.value())
+  @recent = @recent.add(term)
+  if @recent.denominator.magnitude.bit_length() > most_recent_bits {
+    proof algebra.zero_and_one(@value())
+    (@earlier, @recent) = (@sum(), Fraction(0))
+  }
+}
+
+pub fn Total.sum(self) -> Fraction {
+  claim result.value() == @value()
+
+  @earlier.add(@recent)
+}
