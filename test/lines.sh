@@ -14,3 +14,4 @@ expect() {
 }
 
 expect ten_prices "18900.000000 delivered"
+for seed in 1 2 3 4 5 6 7 8; do expect $seed ""; done
