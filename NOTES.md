@@ -60,6 +60,8 @@
   at most, or 30 s for a shortfall.
 - Those times and the depot's also hold where edges have no limit. They don't cover commitments with
   thousands of digits.
+- Stock that spoils over 4,000 periods, and is sold in each at one of ten prices, takes 15 s at most
+  in a built program.
 - An id is a position. So a copy of a network shares its ids, and one from another network isn't
   refused if it's in range.
 - If both ends of an edge are unknown, the refusal names the one that it starts from.

@@ -166,6 +166,7 @@ Each proof is about the calls that return. None says that a call ends, or that i
     test/commitments.sh gives it 3 s for a depot with 10,000 demands, and 10 s for a grid of 20,000
     edges, or 30 s for a shortfall. test/depots.sh gives it 3 s for each of 24 more depots, with
     suppliers, second edges, gaining loops and least amounts. All three also try edges with no limit.
+    test/lines.sh gives it 15 s for each of nine lines with 4,000 outlets.
 - **That flow takes the paths with the best yield**, even when there's more supply than can get
   through, is only tested, on up to 9 nodes and on hubs of about 150 edges. It's only promised for
   networks in which no loop gains.
@@ -234,6 +235,7 @@ To time one:
 | solver, residual, routes, score | Finding a best flow or a share, and returning what can't get through |
 | amount, stretched | Keeping a share's thousands of digits out of the flow, and out of its check |
 | hubs, outward | Filling many of one node's edges at a time |
+| lines, trunk | Serving many outlets along a line without carrying the surplus to each |
 | wells | Finding gaining loops with no limit, and capacities that are enough for them |
 | upstream, trim, loops | Taking back pointless flow, and listing loops |
 | best | The result, its claims and the check that it's best |

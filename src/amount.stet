@@ -48,6 +48,12 @@ fn without_sign(number: Fraction) -> Fraction {
 
 pub fn Amount.sliver_count(self) -> Fraction { @slivers?.count else Fraction(0) }
 
+// The amount has to be positive.
+pub fn Amount.score(self) -> Int {
+  own = @slivers else return scores.of(@base)
+  scores.of(@base.add(own.count.mul(own.sliver.size)))
+}
+
 fn Amount.sign(self) -> Int { @slivers?.sign else @base.numerator.sign() }
 
 pub fn Amount.is_zero(self) -> Bool { @sign() == 0 }

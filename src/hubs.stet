@@ -12,6 +12,8 @@ const many = 32
 
 const shortest_wait = 8
 
+pub fn is_hub(residual: Residual, node: Size) -> Bool { residual.arcs_from[node].size >= many }
+
 pub type Hubs { wait: Int, rounds_waited: Int, holding: Set<Size> }
 
 pub fn Hubs.new() -> Hubs {
@@ -20,7 +22,7 @@ pub fn Hubs.new() -> Hubs {
 
 // Returns true if the node is to keep its surplus until the round ends.
 pub fn Hubs.hold(edit self, residual: Residual, node: Size) -> Bool {
-  if @rounds_waited < @wait or residual.arcs_from[node].size < many { return false }
+  if @rounds_waited < @wait or not is_hub(residual, node) { return false }
 
   @holding.add(node)
   true

@@ -152,6 +152,15 @@ pub fn Residual.room_along(self, path: [ArcId]) -> Amount? {
   room
 }
 
+// The same, but no more than would pay any debt at the path's end.
+pub fn Residual.wanted_along(self, path: [ArcId]) -> Amount? {
+  require not path.is_empty()
+
+  balance = @balances[path[path.size - 1].to]
+  if not balance.is_negative() { return @room_along(path) }
+  fitted(balance.neg().div(@gain_along(path)), @room_along(path))
+}
+
 // Takes `amount` from a path's first node, and gives what becomes of it to the last.
 pub fn Residual.send(edit self, path: [ArcId], amount: Amount) {
   require not path.is_empty()

@@ -57,6 +57,17 @@ pub fn Routes.hops_from(self, node: Size) -> Size? { (try @best[node]).hops }
 
 pub fn Routes.worth_at(self, node: Size) -> Fraction? { @worth[node] }
 
+// The arcs of a node's route, in order.
+pub fn Routes.path_from(self, residual: Residual, start: Size) -> List<ArcId> {
+  var path = List<ArcId>(), node = start
+  while @first_arc(node) is some(arc) {
+    path.push(arc)
+    node = arc.to
+  }
+
+  path
+}
+
 // The first arc of each route, ahead of all the arcs that the route goes on by.
 pub fn Routes.first_arcs_from_farthest(self) -> List<ArcId> {
   routes = @best.filter_map(route => route)

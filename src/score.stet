@@ -16,3 +16,6 @@ pub fn of(gain: Fraction) -> Int {
   rest_score = (rest.log2() * F64(per_doubling)).round().to_int() else panic("the rest is positive")
   doublings * per_doubling + rest_score
 }
+
+// About the gain that has this score. It's 0 or infinite if it's beyond the range of a float.
+pub fn to_gain(score: Int) -> F64 { F64(2).pow(F64(score) / F64(per_doubling)) }

@@ -7,6 +7,7 @@ import graph
 import ./amount { Amount }
 import ./fraction { Fraction }
 import ./hubs { Hubs }
+import ./lines { Lines }
 import ./network { Edge, EdgeId, Network }
 import ./residual { Residual }
 import ./routes { Routes }
@@ -212,12 +213,13 @@ fn return_leftovers(
 
 // Sends what the senders have left toward the targets, until no more can get there.
 fn send_surpluses(edit residual: Residual, edit routes: Routes, take senders: List<Size>) {
-  var hubs = Hubs()
+  var hubs = Hubs(), lines = Lines()
   while not senders.is_empty() {
     var unsettled = send_round(edit residual, edit routes, edit hubs, senders)
     unsettled.add_all(hubs.end_round(edit residual, edit routes))
     routes.reroute(residual, unsettled)
     senders = unsettled.keys()
+    lines.end_round(edit residual, edit routes, senders)
   }
 }
 

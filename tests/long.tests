@@ -2,6 +2,8 @@
 // whole length for each node takes minutes. What these tests add is that they end in time.
 
 import gainflow { Fraction, Network, NodeId, Shortfall }
+import random
+import ./best_yield { has_better_detour, loosened, solved_with_commitments }
 
 test "a long line with a supply at every node delivers them all" {
   var network = Network(), expected = Fraction(0)
@@ -105,4 +107,59 @@ test "a long loop with no limit fills a narrow line, whether it gains or loses" 
   destination = network.add_node()
   _ = network.add_edge(nodes[length - 1], destination, Fraction(100), Fraction(1))
   expect gainflow.maximize(network, destination).delivered() == Fraction(100)
+}
+
+test "stock that spoils fills every outlet, however the price changes" {
+  var network = Network()
+  destination = network.add_node()
+  periods = List.filled_by(1000, at => network.add_node(Fraction(if at == 0 { 20_000 } else { 0 })))
+  for at in 1..1000 {
+    _ = network.add_unlimited_edge(periods[at - 1], periods[at], Fraction(9999, 10_000))
+  }
+
+  outlets = List.filled_by(1000, at => {
+    network.add_edge(periods[at], destination, Fraction(5), Fraction(90 + 7 * at % 10, 100))
+  })
+
+  best = gainflow.maximize(network, destination)
+  expect best.delivered() == Fraction(4725)
+  expect outlets.all(outlet => best.flow(outlet).entering == Fraction(5))
+  expect periods.all(period => best.value(period).is_zero())
+}
+
+// A line of up to 40 nodes, with outlets to node 0 and a few edges back or ahead. Its multipliers
+// have 18 digits, so amounts soon get long. If they lose next to nothing, a whole supply or
+// capacity is often within a hair of what's wanted.
+fn short_line_of_long_amounts(edit rng: random.Rng) -> Network {
+  var network = Network()
+  (count, most_lost) = (rng.between(20, 40), 10.pow(rng.choice([1, 9, 16]) else 1))
+  _ = network.add_node()
+  _ = network.add_node(Fraction(rng.between(30, 150)))
+  for _ in 1..count {
+    _ = network.add_node(Fraction(if rng.below(8) == 0 { rng.below(9) } else { 0 }))
+  }
+
+  for from in 1..=count {
+    for to in [from + 1, if rng.below(4) == 0 { rng.between(1, count) } else { count + 1 }] {
+      if to > count { continue }
+      capacity = rng.between(1, 9) + if to == from + 1 { 3 * (count - from) } else { 0 }
+      kept = Fraction(10.pow(18) - rng.between(1, most_lost), 10.pow(18))
+      _ = network.add_edge(NodeId(from), NodeId(to), Fraction(capacity), kept)
+    }
+
+    price = Fraction(rng.between(5, 10), 10)
+    _ = network.add_edge(NodeId(from), NodeId(0), Fraction(rng.between(1, 5)), price)
+  }
+
+  network
+}
+
+test "a surplus that's sent to many outlets overfills nothing, and takes the best paths" (
+  seed: u64,
+) {
+  set_time_limit(120s)
+  var rng = random.new(seed)
+  network = short_line_of_long_amounts(edit rng)
+  expect not has_better_detour(gainflow.maximize(network, NodeId(0)))
+  _ = solved_with_commitments(edit rng, loosened(edit rng, network))
 }
