@@ -339,6 +339,14 @@ test "a loop with no limit keeps any commitment that it reaches, but not one beh
   expect short.weights[..2] == fractions("0 0")
 }
 
+test "a loop with no limit sends its surplus by the path with the best yield" {
+  side_by_side = [(0, 0, "none 1.01"), (0, 1, "none 0.001"), (0, 1, "none 1")]
+  expect entering(solved("0 0 0", side_by_side, demands: "0 10 0")) == fractions("1000 0 10")
+
+  detour = [(0, 0, "none 1.01"), (0, 1, "none 0.5"), (0, 2, "none 0.9"), (2, 1, "none 0.9")]
+  expect entering(solved("0 0 0 0", detour, demands: "0 81 0 0")) == fractions("10000 0 100 90")
+}
+
 fn loop_refused_in(solve: fn() -> Best fails InputError | Shortfall) -> List<Int> {
   _ = solve() catch :endless_gain(edges) { return edges.map(edge => Int(edge)) }
   panic("there was a best flow")
