@@ -28,6 +28,9 @@
 14. An edge has no limit only if its caller asked for that by name.
 15. In a built program, a depot with 10,000 customers gets its exact answer in 3 s at most, whether
     or not their demands can be met.
+16. Where just one loop gains, and its edges have no limit, nothing that has left that loop takes a
+    path while a path with no limit between the same nodes has a better yield. Neither path uses any
+    of the loop's edges, and only what an edge carries above its least amount counts.
 
 ## Other rules that a user would notice
 - A gaining loop needs no supply to start it. A flow is a steady state, so what a node has is its
@@ -48,9 +51,7 @@
 - A node's value is a rate: how much more could arrive, per unit, from a little more supply there. A
   whole unit may bring less, if an edge fills up first.
 - "The best yield" doesn't choose among gaining loops that could make more than can be delivered. An
-  edge that doubles may be full while one beside it that multiplies by 10 is empty. Nor does it
-  choose among the ways to a node that a gaining loop can give any amount, so a supply may stay
-  unused while such a loop runs.
+  edge that doubles may be full while one beside it that multiplies by 10 is empty.
 - No bound on the time is promised in general. Near ties and very long paths may be slow, and
   README.md lists what is.
 - Many supplies behind a narrow line, with or without feeders, one supply with many customers, and

@@ -86,6 +86,13 @@ it to the destination, there's no most to deliver. Unless there's a shortfall, `
 with the `InputError` `:endless_gain(edges)`, which lists that loop's edges. Give one of them a
 capacity.
 
+Where such a loop is the only one that gains, nothing that has left it takes a path while one with no
+limit between the same nodes has a better yield. That compares paths which use none of the loop's
+edges, and only counts what an edge carries above its least amount. It has these limits:
+- Nothing is promised about the paths where several loops gain.
+- A supply may stay unused while the loop runs.
+- A better path may stay empty if it has a capacity, or leaves the loop at another node.
+
 The weights prove the share. An edge's margin is its multiplier times the weight at its end, minus
 the weight at its start. What's *available* is the sum of each supply times its node's weight, and
 each positive margin times its edge's capacity. What's *needed* is the sum of each demand times its
@@ -168,8 +175,9 @@ Each proof is about the calls that return. None says that a call ends, or that i
     suppliers, second edges, gaining loops and least amounts. All three also try edges with no limit.
     test/lines.sh gives it 15 s for each of nine lines with 4,000 outlets.
 - **That flow takes the paths with the best yield**, even when there's more supply than can get
-  through, is only tested, on up to 9 nodes and on hubs of about 150 edges. It's only promised for
-  networks in which no loop gains.
+  through, is only tested, on up to 9 nodes and on hubs of about 150 edges. That's for networks in
+  which no loop gains. The narrower rule for one gaining loop with no limit is only tested too, on up
+  to 10 nodes.
 - That the edges in a refusal for endless gain make a gaining loop with no limit, which reaches the
   destination, is only tested.
 - Which `InputError` a bad number gets is only tested, and so is the text of each refusal and of a

@@ -22,7 +22,7 @@ pub fn find(network: Network) -> List<Well> {
   var residual = Residual(network)
   residual.open(edge => edge.capacity is none)
   residual.turn_arcs_around()
-  Routes(residual, _ => Fraction(1)).loops_with_room.map(found => {
+  wells = Routes(residual, _ => Fraction(1)).loops_with_room.map(found => {
     cycle = found.cycle.reversed().map(arc => EdgeId(residual.arcs[arc].edge))
     first = cycle.find_min_by(edge => edge) else panic("a loop has an edge")
     Well {
@@ -30,6 +30,28 @@ pub fn find(network: Network) -> List<Well> {
       branches: found.ways_in.map(arc => EdgeId(residual.arcs[arc].edge)),
     }
   })
+
+  [only] = wells else return wells
+  [Well { cycle: only.cycle, branches: best_branches(network, only.cycle) else only.branches }]
+}
+
+// Feeds each node by the path with the best yield from the loop's first node, so that each stretch
+// of a branch is the best between its ends. There are none if the way leads to another gaining
+// loop.
+fn best_branches(network: Network, cycle: [EdgeId]) -> List<EdgeId>? {
+  var on_loop = Map<Size, Fraction>(), yield = Fraction(1)
+  for id in cycle {
+    on_loop[Int(network.edges[id].from)] = yield
+    yield = yield.mul(network.edges[id].multiplier)
+  }
+
+  // A better way onto the loop than by its own edges would make a second loop that gains.
+  var residual = Residual(network)
+  residual.open(edge => edge.capacity is none and not on_loop.has(Int(edge.to)))
+  residual.turn_arcs_around()
+  routes = Routes(residual, node => on_loop.get(node))
+  if not routes.loops_with_room.is_empty() { return none }
+  routes.first_arcs_from_farthest().reversed().map(arc => EdgeId(residual.arcs[arc].edge))
 }
 
 // The same network, but with capacities that let the wells give each node that they feed more than
