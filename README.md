@@ -216,10 +216,23 @@ These are for bench/commitments.stet. The slower times are where each edge has i
 The hubs, the depot and the grids take about as long when their edges have no limit. To try that,
 add `no_limit` to the arguments of bench/hubs.stet or bench/commitments.stet.
 
+These are for bench/depots.stet and bench/trees.stet, whose multipliers nearly all differ.
+
+| Network of 20,000 edges | Demands met | Shortfall |
+|-|-:|-:|
+| A depot with 10,000 customers, and a supplier or a second edge for each | 0.1 to 0.4 s | 0.4 to 1.3 s |
+| A binary tree of 10,000 nodes, like a power company's local lines | 2 s | 2 s |
+
 Yields that differ by less than about a part in 10^8 have to be compared as exact fractions, which is
 why `ties` is so slow. No bound on the time is promised in general, and in these shapes it also grows
 faster than the size:
 - **A very long path,** whose yields have thousands of digits. A line of 8,000 edges takes 8 s.
+- **A long line with an outlet at each node,** such as stock that spoils. The 4,000 periods in
+  bench/lines.stet take 2 s at ten different prices. Others of that length took up to 9 s, or 11 s
+  for a shortfall.
+- **A branching network with many different multipliers,** whose totals get longer toward its root.
+  The tree above takes 2 s either way. With 20,000 nodes it takes 13 s, or 9 s for a shortfall. A
+  tree of 10,000 nodes that's about a hundred levels deep takes 2 s, or 6 s for a shortfall.
 - **Tens of thousands of different multipliers at one node,** whose exact total has as many digits.
   10,000 customers that all differ take 0.8 s, and 40,000 take 8 s.
 - **A hub at the end of a line of over 128 edges.** With 10,000 customers it takes 2 to 4 s if they
@@ -234,6 +247,9 @@ To time one:
     stet build bench/main.stet -o tmp/bench && tmp/bench power 1000
     stet build bench/hubs.stet -o tmp/hubs && tmp/hubs customers mixed 10000
     stet build bench/commitments.stet -o tmp/commitments && tmp/commitments depot mixed 20000
+    stet build bench/depots.stet -o tmp/depots && tmp/depots two_ways no_limit
+    stet build bench/lines.stet -o tmp/lines && tmp/lines ten_prices
+    stet build bench/trees.stet -o tmp/trees && tmp/trees 1000000 && tmp/trees 5000
 
 ## Where things are
 
