@@ -86,9 +86,9 @@ it to the destination, there's no most to deliver. Unless there's a shortfall, `
 with the `InputError` `:endless_gain(edges)`, which lists that loop's edges. Give one of them a
 capacity.
 
-Where such a loop is the only one that gains, nothing that has left it takes a path while one with no
-limit between the same nodes has a better yield. That compares paths which use none of the loop's
-edges, and only counts what an edge carries above its least amount. It has these limits:
+Where just one loop gains, and its edges have no limit, nothing that has left it takes a path while
+one with no limit between the same nodes has a better yield. That compares paths which use none of
+the loop's edges, and only counts what an edge carries above its least amount. It has these limits:
 - Nothing is promised about the paths where several loops gain.
 - A supply may stay unused while the loop runs.
 - A better path may stay empty if it has a capacity, or leaves the loop at another node.
@@ -171,7 +171,7 @@ Each proof is about the calls that return. None says that a call ends, or that i
     thousand loops, and nodes with thousands of edges have to get answers within a time limit.
     test/hubs.sh gives a built program 3 s for a hub of 20,000 edges, and 12 s for one of 80,000.
     test/commitments.sh gives it 3 s for a depot with 10,000 demands, and 10 s for a grid of 20,000
-    edges, or 30 s for a shortfall. test/depots.sh gives it 3 s for each of 24 more depots, with
+    edges, or 30 s for a shortfall. test/depots.sh gives it 3 s for each of 32 more depots, with
     suppliers, second edges, gaining loops and least amounts. All three also try edges with no limit.
     test/lines.sh gives it 15 s for each of nine lines with 4,000 outlets.
 - **That flow takes the paths with the best yield**, even when there's more supply than can get
@@ -209,7 +209,7 @@ These are for bench/commitments.stet. The slower times are where each edge has i
 
 | Network | Demands met | Shortfall |
 |-|-:|-:|
-| `depot`: 10,000 customers | 0.1 to 0.3 s | 0.1 to 1.3 s |
+| `depot`: 10,000 customers | 0.1 to 0.3 s | 0.1 to 0.3 s |
 | `narrow_grid`, `wide_grid`: 20,000 edges, 720 demands | 0.1 to 1 s | 0.3 to 5 s |
 | `one_plant`: the same, with one supply | 0.3 to 4.5 s | 0.3 to 1.2 s |
 
@@ -220,7 +220,7 @@ These are for bench/depots.stet and bench/trees.stet, whose multipliers nearly a
 
 | Network of 20,000 edges | Demands met | Shortfall |
 |-|-:|-:|
-| A depot with 10,000 customers, and a supplier or a second edge for each | 0.1 to 0.4 s | 0.4 to 1.3 s |
+| A depot with 10,000 customers, and a supplier or a second edge for each | 0.1 to 0.4 s | 0.4 to 1.7 s |
 | A binary tree of 10,000 nodes, like a power company's local lines | 2 s | 2 s |
 
 Yields that differ by less than about a part in 10^8 have to be compared as exact fractions, which is
@@ -232,7 +232,7 @@ faster than the size:
   for a shortfall.
 - **A branching network with many different multipliers,** whose totals get longer toward its root.
   The tree above takes 2 s either way. With 20,000 nodes it takes 13 s, or 9 s for a shortfall. A
-  tree of 10,000 nodes that's about a hundred levels deep takes 2 s, or 6 s for a shortfall.
+  tree of 10,000 nodes that's about a hundred levels deep takes 2 s, or 7 s for a shortfall.
 - **Tens of thousands of different multipliers at one node,** whose exact total has as many digits.
   10,000 customers that all differ take 0.8 s, and 40,000 take 8 s.
 - **A hub at the end of a line of over 128 edges.** With 10,000 customers it takes 2 to 4 s if they

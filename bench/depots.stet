@@ -59,17 +59,24 @@ fn made_up(shape: Shape, limits: Limits) -> Network {
 }
 
 // Each customer has a line from the depot, and one more edge as in one of the shapes. A depot may
-// mix the shapes, have least amounts, or stand apart from the destination.
+// mix the shapes, have least amounts, or stand apart from the destination. From seed 100 on, the
+// lines are often too narrow for the demands, so the share takes many tries to find.
 fn drawn(seed: u64, limits: Limits) -> Network {
   var rng = random.new(seed), network = Network()
   if rng.below(2) == 0 { _ = network.add_node() }
   depot = network.add_node(Fraction(rng.below(3 * customer_count)))
   shapes = List.filled_by(rng.between(1, 4), _ => Shape.all[rng.below(Shape.all.size)])
   (most_supply, most_least) = (3 * rng.below(2), rng.below(2))
+  has_tight_lines = seed >= 100
 
   for _ in 0..customer_count {
     customer = network.add_node(Fraction(rng.between(0, most_supply)), Fraction(rng.between(1, 5)))
-    add_line(edit network, depot, customer, limits, 20, distinct(rng.below(10_000)))
+    if has_tight_lines {
+      capacity = Fraction(rng.between(1, 4000), 1000)
+      _ = network.add_edge(depot, customer, capacity, distinct(rng.below(10_000)))
+    } else {
+      add_line(edit network, depot, customer, limits, 20, distinct(rng.below(10_000)))
+    }
 
     (narrow, loss) = (Fraction(rng.between(1, 2)), distinct(rng.below(10_000)))
     least = Fraction(rng.between(0, most_least))

@@ -54,6 +54,10 @@ pub fn Amount.score(self) -> Int {
   scores.of(@base.add(own.count.mul(own.sliver.size)))
 }
 
+pub fn Amount.is_long(self) -> Bool {
+  @base.is_long() or (@slivers is some(own) and own.count.is_long())
+}
+
 fn Amount.sign(self) -> Int { @slivers?.sign else @base.numerator.sign() }
 
 pub fn Amount.is_zero(self) -> Bool { @sign() == 0 }

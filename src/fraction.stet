@@ -187,6 +187,9 @@ fn Fraction.inverse(self) -> Fraction {
   }
 }
 
+// Whether a sum with this fraction takes much more time than one of ordinary input does.
+internal fn Fraction.is_long(self) -> Bool { @denominator.magnitude.bit_length() >= 512 }
+
 // Returns the nearest float, or none if the fraction is too large for one.
 pub fn Fraction.to_float(self) -> F64? { @numerator.divide_to_float(@denominator) }
 

@@ -6,9 +6,6 @@ import ./residual { Residual }
 import ./routes { Routes }
 import ./trunk
 
-// A surplus with fewer bits than this is cheap to carry about.
-const long = 512
-
 // A trunk only pays if it saves about this many hops.
 const many_hops = 1000
 
@@ -24,10 +21,11 @@ pub fn Lines.end_round(edit self, edit residual: Residual, edit routes: Routes, 
   @rounds_waited += 1
   if @rounds_waited < @wait { return }
 
+  // A short surplus is cheap to carry about.
   roots = senders.filter(node => {
     surplus = residual.balances[node]
     surplus.is_positive()
-      and surplus.base.denominator.magnitude.bit_length() >= long
+      and surplus.is_long()
       and routes.first_arc(node) is not none
       and not hubs.is_hub(residual, node)
   })

@@ -81,14 +81,57 @@ pub fn Residual.add_supplies(edit self, network: Network) {
 pub fn Residual.stretch(edit self, network: Network, more: Amount, prices: [Fraction]) {
   for node, edit balance in @balances { balance = balance.add(more.mul(network.supplies[node])) }
 
+  var tab = @new_tab()
   for id in @forward_arcs() {
     capacity = network.edges[id.edge].capacity else continue
     stays_full = not @has_room(id) and prices[id.to].mul(id.gain).exceeds(prices[id.from])
     added = more.mul(capacity)
     @capacities[id.edge] = @capacities[id.edge].map(before => before.add(added))
     @is_full[id.edge] = false
-    if stays_full { @send([id], added) }
+    if stays_full { @send_on_tab(edit tab, id, added) }
   }
+
+  @close_tab(tab)
+}
+
+// For each arc in turn, moves the surplus or debt at its first node to its last, as far as there's
+// room.
+pub fn Residual.move_balances(edit self, arcs: [ArcId]) {
+  var tab = @new_tab()
+  for id in arcs {
+    @settle(edit tab, id.from)
+    (balance, back) = (@balances[id.from], @opposite(id))
+    if balance.is_positive() {
+      @send_on_tab(edit tab, id, fitted(balance, @room(id)))
+    } else if balance.is_negative() {
+      @send_on_tab(edit tab, back, fitted(balance.neg().mul(id.gain), @room(back)))
+    }
+  }
+
+  @close_tab(tab)
+}
+
+// Changes that have yet to be made to the balances. A hub's balance can have thousands of digits,
+// so a pass over all of its edges is far quicker if their changes are first added to each other.
+type Tab = List<Amount>
+
+fn Residual.new_tab(self) -> Tab { List.filled(@node_count(), Amount(Fraction(0))) }
+
+fn Residual.send_on_tab(edit self, edit tab: Tab, id: ArcId, amount: Amount) {
+  (from, to) = (id.from, id.to)
+  tab[from] = tab[from].sub(amount)
+  tab[to] = tab[to].add(@carry([id], amount))
+  for node in [from, to] {
+    if tab[node].is_long() { @settle(edit tab, node) }
+  }
+}
+
+fn Residual.settle(edit self, edit tab: Tab, node: Size) {
+  @balances[node] = @balances[node].add(replace(edit tab[node], Amount(Fraction(0))))
+}
+
+fn Residual.close_tab(edit self, take tab: Tab) {
+  for node in 0..tab.size { @settle(edit tab, node) }
 }
 
 // All that enters each edge, including its least amount, but not its slivers.
@@ -165,6 +208,14 @@ pub fn Residual.wanted_along(self, path: [ArcId]) -> Amount? {
 pub fn Residual.send(edit self, path: [ArcId], amount: Amount) {
   require not path.is_empty()
 
+  arriving = @carry(path, amount)
+  (first, last) = (path[0].from, path[path.size - 1].to)
+  @balances[first] = @balances[first].sub(amount)
+  @balances[last] = @balances[last].add(arriving)
+}
+
+// Changes what a path's edges carry, but no balance. Returns what arrives at its end.
+fn Residual.carry(edit self, path: [ArcId], amount: Amount) -> Amount {
   var carried = amount
   for id in path {
     arriving = carried.mul(id.gain)
@@ -174,9 +225,7 @@ pub fn Residual.send(edit self, path: [ArcId], amount: Amount) {
     carried = arriving
   }
 
-  (first, last) = (path[0].from, path[path.size - 1].to)
-  @balances[first] = @balances[first].sub(amount)
-  @balances[last] = @balances[last].add(carried)
+  carried
 }
 
 // Sends all that a path has room for, even if that leaves its first node in debt.

@@ -167,13 +167,7 @@ fn in_parts(residual: Residual, rounded: Fraction) -> Stretched {
 // far as the best routes there allow.
 fn gather_at(edit residual: Residual, is_target: [Bool]) {
   routes = Routes(residual, node => if is_target[node] { Fraction(1) } else { none })
-  for arc in routes.first_arcs_from_farthest() {
-    if residual.balances[residual.arcs[arc].from].is_positive() {
-      residual.send_surplus(arc)
-    } else {
-      residual.pass_debt_back(residual.opposite(arc))
-    }
-  }
+  residual.move_balances(routes.first_arcs_from_farthest())
 }
 
 fn rounded_down(stretch: Fraction) -> Fraction {

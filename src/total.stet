@@ -7,8 +7,6 @@ import ./rational { Rational, zero }
 
 pub type Total { earlier: Fraction, recent: Fraction }
 
-const most_recent_bits = 1024
-
 pub spec fn Total.value(self) -> Rational { @earlier.value().plus(@recent.value()) }
 
 pub fn Total.new() -> Total {
@@ -22,7 +20,7 @@ pub fn Total.add(edit self, term: Fraction) {
 
   proof algebra.sum_regroups(@earlier.value(), @recent.value(), term.value())
   @recent = @recent.add(term)
-  if @recent.denominator.magnitude.bit_length() > most_recent_bits {
+  if @recent.is_long() {
     proof algebra.zero_and_one(@value())
     (@earlier, @recent) = (@sum(), Fraction(0))
   }

@@ -23,4 +23,5 @@ done
 for seed in 1 2 3 4 5 6 7 8; do
   expect $seed no_limit ""
   expect 1$seed limited ""
+  expect 10$seed limited ""
 done
