@@ -98,7 +98,6 @@ pub proof fn solving_again_brings_the_value(
   extra_supply_brings_at_most_its_value(best, Int(node), extra, amounts_entering(richer.flows))
   prove richer.delivered().value()
     == balances(best.network.edges, supplies, amounts_entering(richer.flows))[Int(best.destination)]
-  prove richer.delivered().value().at_most(promised)
   algebra.order_is_antisymmetric(richer.delivered().value(), promised)
 }
 
@@ -402,7 +401,6 @@ proof fn worth_at_destination(
     (delivered, here) = (theirs.get(destination) else zero(), demands[last].times(values[last]))
     algebra.zero_and_one(demands[last])
     algebra.sum_regroups(ours.get(destination) else zero(), earlier, here)
-    algebra.sum_regroups(delivered, earlier, here)
     algebra.product_keeps_or_flips_order(demands[last], theirs[last], values[last])
     algebra.sum_keeps_order(
       delivered.plus(earlier),

@@ -179,10 +179,7 @@ pub proof fn term_changes_sides(total: Rational, x: Rational, y: Rational) {
 
   rest = total.minus(x)
   difference_adds_back(total, x)
-  sum_commutes(x, rest)
-  sum_commutes(x, y)
   if rest.at_most(y) { sum_keeps_order(x, x, rest, y) }
-  if y.at_most(rest) { sum_keeps_order(x, x, y, rest) }
   if total.at_most(x.plus(y)) { sum_cancels(rest, y, x) }
   if x.plus(y).at_most(total) { sum_cancels(y, rest, x) }
 }
@@ -236,8 +233,6 @@ pub proof fn part_of_a_whole(share: Rational, whole: Rational) {
 pub proof fn total_is_not_negative(total: Rational, x: Rational, y: Rational) {
   require zero().at_most(total), zero().at_most(x), zero().at_most(y)
   claim zero().at_most(total.plus(x.times(y)))
-
-  scaling_keeps_order(x, x, y)
 }
 
 pub proof fn adding_keeps_above(least: Rational, x: Rational, more: Rational) {

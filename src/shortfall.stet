@@ -71,7 +71,6 @@ pub fn certify(network: Network, weights: [Fraction], flow: Stretched) -> Shortf
   if share.is_positive() {
     check_share_is_kept(network, share, flow)
   } else {
-    proof algebra.order_is_antisymmetric(share.value(), zero())
     proof no_flow_keeps_nothing(network)
   }
 
@@ -256,5 +255,4 @@ proof fn no_flow_keeps_nothing(network: Network) {
   flow = network.edges.map(_ => zero())
   ledger.no_flow_changes_nothing(network.edges, exact(network.supplies), flow)
   prove every x: Rational { x.times(zero()) == zero() }
-  prove rules.keeps_share(network, zero(), flow)
 }
