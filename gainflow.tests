@@ -8,6 +8,10 @@ fn solved(supplies: Str, edges: [(Int, Int, Str)], demands: Str = "") -> Best {
 
 fn entering(found: Best) -> List<Fraction> { found.flows.map(flow => flow.entering) }
 
+// ---- Paths, and what they deliver ----
+
+expect solved("7", []).delivered() == Fraction(7)
+
 test "losses and conversions multiply along a path" {
   found = solved("10 0 0", [(0, 1, "100 0.9"), (1, 2, "100 7/3")])
   expect found.flow(EdgeId(0)) == Flow { entering: Fraction(10), leaving: Fraction(9) }
@@ -40,16 +44,6 @@ test "flow is taken back when another supply has no other way" {
   expect found.delivered() == Fraction(19, 10)
 }
 
-test "an extra unit is worth what it frees for another route" {
-  found = solved("1 0 0", [(0, 1, "9 0.5"), (1, 2, "0.5 2"), (0, 2, "9 0.75")])
-  expect entering(found) == fractions("1 0.5 0")
-  expect found.values == fractions("0.75 1.5 1")
-}
-
-test "an extra unit is worth nothing where the supply exactly fills the only edge" {
-  expect solved("4 0", [(0, 1, "4 0.9")]).values == fractions("0 1")
-}
-
 test "yields that no float could tell apart are still ranked" {
   found =
     solved("1 0", [(0, 1, "1 1"), (0, 1, "1 1.000000000000000000000000000001"), (0, 1, "1 1")])
@@ -61,6 +55,20 @@ test "an edge that's closed, loses everything or points the wrong way carries no
   expect entering(found) == fractions("0 0 0")
   expect found.delivered() == Fraction(2)
 }
+
+// ---- Node values ----
+
+test "an extra unit is worth what it frees for another route" {
+  found = solved("1 0 0", [(0, 1, "9 0.5"), (1, 2, "0.5 2"), (0, 2, "9 0.75")])
+  expect entering(found) == fractions("1 0.5 0")
+  expect found.values == fractions("0.75 1.5 1")
+}
+
+test "an extra unit is worth nothing where the supply exactly fills the only edge" {
+  expect solved("4 0", [(0, 1, "4 0.9")]).values == fractions("0 1")
+}
+
+// ---- Gaining loops ----
 
 test "a gaining loop feeds its surplus onward with no supply, up to its capacity" {
   found = solved("0 0 0", [(0, 1, "10 1.5"), (1, 0, "100 0.8"), (1, 2, "100 1")])
@@ -123,6 +131,8 @@ test "nothing is converted just to be converted back" {
   expect entering(solved("1 0", [(1, 0, "100 0.5"), (0, 1, "10 2")])) == fractions("0 1")
 }
 
+// ---- The list of loops ----
+
 test "the loops that run are listed in order, with their gains" {
   edges = [
     (1, 2, "9 1"),
@@ -142,6 +152,14 @@ test "loops that share their widest edge are all listed" {
   found = solved("0 0 0", [(0, 1, "10 1"), (1, 0, "8 1.25"), (1, 0, "8 2"), (0, 2, "99 1")])
   expect gaining_loops(found).map(listed => listed.gain) == fractions("1.25 2")
 }
+
+test "a gaining loop isn't listed if one of its edges carries just its least amount" {
+  found = solved("0 0", [(1, 0, "4 2 4"), (0, 1, "10 1")])
+  expect entering(found) == fractions("4 8")
+  expect gaining_loops(found).is_empty()
+}
+
+// ---- Demands and least amounts ----
 
 // The nodes are a plant, a town, a village with no edges, and the destination.
 fn plant_and_town(supplies: Str, demands: Str) -> Best {
@@ -196,12 +214,6 @@ test "a least amount may force flow round a loop that loses, which isn't listed"
   expect gaining_loops(found).is_empty()
 }
 
-test "a gaining loop isn't listed if one of its edges carries just its least amount" {
-  found = solved("0 0", [(1, 0, "4 2 4"), (0, 1, "10 1")])
-  expect entering(found) == fractions("4 8")
-  expect gaining_loops(found).is_empty()
-}
-
 fn fed_by_a_loop(demands: Str) -> Best {
   solved("0 0 0", [(0, 1, "10 1.5"), (1, 0, "100 1"), (0, 2, "100 1")], demands)
 }
@@ -213,43 +225,7 @@ test "a gaining loop feeds demands, and what's delivered includes the destinatio
   expect gaining_loops(found).map(listed => listed.gain) == fractions("3/2")
 }
 
-fn shortfall_from(solve: fn() -> Best fails InputError | Shortfall) -> Shortfall {
-  _ = solve() catch Shortfall(found) { return found }
-  panic("every commitment was kept")
-}
-
-test "a town that needs more than the plant can bring gets a share, and weights that show why" {
-  found = shortfall_from(() => plant_and_town("100 0 9 0", demands: "0 108 5 0"))
-  expect found.share == Fraction(5, 6)
-  expect "{found}" == "only 5/6 of the commitments can be kept"
-
-  (plant, town, village) =
-    (found.weight(NodeId(0)), found.weight(NodeId(1)), found.weight(NodeId(2)))
-  expect town.is_positive() and plant == town.mul(Fraction(9, 10)) and village.is_zero()
-}
-
-test "one demand that nothing can reach makes the share 0, however short the others are" {
-  found = shortfall_from(() => plant_and_town("100 0 0 0", demands: each("0 45 5 0", "0 108 5 0")))
-  expect "{found}" == "only 0 of the commitments can be kept"
-}
-
-test "a least amount or the destination's own demand can fall short too" {
-  expect shortfall_from(() => forced_loop("0 3")).share == Fraction(3, 4)
-  expect shortfall_from(() => fed_by_a_loop("0 3 3")).share == Fraction(5, 6)
-}
-
-test "an edge whose least amount is its capacity may carry more than its share of that" {
-  // The first edge is the only way to the demand, and the second only wastes.
-  edges = [(0, 1, "4 1 4"), (0, 1, "2 0.5 2")]
-  expect shortfall_from(() => solved("5 0", edges, demands: "0 9")).share == Fraction(1, 2)
-}
-
-test "of shares that no float could tell apart, the least is found" {
-  (tiny, edges) = ("0".repeat(29), [(0, 3, "none 1"), (1, 4, "none 1"), (2, 5, "none 1")])
-  demands = "0 0 0 3.{tiny}1 3.{tiny}3 3.{tiny}2"
-  expect shortfall_from(() => solved("1 1 1 0 0 0", edges, demands)).share
-    == Fraction(1).div(fractions(demands)[4])
-}
+// ---- Edges with no limit ----
 
 test "dollars go by way of rupiah, however many rupiah that takes" {
   found = solved("10000 0 0", [(0, 1, "none 16000"), (1, 2, "none 1/17500"), (0, 2, "10000 9/10")])
@@ -289,6 +265,8 @@ test "an edge with no limit may have a least amount, even one that can't be kept
   short = shortfall_from(() => solved("100 0", [(0, 1, "none 1/2 1000"), (0, 1, "100 9/10")]))
   expect short.share == Fraction(1, 10)
 }
+
+// ---- Loops with no limit ----
 
 test "one capacity is enough to limit a gaining loop" {
   found = solved("0 0 0", [(0, 1, "10 3/2"), (1, 0, "none 1"), (0, 2, "none 1")])
@@ -347,6 +325,72 @@ test "a loop with no limit sends its surplus by the path with the best yield" {
   expect entering(solved("0 0 0 0", detour, demands: "0 81 0 0")) == fractions("10000 0 100 90")
 }
 
+// ---- Shortfalls ----
+
+fn shortfall_from(solve: fn() -> Best fails InputError | Shortfall) -> Shortfall {
+  _ = solve() catch Shortfall(found) { return found }
+  panic("every commitment was kept")
+}
+
+test "a town that needs more than the plant can bring gets a share, and weights that show why" {
+  found = shortfall_from(() => plant_and_town("100 0 9 0", demands: "0 108 5 0"))
+  expect found.share == Fraction(5, 6)
+  expect "{found}" == "only 5/6 of the commitments can be kept"
+
+  (plant, town, village) =
+    (found.weight(NodeId(0)), found.weight(NodeId(1)), found.weight(NodeId(2)))
+  expect town.is_positive() and plant == town.mul(Fraction(9, 10)) and village.is_zero()
+}
+
+test "one demand that nothing can reach makes the share 0, however short the others are" {
+  found = shortfall_from(() => plant_and_town("100 0 0 0", demands: each("0 45 5 0", "0 108 5 0")))
+  expect "{found}" == "only 0 of the commitments can be kept"
+}
+
+test "a least amount or the destination's own demand can fall short too" {
+  expect shortfall_from(() => forced_loop("0 3")).share == Fraction(3, 4)
+  expect shortfall_from(() => fed_by_a_loop("0 3 3")).share == Fraction(5, 6)
+}
+
+test "an edge whose least amount is its capacity may carry more than its share of that" {
+  // The first edge is the only way to the demand, and the second only wastes.
+  edges = [(0, 1, "4 1 4"), (0, 1, "2 0.5 2")]
+  expect shortfall_from(() => solved("5 0", edges, demands: "0 9")).share == Fraction(1, 2)
+}
+
+test "of shares that no float could tell apart, the least is found" {
+  (tiny, edges) = ("0".repeat(29), [(0, 3, "none 1"), (1, 4, "none 1"), (2, 5, "none 1")])
+  demands = "0 0 0 3.{tiny}1 3.{tiny}3 3.{tiny}2"
+  expect shortfall_from(() => solved("1 1 1 0 0 0", edges, demands)).share
+    == Fraction(1).div(fractions(demands)[4])
+}
+
+// ---- Refusals ----
+
+fn refusal_of_edge(from: Int, to: Int) -> Text {
+  var network = network_of("0 0", [])
+  _ = network.add_edge(NodeId(from), NodeId(to), Fraction(1), Fraction(1)) catch e { return "{e}" }
+  "accepted"
+}
+
+fn refusal_of_destination(node: Int) -> Text {
+  _ = maximize(network_of("0 0", []), NodeId(node)) catch e { return "{e}" }
+  "accepted"
+}
+
+test "a refusal names the node that's unknown" {
+  expect refusal_of_edge(0, 5) == "the network has no node 5"
+  expect refusal_of_edge(6, 1) == "the network has no node 6"
+  expect refusal_of_edge(6, 5) == "the network has no node 6"
+  expect refusal_of_destination(7) == "the network has no node 7"
+}
+
+expect maximize(Network(), NodeId(0)) fails :unknown_node(_)
+
+test "an unknown destination is refused, even if the commitments can't be kept" {
+  expect maximize(network_of("0", [], demands: "1"), NodeId(1)) fails :unknown_node(_)
+}
+
 fn loop_refused_in(solve: fn() -> Best fails InputError | Shortfall) -> List<Int> {
   _ = solve() catch :endless_gain(edges) { return edges.map(edge => Int(edge)) }
   panic("there was a best flow")
@@ -367,29 +411,4 @@ test "a network with no most to deliver is refused, with the loop that's the cau
 test "a shortfall comes before a refusal for endless gain" {
   edges = [(1, 1, "none 2"), (1, 0, "3 1")]
   expect shortfall_from(() => solved("0 0", edges, demands: "4 0")).share == Fraction(3, 4)
-}
-
-test "an unknown destination is refused, even if the commitments can't be kept" {
-  expect maximize(network_of("0", [], demands: "1"), NodeId(1)) fails :unknown_node(_)
-}
-
-expect solved("7", []).delivered() == Fraction(7)
-expect maximize(Network(), NodeId(0)) fails :unknown_node(_)
-
-fn refusal_of_edge(from: Int, to: Int) -> Text {
-  var network = network_of("0 0", [])
-  _ = network.add_edge(NodeId(from), NodeId(to), Fraction(1), Fraction(1)) catch e { return "{e}" }
-  "accepted"
-}
-
-fn refusal_of_destination(node: Int) -> Text {
-  _ = maximize(network_of("0 0", []), NodeId(node)) catch e { return "{e}" }
-  "accepted"
-}
-
-test "a refusal names the node that's unknown" {
-  expect refusal_of_edge(0, 5) == "the network has no node 5"
-  expect refusal_of_edge(6, 1) == "the network has no node 6"
-  expect refusal_of_edge(6, 5) == "the network has no node 6"
-  expect refusal_of_destination(7) == "the network has no node 7"
 }
