@@ -56,6 +56,20 @@ test "an edge that's closed, loses everything or points the wrong way carries no
   expect found.delivered() == Fraction(2)
 }
 
+test "a copy of a network shares its ids, and can be changed without changing the original" {
+  var original = Network()
+  (plant, city) = (original.add_node(Fraction(10)), original.add_node())
+  line = original.add_edge(plant, city, Fraction(4), Fraction(1, 2))
+  expect maximize(original, city).delivered() == Fraction(2)
+
+  var extended = copy original
+  _ = extended.add_unlimited_edge(plant, city, Fraction(1, 4))
+  found = maximize(extended, city)
+  expect found.delivered() == Fraction(7, 2)
+  expect found.flow(line).entering == Fraction(4) and found.value(plant) == Fraction(1, 4)
+  expect original.edges.size == 1 and maximize(original, city).delivered() == Fraction(2)
+}
+
 // ---- Node values ----
 
 test "an extra unit is worth what it frees for another route" {
@@ -66,6 +80,13 @@ test "an extra unit is worth what it frees for another route" {
 
 test "an extra unit is worth nothing where the supply exactly fills the only edge" {
   expect solved("4 0", [(0, 1, "4 0.9")]).values == fractions("0 1")
+}
+
+test "a value is a rate, so a whole unit brings less if an edge fills up first" {
+  edges = [(0, 1, "4 9/10")]
+  (found, richer) = (solved("7/2 0", edges), solved("9/2 0", edges))
+  expect found.delivered() == Fraction(63, 20) and found.value(NodeId(0)) == Fraction(9, 10)
+  expect richer.delivered() == Fraction(18, 5) and richer.value(NodeId(0)).is_zero()
 }
 
 // ---- Gaining loops ----
@@ -325,6 +346,11 @@ test "a loop with no limit sends its surplus by the path with the best yield" {
   expect entering(solved("0 0 0 0", detour, demands: "0 81 0 0")) == fractions("10000 0 100 90")
 }
 
+test "a loop with no limit sends a poor edge just its least amount, and the rest the best way" {
+  edges = [(0, 0, "none 101/100"), (0, 1, "none 1/2 4"), (0, 1, "none 1")]
+  expect entering(solved("0 0 0", edges, demands: "0 10 0")) == fractions("1200 4 8")
+}
+
 // ---- Shortfalls ----
 
 fn shortfall_from(solve: fn() -> Best fails InputError | Shortfall) -> Shortfall {
@@ -340,6 +366,26 @@ test "a town that needs more than the plant can bring gets a share, and weights 
   (plant, town, village) =
     (found.weight(NodeId(0)), found.weight(NodeId(1)), found.weight(NodeId(2)))
   expect town.is_positive() and plant == town.mul(Fraction(9, 10)) and village.is_zero()
+}
+
+test "a shortfall is the same whichever node is the destination" {
+  network = network_of("100 0 9 0", [(0, 1, "200 0.9"), (0, 3, "100 0.8")], demands: "0 108 5 0")
+  destination = NodeId(each(0..4))
+  found = shortfall_from(() => maximize(network, destination))
+  expect found.share == Fraction(5, 6)
+  expect found == shortfall_from(() => maximize(network, NodeId(0)))
+}
+
+// Returns the share, and whether each weight is positive.
+fn two_nodes_apart(supplies: Str) -> (Fraction, List<Bool>) {
+  found = shortfall_from(() => solved(supplies, [], demands: "2 5"))
+  (found.share, found.weights.map(weight => weight.is_positive()))
+}
+
+test "the weights show only what holds back the share, so a node whose weight is 0 may be short" {
+  expect two_nodes_apart("1 3") == (Fraction(1, 2), [true, false])
+  expect two_nodes_apart("1 100") == (Fraction(1, 2), [true, false])
+  expect two_nodes_apart("2 3") == (Fraction(3, 5), [false, true])
 }
 
 test "one demand that nothing can reach makes the share 0, however short the others are" {
@@ -411,4 +457,10 @@ test "a network with no most to deliver is refused, with the loop that's the cau
 test "a shortfall comes before a refusal for endless gain" {
   edges = [(1, 1, "none 2"), (1, 0, "3 1")]
   expect shortfall_from(() => solved("0 0", edges, demands: "4 0")).share == Fraction(3, 4)
+}
+
+test "solving again at a shortfall's share may be refused for endless gain" {
+  edges = [(1, 1, "none 2")]
+  expect shortfall_from(() => solved("1 0", edges, demands: "2 0")).share == Fraction(1, 2)
+  expect loop_refused_in(() => solved("1 0", edges, demands: "1 0")) == [0]
 }

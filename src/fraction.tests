@@ -33,6 +33,10 @@ test "text that isn't a number is refused" {
     "1.-2",
     " 1",
     "1e3",
+    "1,000",
+    "1_000",
+    "1 000",
+    "50%",
   )
   expect Fraction.read(text) is none
 }

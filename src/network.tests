@@ -71,6 +71,25 @@ test "an edge with no limit is refused for a bad number, and that changes nothin
   expect network == before
 }
 
+fn unknown_end_of(edit network: Network, from: Int, to: Int, multiplier: Fraction) -> Int? {
+  _ = network.add_unlimited_edge(NodeId(from), NodeId(to), multiplier) catch :unknown_node(named) {
+    return Int(named)
+  }
+
+  none
+}
+
+test "an edge with no limit is refused for the first of its faults, and that changes nothing" {
+  var network = Network()
+  (from, to) = (network.add_node(), network.add_node())
+  (before, negative) = (copy network, Fraction(-1))
+
+  expect network.add_unlimited_edge(from, to, negative, negative) fails :negative_multiplier
+  expect unknown_end_of(edit network, 0, 5, Fraction(each(1, -1))) == 5
+  expect unknown_end_of(edit network, 6, 5, Fraction(1)) == 6
+  expect network == before
+}
+
 fn message(error: InputError) -> Text { "{error}" }
 
 expect message(:endless_gain([EdgeId(0), EdgeId(4)]))
