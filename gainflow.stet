@@ -10,6 +10,7 @@ import ./src/loops
 import ./src/network as networks
 import ./src/rational
 import ./src/rules
+import ./src/shares
 import ./src/shortfall
 import ./src/solver
 import ./src/waste
@@ -54,7 +55,7 @@ pub fn maximize(network: Network, destination: NodeId) -> Best fails InputError 
 
   proposal = solver.solve(network, Int(destination)) catch reason {
     match reason {
-      solver.Short(short) => {
+      shares.Short(short) => {
         fail shortfall.certify(network, short.weights, short.entering) catch flaw {
           panic("the solver's shortfall failed its check: {flaw}")
         }

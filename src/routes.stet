@@ -51,6 +51,15 @@ pub fn Routes.new(residual: Residual, worth_at: fn(Size) -> Fraction?) -> Routes
   routes
 }
 
+// A price for each node, by which no arc with room gains: the most that a unit there could become.
+// No gaining loop may have room.
+pub fn prices_without_gain(residual: Residual) -> List<Fraction> {
+  if residual.arcs.is_empty() { return List.filled(residual.node_count(), Fraction(1)) }
+
+  var routes = Routes(residual, _ => Fraction(1))
+  routes.all_yields(residual)
+}
+
 pub fn Routes.first_arc(self, node: Size) -> ArcId? { (try @best[node]).first_arc }
 
 pub fn Routes.hops_from(self, node: Size) -> Size? { (try @best[node]).hops }
