@@ -3,6 +3,9 @@
 // The last step toward a shortfall's share adds some multiple of one tiny fraction, the sliver, to
 // nearly every amount. The sliver can have thousands of digits, and a sum of two such numbers takes
 // milliseconds to reduce. So an amount keeps count of its slivers, and doesn't add them in.
+//
+// The sliver is the last bit of a stretch (shares.stet). The check knows nothing of slivers, so
+// it's given each amount in terms of the whole stretch instead (stretched.stet).
 
 import ./fraction { Fraction }
 import ./score as scores
@@ -48,11 +51,14 @@ fn without_sign(number: Fraction) -> Fraction {
 
 pub fn Amount.sliver_count(self) -> Fraction { @slivers?.count else Fraction(0) }
 
-// The amount has to be positive.
-pub fn Amount.score(self) -> Int {
-  own = @slivers else return scores.of(@base)
-  scores.of(@base.add(own.count.mul(own.sliver.size)))
+// Adds the slivers in, which is slow if there are any.
+pub fn Amount.to_fraction(self) -> Fraction {
+  own = @slivers else return @base
+  @base.add(own.count.mul(own.sliver.size))
 }
+
+// The amount has to be positive.
+pub fn Amount.score(self) -> Int { scores.of(@to_fraction()) }
 
 pub fn Amount.is_long(self) -> Bool {
   @base.is_long() or (@slivers is some(own) and own.count.is_long())

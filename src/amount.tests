@@ -26,6 +26,7 @@ test "an amount with slivers acts just as the fraction that it stands for" (seed
       (a.div(factor), x.div(factor)),
     ] {
       expect amount.whole(sliver) == expected and amount.sign() == expected.numerator.sign()
+      expect amount.to_fraction() == expected
     }
   }
 }

@@ -5,7 +5,6 @@ import ./best { Best }
 import ./fraction { Fraction }
 import ./network { EdgeId }
 import ./residual { ArcId, Residual }
-import ./score as scores
 import ./upstream { Walk }
 
 // The edges are in the order that the flow takes them, from the one that was added first. `gain` is
@@ -38,7 +37,7 @@ fn narrowest(residual: Residual, backward: [ArcId]) -> ArcId {
   var widths = List<(Int, ArcId)>(), gained = 0
   for arc in backward {
     gained += arc.score
-    widths.push((scores.of(residual.entering[arc.edge].base) - gained, arc))
+    widths.push((residual.entering[arc.edge].score() - gained, arc))
   }
 
   (widths.min() else panic("a loop has an edge")).1

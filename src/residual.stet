@@ -134,9 +134,9 @@ fn Residual.close_tab(edit self, take tab: Tab) {
   for node in 0..tab.size { @settle(edit tab, node) }
 }
 
-// All that enters each edge, including its least amount, but not its slivers.
+// All that enters each edge, including its least amount.
 pub fn Residual.whole_flow(self) -> List<Fraction> {
-  List.filled_by(@edges.size, at => @entering[at].base.add(@edges[at].least))
+  List.filled_by(@edges.size, at => @entering[at].to_fraction().add(@edges[at].least))
 }
 
 pub fn Residual.node_count(self) -> Size { @balances.size }

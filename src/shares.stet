@@ -41,11 +41,11 @@ pub fn stretch_until_paid(
       // Slivers of two sizes can't be mixed, so each is tried on a copy.
       var tried = copy residual
       weights = stretch_and_pay(edit tried, network, Amount.one_sliver(needed.sub(stretch)))
-        else return Short { weights, entering: in_parts(tried, stretch) }
+        else return Short { weights, entering: stretched_flow(tried, network, stretch) }
     }
   }
 
-  Short { weights, entering: in_parts(residual, stretch) }
+  Short { weights, entering: stretched_flow(residual, network, stretch) }
 }
 
 // Returns the weights of any debts that are still unpaid.
@@ -56,13 +56,17 @@ fn stretch_and_pay(edit residual: Residual, network: Network, more: Amount) -> L
   pay_debts(edit residual)
 }
 
-// What enters each edge, given that a sliver is the whole stretch less `rounded`.
-fn in_parts(residual: Residual, rounded: Fraction) -> Stretched {
-  (bases, growing) = (residual.whole_flow(), residual.entering.map(each => each.sliver_count()))
-  Stretched {
-    fixed: List.filled_by(bases.size, at => bases[at].sub(growing[at].mul(rounded))),
-    growing,
-  }
+// What enters each edge, in the form that the check takes. A sliver is the whole stretch less
+// `rounded`, so base + count * sliver is (base - count * rounded) + count * stretch. Those two
+// terms are the fixed part and the growing one.
+fn stretched_flow(residual: Residual, network: Network, rounded: Fraction) -> Stretched {
+  counts = residual.entering.map(amount => amount.sliver_count())
+  fixed = List.filled_by(counts.size, at => {
+    base = residual.entering[at].base.add(network.edges[at].least)
+    base.sub(counts[at].mul(rounded))
+  })
+
+  Stretched { fixed, growing: counts }
 }
 
 // A stretch leaves a small surplus or debt wherever there's a supply or a full edge. Paying each of

@@ -1,6 +1,9 @@
 // Amounts that depend on a stretch, which is what every supply and capacity is multiplied by. Each
 // is its fixed part, plus its growing part times the stretch. The stretch can have thousands of
 // digits, so sums are far quicker if it's left out of them.
+//
+// This is the check's form, and is proved. The solver keeps the same digits out of its own sums as
+// slivers (amount.stet), whose count becomes the growing part in `shares.stretched_flow`.
 
 import ./algebra
 import ./best { amounts_entering }
