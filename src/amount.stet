@@ -86,6 +86,11 @@ pub fn Amount.min(self, other: Amount) -> Amount {
   if @exceeds(other) { other } else { self }
 }
 
+// As much of the amount as there's room for. A room of none is no limit.
+pub fn Amount.fitted(self, room: Amount?) -> Amount {
+  if room is some(most) { @min(most) } else { self }
+}
+
 pub fn Amount.neg(self) -> Amount {
   own = @slivers else return Amount(@base.neg())
   negated = Slivers { count: own.count.neg(), sliver: own.sliver, sign: -own.sign }

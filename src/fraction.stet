@@ -190,6 +190,15 @@ fn Fraction.inverse(self) -> Fraction {
 // Whether a sum with this fraction takes much more time than one of ordinary input does.
 internal fn Fraction.is_long(self) -> Bool { @denominator.magnitude.bit_length() >= 512 }
 
+// The greatest whole number that isn't more than this fraction.
+internal fn Fraction.floor(self) -> Fraction {
+  division = @numerator.div_rem_floor(@denominator) else panic("a denominator is never 0")
+  Fraction.from_big(division.quotient, Integer.from_int(1))
+}
+
+// The least whole number that isn't less than this fraction.
+internal fn Fraction.ceil(self) -> Fraction { @neg().floor().neg() }
+
 // Returns the nearest float, or none if the fraction is too large for one.
 pub fn Fraction.to_float(self) -> F64? { @numerator.divide_to_float(@denominator) }
 

@@ -61,6 +61,11 @@ test "arithmetic follows the schoolbook formulas" (x: (i16, Denominator), y: (i1
   expect left.min(right) == if left.compare(right) < 0 { left } else { right }
 }
 
+test "a fraction rounds down and up to whole numbers" (top: i16, bottom: Denominator) {
+  expect Fraction(top, bottom).floor() == Fraction(Int(top).floor_div(bottom))
+  expect Fraction(top, bottom).ceil() == Fraction(-(-Int(top)).floor_div(bottom))
+}
+
 // Long numbers made of a few factors, so that there's plenty to cancel.
 fn long_number(edit rng: random.Rng) -> Integer {
   var product = Integer.from_int(2 * rng.below(2) - 1)

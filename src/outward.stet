@@ -8,7 +8,7 @@
 // if it meets that bound. So, as in a round, no gaining loop is made and no route improves.
 
 import ./fraction { Fraction }
-import ./residual { Arc, ArcId, Residual, fitted }
+import ./residual { Arc, ArcId, Residual }
 import ./routes { Routes }
 
 // As among routes, the better of two equal yields is the one with fewer hops.
@@ -131,7 +131,7 @@ fn Search.send(
   best: Yield,
 ) {
   (start, end) = (path[0].from, path[path.size - 1].to)
-  var amount = fitted(residual.balances[start], residual.room_along(path))
+  var amount = residual.balances[start].fitted(residual.room_along(path))
   if residual.balances[end].is_negative() {
     owed = residual.balances[end].neg().div(residual.gain_along(path))
     if not owed.exceeds(amount) { routes.drop_target(end) }

@@ -102,9 +102,9 @@ pub fn Residual.move_balances(edit self, arcs: [ArcId]) {
     @settle(edit tab, id.from)
     (balance, back) = (@balances[id.from], @opposite(id))
     if balance.is_positive() {
-      @send_on_tab(edit tab, id, fitted(balance, @room(id)))
+      @send_on_tab(edit tab, id, balance.fitted(@room(id)))
     } else if balance.is_negative() {
-      @send_on_tab(edit tab, back, fitted(balance.neg().mul(id.gain), @room(back)))
+      @send_on_tab(edit tab, back, balance.neg().mul(id.gain).fitted(@room(back)))
     }
   }
 
@@ -172,11 +172,6 @@ fn Residual.room(self, id: ArcId) -> Amount? {
   if @capacities[id.edge] is some(capacity) { capacity.sub(entering) } else { none }
 }
 
-// As much of an amount as there's room for.
-pub fn fitted(amount: Amount, room: Amount?) -> Amount {
-  if room is some(most) { amount.min(most) } else { amount }
-}
-
 pub fn Residual.gain_along(self, path: [ArcId]) -> Fraction {
   var gain = Fraction(1)
   for id in path { gain = gain.mul(id.gain) }
@@ -189,7 +184,7 @@ pub fn Residual.room_along(self, path: [ArcId]) -> Amount? {
 
   var room = @room(path[path.size - 1])
   for id in reverse path[..path.size - 1] {
-    room = if room is some(onward) { fitted(onward.div(id.gain), @room(id)) } else { @room(id) }
+    room = if room is some(onward) { onward.div(id.gain).fitted(@room(id)) } else { @room(id) }
   }
 
   room
@@ -201,7 +196,7 @@ pub fn Residual.wanted_along(self, path: [ArcId]) -> Amount? {
 
   balance = @balances[path[path.size - 1].to]
   if not balance.is_negative() { return @room_along(path) }
-  fitted(balance.neg().div(@gain_along(path)), @room_along(path))
+  balance.neg().div(@gain_along(path)).fitted(@room_along(path))
 }
 
 // Takes `amount` from a path's first node, and gives what becomes of it to the last.
@@ -235,12 +230,12 @@ pub fn Residual.fill(edit self, path: [ArcId]) {
 
 // Sends as much of what an arc's first node has left as the arc has room for.
 pub fn Residual.send_surplus(edit self, id: ArcId) {
-  @send([id], fitted(@balances[id.from], @room(id)))
+  @send([id], @balances[id.from].fitted(@room(id)))
 }
 
 // Pays as much of any debt at an arc's last node as the arc has room for, even if that leaves its
 // first node in debt.
 pub fn Residual.pass_debt_back(edit self, id: ArcId) {
   balance = @balances[id.to]
-  if balance.is_negative() { @send([id], fitted(balance.neg().div(id.gain), @room(id))) }
+  if balance.is_negative() { @send([id], balance.neg().div(id.gain).fitted(@room(id))) }
 }

@@ -2,7 +2,6 @@
 // them is like keeping them all with twice the supplies and capacities, and stretching those lets
 // each try go on from the flow that the last one left.
 
-import big { Integer }
 import ./amount { Amount }
 import ./fraction { Fraction }
 import ./network { Network }
@@ -77,8 +76,8 @@ fn gather_at(edit residual: Residual, is_target: [Bool]) {
   residual.move_balances(routes.first_arcs_from_farthest())
 }
 
+// Keeps 32 binary places.
 fn rounded_down(stretch: Fraction) -> Fraction {
-  steps = stretch.numerator.shl(32).div_rem_floor(stretch.denominator)
-    else panic("a denominator is never 0")
-  Fraction.from_big(steps.quotient, Integer.from_int(1 << 32))
+  steps = Fraction(1 << 32)
+  stretch.mul(steps).floor().div(steps)
 }

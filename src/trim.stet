@@ -3,7 +3,7 @@
 // anywhere.
 
 import ./fraction { Fraction }
-import ./residual { ArcId, Residual, fitted }
+import ./residual { ArcId, Residual }
 import ./upstream { Walk }
 
 // The flow has to be a best one, and no arc with room may gain by the prices.
@@ -64,5 +64,5 @@ fn trails_from(residual: Residual, edit walk: Walk, senders: [Size]) -> List<Tra
 fn slow_loop(edit residual: Residual, cycle: [ArcId]) {
   lost_per_unit = Fraction(1).sub(residual.gain_along(cycle))
   surplus = residual.balances[cycle[0].from]
-  residual.send(cycle, fitted(surplus.div(lost_per_unit), residual.room_along(cycle)))
+  residual.send(cycle, surplus.div(lost_per_unit).fitted(residual.room_along(cycle)))
 }

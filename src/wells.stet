@@ -1,7 +1,6 @@
 // A well is a gaining loop whose edges have no limit. It can give any amount to each node that it
 // reaches by edges with no limit, and is said to feed those nodes.
 
-import big { Integer }
 import ./fraction { Fraction }
 import ./network { EdgeId, Network }
 import ./residual { Residual }
@@ -73,7 +72,8 @@ pub fn capped(network: Network, wells: [Well]) -> Network {
     for node, supply in network.supplies { _ = bounded.add_node(supply, network.demands[node]) }
     for at, edge in network.edges {
       limit = if fed.has(Int(edge.to)) {
-        edge.least.add(rounded_up(feeding[at]))
+        // An exact total can have thousands of digits, which would get into all that it feeds.
+        edge.least.add(feeding[at].ceil())
       } else {
         edge.capacity
       }
@@ -122,11 +122,4 @@ pub fn flow_that_gives(
   }
 
   entering
-}
-
-// An exact total can have thousands of digits, which would get into every amount that it feeds.
-fn rounded_up(amount: Fraction) -> Fraction {
-  below =
-    amount.neg().numerator.div_rem_floor(amount.denominator) else panic("a denominator is never 0")
-  Fraction.from_big(below.quotient.neg(), Integer.from_int(1))
 }
