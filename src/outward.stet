@@ -130,18 +130,10 @@ fn Search.send(
   path: [ArcId],
   best: Yield,
 ) {
-  (start, end) = (path[0].from, path[path.size - 1].to)
-  var amount = residual.balances[start].fitted(residual.room_along(path))
-  if residual.balances[end].is_negative() {
-    owed = residual.balances[end].neg().div(residual.gain_along(path))
-    if not owed.exceeds(amount) { routes.drop_target(end) }
-    amount = amount.min(owed)
-  }
-
-  residual.send(path, amount)
-  @unsettled.add(end)
-  for full in path.filter(arc => not residual.has_room(arc)) {
-    @unsettled.add(full.from)
+  amount = residual.balances[path[0].from].fitted(residual.wanted_along(path))
+  @unsettled.add(path[path.size - 1].to)
+  filled = routes.send(edit residual, path, amount, edit @unsettled)
+  for full in filled {
     for node in @prune(full.to, best) {
       for arc in residual.arcs_to[node] { @offer(residual, edit routes, arc.from, arc) }
     }

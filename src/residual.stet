@@ -199,6 +199,11 @@ pub fn Residual.wanted_along(self, path: [ArcId]) -> Amount? {
   balance.neg().div(@gain_along(path)).fitted(@room_along(path))
 }
 
+// As much of what an arc's first node has left as the arc has room for.
+pub fn Residual.surplus_that_fits(self, id: ArcId) -> Amount {
+  @balances[id.from].fitted(@room(id))
+}
+
 // Takes `amount` from a path's first node, and gives what becomes of it to the last.
 pub fn Residual.send(edit self, path: [ArcId], amount: Amount) {
   require not path.is_empty()
@@ -226,11 +231,6 @@ fn Residual.carry(edit self, path: [ArcId], amount: Amount) -> Amount {
 // Sends all that a path has room for, even if that leaves its first node in debt.
 pub fn Residual.fill(edit self, path: [ArcId]) {
   @send(path, @room_along(path) else panic("a path with no limit is never filled"))
-}
-
-// Sends as much of what an arc's first node has left as the arc has room for.
-pub fn Residual.send_surplus(edit self, id: ArcId) {
-  @send([id], @balances[id.from].fitted(@room(id)))
 }
 
 // Pays as much of any debt at an arc's last node as the arc has room for, even if that leaves its

@@ -56,20 +56,13 @@ fn send_round(
     arc = routes.first_arc(sender.node) else continue
     if hubs.hold(residual, sender.node) { continue }
 
-    next = residual.arcs[arc].to
-    was_in_debt = residual.balances[next].is_negative()
-
     // If the next node has a surplus, it's waiting already.
+    next = residual.arcs[arc].to
     if residual.balances[next].is_zero() {
       waiting.push(Sender { node: next, hops: sender.hops - 1 }, is_farther)
     }
 
-    residual.send_surplus(arc)
-    if not residual.has_room(arc) { cut_off.add(sender.node) }
-    if was_in_debt and not residual.balances[next].is_negative() {
-      routes.drop_target(next)
-      cut_off.add(next)
-    }
+    _ = routes.send(edit residual, [arc], residual.surplus_that_fits(arc), edit cut_off)
   }
 
   cut_off

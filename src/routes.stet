@@ -5,6 +5,7 @@
 // loop is reported. Sending along a best route never makes such a loop, and never improves any
 // node's route.
 
+import ./amount as amounts { Amount }
 import ./fraction { Fraction }
 import ./residual { ArcId, Residual }
 import ./score as scores
@@ -106,8 +107,29 @@ pub fn Routes.yield_from(edit self, residual: Residual, start: Size) -> Fraction
   yield
 }
 
-// The node has to be among those that the next `reroute` is given.
-pub fn Routes.drop_target(edit self, node: Size) { @worth[node] = none }
+// Sends an amount along a path, and returns the arcs that it filled. A target whose debt it pays is
+// a target no more. That node, and the start of each filled arc, are added to `cut_off`, which the
+// next `reroute` has to be given.
+pub fn Routes.send(
+  edit self,
+  edit residual: Residual,
+  path: [ArcId],
+  amount: Amount,
+  edit cut_off: Set<Size>,
+) -> List<ArcId> {
+  end = path[path.size - 1].to
+  was_in_debt = residual.balances[end].is_negative()
+  residual.send(path, amount)
+
+  filled = path.filter(arc => not residual.has_room(arc))
+  for arc in filled { cut_off.add(arc.from) }
+  if was_in_debt and not residual.balances[end].is_negative() {
+    @worth[end] = none
+    cut_off.add(end)
+  }
+
+  filled
+}
 
 // Finds new routes for those of `nodes` that are cut off, and for all whose routes led through
 // them.

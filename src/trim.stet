@@ -33,7 +33,7 @@ fn take_back_round(edit residual: Residual, edit walk: Walk, senders: [Size]) ->
   var passed = List<Size>()
   for trail in reverse trails_from(residual, edit walk, senders) {
     for arc in trail.arcs {
-      residual.send_surplus(arc)
+      residual.send([arc], residual.surplus_that_fits(arc))
       passed.push(arc.from)
     }
 

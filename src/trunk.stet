@@ -59,7 +59,7 @@ pub fn send_from(edit residual: Residual, edit routes: Routes, root: Size) -> In
     path = trunk.part_beyond(residual, routes.path_from(residual, root))
     if path.is_empty() { break }
 
-    (start, end) = (path[0].from, path[path.size - 1].to)
+    start = path[0].from
     amount = residual.wanted_along(path) else break
     if trunk.reserve(residual, start, amount) is some(narrow) {
       if narrow == root { break }
@@ -67,18 +67,12 @@ pub fn send_from(edit residual: Residual, edit routes: Routes, root: Size) -> In
       continue
     }
 
-    was_in_debt = residual.balances[end].is_negative()
-    residual.send(path, amount)
-    hops_saved += trunk.joint(start).hops
-    var cut_off =
-      Set.of(path.filter(arc => not residual.has_room(arc)).map(arc => residual.arcs[arc].from))
-    if was_in_debt and not residual.balances[end].is_negative() {
-      routes.drop_target(end)
-      cut_off.add(end)
-    }
-
+    var cut_off = Set<Size>()
+    filled = routes.send(edit residual, path, amount, edit cut_off)
     routes.reroute(residual, cut_off)
-    open = path[..path.find_where(arc => not residual.has_room(arc)) else (path.size - 1)]
+    hops_saved += trunk.joint(start).hops
+
+    open = path[..path.find_where(arc => filled.has(arc)) else (path.size - 1)]
     if open.any(arc => hubs.is_hub(residual, residual.arcs[arc].to)) { break }
     for arc in open { trunk.grow(residual, arc) }
   }
