@@ -5,24 +5,21 @@
 import ./outward { Search }
 import ./residual { Residual }
 import ./routes { Routes }
+import ./schedule { Schedule }
 
 // A search uses exact yields where a round uses scores, so it can cost as much as dozens of rounds.
 // It only pays if it sends about this many times, and a node with fewer arcs isn't a hub.
 const many = 32
 
-const shortest_wait = 8
-
 pub fn is_hub(residual: Residual, node: Size) -> Bool { residual.arcs_from[node].size >= many }
 
-pub type Hubs { wait: Int, rounds_waited: Int, holding: Set<Size> }
+pub type Hubs { schedule: Schedule, holding: Set<Size> }
 
-pub fn Hubs.new() -> Hubs {
-  Hubs { wait: shortest_wait, rounds_waited: 0, holding: Set() }
-}
+pub fn Hubs.new() -> Hubs { Hubs { schedule: Schedule(), holding: Set() } }
 
 // Returns true if the node is to keep its surplus until the round ends.
 pub fn Hubs.hold(edit self, residual: Residual, node: Size) -> Bool {
-  if @rounds_waited < @wait or not is_hub(residual, node) { return false }
+  if not @schedule.is_due() or not is_hub(residual, node) { return false }
 
   @holding.add(node)
   true
@@ -30,7 +27,7 @@ pub fn Hubs.hold(edit self, residual: Residual, node: Size) -> Bool {
 
 // Sends what the hubs hold, and returns the nodes that may now be cut off or have more to send.
 pub fn Hubs.end_round(edit self, edit residual: Residual, edit routes: Routes) -> Set<Size> {
-  @rounds_waited += 1
+  @schedule.count_round()
   if @holding.is_empty() { return Set() }
 
   // The first search has the whole network to itself, so it goes to the largest surplus.
@@ -43,7 +40,6 @@ pub fn Hubs.end_round(edit self, edit residual: Residual, edit routes: Routes) -
   }
 
   // In a dense network every node is a hub and few searches pay, so those get ever rarer.
-  @wait = if most_sends >= many { shortest_wait } else { 2 * @wait }
-  @rounds_waited = 0
+  @schedule.restart(has_paid: most_sends >= many)
   search.unsettled
 }
