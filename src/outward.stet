@@ -29,9 +29,9 @@ data Branch { entrance: ArcId?, from_hub: Yield, children: List<Size> = [] }
 
 // A way out of the tree, and the most that a unit at the hub could yield by it. It has no arc if
 // the unit would stay at the node, which is then a target.
-data Exit { node: Size, arc: ArcId?, bound: Yield }
+data Opening { node: Size, arc: ArcId?, bound: Yield }
 
-fn is_better(a: Exit, b: Exit) -> Bool {
+fn is_better(a: Opening, b: Opening) -> Bool {
   (first, second) = (a.bound, b.bound)
   if first.gain == second.gain { first.hops < second.hops } else { first.gain.exceeds(second.gain) }
 }
@@ -42,7 +42,7 @@ const deepest = 128
 // The routes may not be rerouted while a search is in use.
 pub type Search {
   tree: Map<Size, Branch>,
-  exits: Heap<Exit>,
+  openings: Heap<Opening>,
   // The bounds of the nodes that have left the tree, or none where no target can be reached. Such a
   // node is sent what it can take and never explored again, unless it's a hub whose turn has come.
   // That keeps the work in step with the network's size, and leaves the rest to the next round.
@@ -52,7 +52,7 @@ pub type Search {
 }
 
 pub fn Search.new() -> Search {
-  Search { tree: Map(), exits: Heap(), pruned: Map(), unsettled: Set() }
+  Search { tree: Map(), openings: Heap(), pruned: Map(), unsettled: Set() }
 }
 
 // Goes on until the hub has nothing left, or nowhere better to put it. Returns how often it sent.
@@ -64,21 +64,22 @@ pub fn Search.send_from(edit self, edit residual: Residual, edit routes: Routes,
   })
 
   var sends = 0
-  while residual.balances[hub].is_positive() and @best_exit(residual, edit routes) is some(exit) {
-    from_hub = @tree[exit.node].from_hub
-    if exit.arc is some(arc) and not @pruned.has(arc.to) and from_hub.hops < deepest {
+  while residual.balances[hub].is_positive()
+      and @best_opening(residual, edit routes) is some(opening) {
+    from_hub = @tree[opening.node].from_hub
+    if opening.arc is some(arc) and not @pruned.has(arc.to) and from_hub.hops < deepest {
       branch = Branch { entrance: arc, from_hub: from_hub.then(Yield.along(residual.arcs[arc])) }
-      @tree[exit.node].children.push(arc.to)
+      @tree[opening.node].children.push(arc.to)
       @grow(residual, edit routes, arc.to, branch)
     } else {
-      last = exit.arc else @tree[exit.node].entrance else break
-      @send(edit residual, edit routes, @path_ending_in(residual, last), exit.bound)
+      last = opening.arc else @tree[opening.node].entrance else break
+      @send(edit residual, edit routes, @path_ending_in(residual, last), opening.bound)
       sends += 1
     }
   }
 
-  _ = @prune(hub, @best_exit(residual, edit routes)?.bound)
-  @exits.clear()
+  _ = @prune(hub, @best_opening(residual, edit routes)?.bound)
+  @openings.clear()
   sends
 }
 
@@ -95,7 +96,7 @@ fn Search.grow(
 }
 
 // Takes a node and those beyond it out of the tree, and returns them. Each gets the bound that
-// makes it just as good as the best exit.
+// makes it just as good as the best opening.
 fn Search.prune(edit self, start: Size, best: Yield?) -> List<Size> {
   var waiting: List<Size> = [start], removed = List<Size>()
   while waiting.pop() is some(node) {
@@ -109,7 +110,7 @@ fn Search.prune(edit self, start: Size, best: Yield?) -> List<Size> {
 }
 
 // The path starts at the nearest node that has a surplus. If the hub's went first, it could fill
-// the only exits of a node on the way, and that node's would have to come back through the hub.
+// the only arcs out of a node on the way, and that node's would have to come back through the hub.
 fn Search.path_ending_in(self, residual: Residual, last: ArcId) -> List<ArcId> {
   var path: List<ArcId> = [last], node = last.from
   while not residual.balances[node].is_positive() {
@@ -141,20 +142,28 @@ fn Search.send(
 }
 
 fn Search.offer(edit self, residual: Residual, edit routes: Routes, node: Size, arc: ArcId?) {
-  if @exit_by(residual, edit routes, node, arc) is some(exit) { @exits.push(exit, is_better) }
+  if @opening_by(residual, edit routes, node, arc) is some(opening) {
+    @openings.push(opening, is_better)
+  }
 }
 
-// An exit stays in the heap until it's found at the top, closed or out of date.
-fn Search.best_exit(edit self, residual: Residual, edit routes: Routes) -> Exit? {
-  while @exits.peek() is some(exit) {
-    if @exit_by(residual, edit routes, exit.node, exit.arc) == exit { return exit }
-    @exits.pop(is_better)
+// An opening stays in the heap until it's found at the top, closed or out of date.
+fn Search.best_opening(edit self, residual: Residual, edit routes: Routes) -> Opening? {
+  while @openings.peek() is some(opening) {
+    if @opening_by(residual, edit routes, opening.node, opening.arc) == opening { return opening }
+    @openings.pop(is_better)
   }
 
   none
 }
 
-fn Search.exit_by(self, residual: Residual, edit routes: Routes, node: Size, way: ArcId?) -> Exit? {
+fn Search.opening_by(
+  self,
+  residual: Residual,
+  edit routes: Routes,
+  node: Size,
+  way: ArcId?,
+) -> Opening? {
   branch = try @tree.get(node)
   onward = if way is some(arc) {
     if @tree.has(arc.to) or not residual.has_room(arc) { return none }
@@ -163,7 +172,7 @@ fn Search.exit_by(self, residual: Residual, edit routes: Routes, node: Size, way
     Yield { gain: try routes.worth_at(node), hops: 0 }
   }
 
-  Exit { node, arc: way, bound: branch.from_hub.then(onward) }
+  Opening { node, arc: way, bound: branch.from_hub.then(onward) }
 }
 
 fn Search.bound_at(self, residual: Residual, edit routes: Routes, node: Size) -> Yield? {
