@@ -44,10 +44,8 @@ fn narrowest(residual: Residual, backward: [ArcId]) -> ArcId {
 }
 
 fn described(residual: Residual, backward: [ArcId]) -> Loop {
-  edges = backward.reversed().map(arc => EdgeId(arc.edge))
-  first = edges.find_min_by(edge => edge) else panic("a loop has an edge")
   Loop {
-    edges: edges[first..] + edges[..first],
+    edges: residual.edges_of_loop(backward),
     gain: Fraction(1).div(residual.gain_along(backward)),
   }
 }

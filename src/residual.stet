@@ -4,7 +4,7 @@
 
 import ./amount as amounts { Amount }
 import ./fraction { Fraction }
-import ./network { Edge, Network }
+import ./network { Edge, EdgeId, Network }
 import ./score as scores
 
 // A way to move something from one node to another. A forward arc adds to what its edge carries. A
@@ -152,9 +152,16 @@ pub fn Residual.opposite(self, id: ArcId) -> ArcId {
   ArcId(if id.is_backward { Int(id) - 1 } else { Int(id) + 1 })
 }
 
-// Swaps the ends of every arc, so that a search for routes to some nodes finds the routes from
-// them. Nothing may be sent until they've been swapped back.
-pub fn Residual.turn_arcs_around(edit self) {
+// Runs a search while the ends of every arc are swapped, so that the routes which it finds to some
+// nodes are really the routes from them.
+pub fn Residual.with_arcs_turned<Found: Owned>(edit self, search: fn(Residual) -> Found) -> Found {
+  @turn_arcs()
+  found = search(self)
+  @turn_arcs()
+  found
+}
+
+fn Residual.turn_arcs(edit self) {
   for edit arc in @arcs { swap(edit arc.from, edit arc.to) }
   swap(edit @arcs_from, edit @arcs_to)
 }
@@ -176,6 +183,14 @@ pub fn Residual.gain_along(self, path: [ArcId]) -> Fraction {
   var gain = Fraction(1)
   for id in path { gain = gain.mul(id.gain) }
   gain
+}
+
+// Takes a loop that was followed against its flow. Returns its edges in the order that flow takes
+// them, from the one that was added first.
+pub fn Residual.edges_of_loop(self, upstream: [ArcId]) -> List<EdgeId> {
+  edges = upstream.reversed().map(id => EdgeId(id.edge))
+  first = edges.find_min_by(edge => edge) else panic("a loop has an edge")
+  edges[first..] + edges[..first]
 }
 
 // The most that can enter a path without overfilling any of its arcs, or none if there's no limit.

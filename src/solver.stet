@@ -94,10 +94,10 @@ fn run_gaining_loops(edit residual: Residual, is_on_loop: fn(Edge) -> Bool) {
 fn pass_debts_to_supplies(edit residual: Residual) {
   if not residual.has_debts() { return }
 
-  residual.turn_arcs_around()
-  routes =
-    Routes(residual, node => if residual.balances[node].is_positive() { Fraction(1) } else { none })
-  residual.turn_arcs_around()
+  routes = residual.with_arcs_turned(turned => {
+    Routes(turned, node => if turned.balances[node].is_positive() { Fraction(1) } else { none })
+  })
+
   for arc in routes.first_arcs_from_farthest() { residual.pass_debt_back(arc) }
 }
 

@@ -20,12 +20,10 @@ pub fn find(network: Network) -> List<Well> {
 
   var residual = Residual(network)
   residual.open(edge => edge.capacity is none)
-  residual.turn_arcs_around()
-  wells = Routes(residual, _ => Fraction(1)).loops_with_room.map(found => {
-    cycle = found.cycle.reversed().map(arc => EdgeId(residual.arcs[arc].edge))
-    first = cycle.find_min_by(edge => edge) else panic("a loop has an edge")
+  routes = residual.with_arcs_turned(turned => Routes(turned, _ => Fraction(1)))
+  wells = routes.loops_with_room.map(found => {
     Well {
-      cycle: cycle[first..] + cycle[..first],
+      cycle: residual.edges_of_loop(found.cycle),
       branches: found.ways_in.map(arc => EdgeId(residual.arcs[arc].edge)),
     }
   })
@@ -47,8 +45,7 @@ fn best_branches(network: Network, cycle: [EdgeId]) -> List<EdgeId>? {
   // A better way onto the loop than by its own edges would make a second loop that gains.
   var residual = Residual(network)
   residual.open(edge => edge.capacity is none and not on_loop.has(Int(edge.to)))
-  residual.turn_arcs_around()
-  routes = Routes(residual, node => on_loop.get(node))
+  routes = residual.with_arcs_turned(turned => Routes(turned, node => on_loop.get(node)))
   if not routes.loops_with_room.is_empty() { return none }
   routes.first_arcs_from_farthest().reversed().map(arc => EdgeId(residual.arcs[arc].edge))
 }
