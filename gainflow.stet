@@ -13,6 +13,7 @@ import ./src/rules
 import ./src/shares
 import ./src/shortfall
 import ./src/solver
+import ./src/sums
 import ./src/waste
 
 pub type Fraction = fraction.Fraction
@@ -22,7 +23,7 @@ pub type EdgeId = networks.EdgeId
 pub type Edge = networks.Edge
 pub type InputError = networks.InputError
 pub type Best = best.Best
-pub type Flow = best.Flow
+pub type Flow = sums.Flow
 pub type Shortfall = shortfall.Shortfall
 pub type Loop = loops.Loop
 

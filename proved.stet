@@ -7,7 +7,7 @@
 // that.
 
 import ./src/algebra
-import ./src/best { Best, amounts_entering }
+import ./src/best { Best }
 import ./src/earning { flow_with_extra, room_for_extra }
 import ./src/ledger { summed }
 import ./src/network { Edge, Network, NodeId }
@@ -16,6 +16,7 @@ import ./src/shortfall { Shortfall }
 import ./src/rules {
   balances, credited, edge_agrees, exact, fits, is_allowed, keeps_commitments, node_agrees, worth,
 }
+import ./src/sums { amounts_entering }
 
 // No flow that keeps the rules and the commitments delivers more than a result that's called best.
 pub proof fn nothing_delivers_more(best: Best, rival: [Rational]) {

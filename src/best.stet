@@ -4,10 +4,9 @@
 import ./exits { Exit }
 import ./fraction { Fraction }
 import ./network { Edge, EdgeId, Network, NodeId }
-import ./rational { Rational, one, zero }
+import ./rational { one, zero }
 import ./rules { exact }
-
-pub data Flow { entering: Fraction, leaving: Fraction }
+import ./sums { Flow, amounts_entering, balances_after, flows_from, multiply_exactly }
 
 // A flow that keeps every commitment and delivers the most that any such flow can, with the node
 // values that prove it.
@@ -53,16 +52,6 @@ pub type Best {
   claim values_are_earned(@network, @destination, @flows, @values, @exits)
 
 Best is Equal
-
-pub spec fn amounts_entering(flows: [Flow]) -> List<Rational> {
-  flows.map(flow => flow.entering.value())
-}
-
-spec fn multiply_exactly(edges: [Edge], flows: [Flow]) -> Bool {
-  flows.size <= edges.size and every at, flow in flows {
-    flow.leaving.value() == flow.entering.value().times(edges[at].multiplier.value())
-  }
-}
 
 spec fn values_are_earned(
   network: Network,
@@ -161,43 +150,6 @@ pub fn certify(
   ways_out = exits.find(network, Int(destination), entering, values)
   check_values_are_earned(network, destination, flows, values, ways_out)
   Best { network, destination, flows, values, balances, exits: ways_out }
-}
-
-pub fn flows_from(edges: [Edge], entering: [Fraction]) -> List<Flow> {
-  claim result.size == edges.size and multiply_exactly(edges, result)
-  claim every at, flow in result { at < entering.size and flow.entering == entering[at] }
-
-  var flows = List<Flow>()
-  for at, edge in edges {
-    flows.push(Flow { entering: entering[at], leaving: entering[at].mul(edge.multiplier) })
-  }
-
-  flows
-}
-
-pub fn balances_after(edges: [Edge], supplies: [Fraction], flows: [Flow]) -> List<Fraction> {
-  spec entering = amounts_entering(flows)
-
-  proved require flows.size == edges.size and multiply_exactly(edges, flows)
-  claim result.size == supplies.size
-  claim exact(result) == rules.balances(edges, exact(supplies), entering)
-
-  var balances = copy supplies
-  for at, edge in edges {
-    invariant exact(balances) == rules.balances(edges, exact(supplies), entering[..at])
-
-    credit(edit balances, edge.from, flows[at].entering.neg())
-    credit(edit balances, edge.to, flows[at].leaving)
-    prove entering[..at + 1][..at] == entering[..at]
-  }
-
-  balances
-}
-
-fn credit(edit balances: List<Fraction>, node: NodeId, change: Fraction) {
-  claim exact(balances) == rules.credited(exact(old balances), Int(node), change.value())
-
-  balances[Int(node)] = balances[Int(node)].add(change)
 }
 
 // Returns 1 if a unit is worth more after it crosses the edge, -1 if it's worth less, or else 0.

@@ -5,10 +5,11 @@
 // so no edge is crossed twice.
 
 import ./algebra
-import ./best { Best, amounts_entering }
+import ./best { Best }
 import ./ledger
 import ./rational { Rational, one, zero }
 import ./rules { balances, credited, exact, fits, is_allowed, keeps_commitments, other_end }
+import ./sums { amounts_entering }
 
 // How much extra supply a node's way to the destination has room for.
 pub spec fn room_for_extra(best: Best, node: Int) -> Rational {

@@ -1,7 +1,6 @@
 // The check that a network has no most to deliver, which has to pass before it's refused for that.
 // Nothing here relies on how the solver found the evidence.
 
-import ./best { amounts_entering }
 import ./fraction { Fraction }
 import ./ledger
 import ./network { EdgeId, Network, NodeId }
@@ -9,6 +8,7 @@ import ./rational { Rational, one, zero }
 import ./rules { exact }
 import ./shortfall
 import ./stretched { Stretched }
+import ./sums { amounts_entering }
 
 pub type Flaw = wrong_size | commitments_not_kept | not_free(EdgeId) | overdrawn(NodeId) | no_gain
 
@@ -24,7 +24,7 @@ pub fn check(network: Network, destination: NodeId, entering: [Fraction], more: 
     fail :commitments_not_kept
   }
 
-  flows = best.flows_from(network.edges, more)
+  flows = sums.flows_from(network.edges, more)
   for at, edge in network.edges {
     amount = flows[at].entering
     if amount.is_negative() or (edge.capacity is not none and not amount.is_zero()) {
@@ -33,7 +33,7 @@ pub fn check(network: Network, destination: NodeId, entering: [Fraction], more: 
   }
 
   nothing = List.filled(network.supplies.size, Fraction(0))
-  made = best.balances_after(network.edges, nothing, flows)
+  made = sums.balances_after(network.edges, nothing, flows)
   if made.find_where(amount => amount.is_negative()) is some(at) { fail :overdrawn(NodeId(at)) }
   if Fraction(1).exceeds(made[Int(destination)]) { fail :no_gain }
 

@@ -1,13 +1,14 @@
 // The check that a list of loops is right. Nothing here relies on how loops.stet found them.
 // Only what an edge carries above its least amount counts as flow here.
 
-import ./best { Best, amounts_entering }
+import ./best { Best }
 import ./fraction { Fraction }
 import ./loops { Loop }
 import ./network { Edge, EdgeId }
 import ./ranks as ranking
 import ./rational { Rational, one, zero }
 import ./rules { gain_along, is_running_loop, is_running_path }
+import ./sums { amounts_entering }
 
 // The loop carries flow, and its gain is the product of its multipliers, which is more than 1. It
 // begins with the edge that was added first, and passes no node twice.

@@ -6,12 +6,12 @@
 // slivers (amount.stet), whose count becomes the growing part in `shares.stretched_flow`.
 
 import ./algebra
-import ./best { amounts_entering }
 import ./fraction { Fraction }
 import ./ledger { scaled, summed }
 import ./network { Edge, Network }
 import ./rational { Rational, zero }
 import ./rules { exact }
+import ./sums { amounts_entering }
 
 pub data Stretched { fixed: List<Fraction>, growing: List<Fraction> }
   where fixed.size == growing.size
@@ -83,13 +83,13 @@ pub fn Stretched.balances_in(self, network: Network) -> Stretched {
   }
 
   nothing = List.filled(network.supplies.size, Fraction(0))
-  fixed = best.flows_from(network.edges, @fixed)
-  growing = best.flows_from(network.edges, @growing)
+  fixed = sums.flows_from(network.edges, @fixed)
+  growing = sums.flows_from(network.edges, @growing)
   prove exact(nothing) == supplies.map(_ => zero())
   prove amounts_entering(fixed) == exact(@fixed) and amounts_entering(growing) == exact(@growing)
   Stretched {
-    fixed: best.balances_after(network.edges, nothing, fixed),
-    growing: best.balances_after(network.edges, network.supplies, growing),
+    fixed: sums.balances_after(network.edges, nothing, fixed),
+    growing: sums.balances_after(network.edges, network.supplies, growing),
   }
 }
 

@@ -2,12 +2,13 @@
 // Only what an edge carries above its least amount counts as flow here.
 
 import ./algebra
-import ./best { Best, amounts_entering }
+import ./best { Best }
 import ./fraction { Fraction }
 import ./network { Edge, EdgeId }
 import ./ranks as ranking
 import ./rational { Rational, one, zero }
 import ./rules { exact, gain_along, is_above_least, is_running_loop, is_running_path }
+import ./sums { amounts_entering }
 
 // Nothing enters an edge that loses everything, or one that leads to a node with more than its
 // demand, other than the destination.
