@@ -20,6 +20,8 @@ pub fn check(network: Network, destination: NodeId, entering: [Fraction], more: 
 
   if entering.size != network.edges.size or more.size != network.edges.size { fail :wrong_size }
 
+  // To keep the commitments is to keep a share of 1 of them, so the check of a share serves here
+  // too. Nothing is stretched at that share, so the whole flow is fixed.
   shortfall.check_share_is_kept(network, Fraction(1), Stretched.all_fixed(entering)) catch _ {
     fail :commitments_not_kept
   }

@@ -47,6 +47,7 @@ pub fn Residual.open(edit self, is_chosen: fn(Edge) -> Bool) {
   for at, edge in edges {
     if not is_chosen(edge) or edge.is_filled_by(nothing) or edge.multiplier.is_zero() { continue }
 
+    // `opposite` relies on the backward arc coming straight after the forward one.
     (from, to) = (Int(edge.from), Int(edge.to))
     (inverse, score) = (Fraction(1).div(edge.multiplier), scores.of(edge.multiplier))
     @add_arc(Arc { from, to, gain: edge.multiplier, score, edge: at, is_backward: false })
@@ -113,6 +114,7 @@ pub fn Residual.move_balances(edit self, arcs: [ArcId]) {
 
 // Changes that have yet to be made to the balances. A hub's balance can have thousands of digits,
 // so a pass over all of its edges is far quicker if their changes are first added to each other.
+// It's the idea of a Total (total.stet), for each node's Amount.
 type Tab = List<Amount>
 
 fn Residual.new_tab(self) -> Tab { List.filled(@node_count(), Amount(Fraction(0))) }
@@ -147,7 +149,7 @@ pub fn Residual.forward_arcs(self) -> List<ArcId> {
   List.filled_by(@arcs.size, at => ArcId(at)).filter(id => not id.is_backward)
 }
 
-// The other arc of the same edge.
+// The other arc of the same edge. `open` adds them in pairs, with the forward one first.
 pub fn Residual.opposite(self, id: ArcId) -> ArcId {
   ArcId(if id.is_backward { Int(id) - 1 } else { Int(id) + 1 })
 }

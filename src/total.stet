@@ -1,5 +1,8 @@
 // A sum of many fractions. Adding to a long total takes time in step with its digits, so short
 // terms are first added to each other, a few dozen at a time.
+//
+// The solver's Tab (residual.stet) does the same for balances. They're kept apart because the check
+// of a shortfall relies on this one, so it's proved, and knows nothing of slivers.
 
 import ./algebra
 import ./fraction { Fraction }
