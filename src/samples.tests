@@ -1,7 +1,7 @@
 // Short ways for tests to write networks.
 
 import ./fraction { Fraction }
-import ./network { Network, NodeId }
+import ./network { Edge, Network, NodeId }
 
 // Reads fractions that are separated by spaces.
 pub fn fractions(text: Str) -> List<Fraction> {
@@ -22,6 +22,17 @@ pub fn add_edge(
   } else {
     network.add_unlimited_edge(from, to, multiplier, least)
   }
+}
+
+// Builds a network from lists like its own, which a test may have changed.
+pub fn network_from(supplies: [Fraction], demands: [Fraction], edges: [Edge]) -> Network {
+  var network = Network()
+  for node, supply in supplies { _ = network.add_node(supply, demands[node]) }
+  for edge in edges {
+    add_edge(edit network, edge.from, edge.to, edge.capacity, edge.multiplier, edge.least)
+  }
+
+  network
 }
 
 // Each edge is where it starts, where it ends, and then its capacity and its multiplier, and

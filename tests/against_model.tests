@@ -28,7 +28,7 @@ fn in_sixths(edit rng: random.Rng) -> Problem {
 
 // Amounts in sixtieths and conversions between units, each of which may be off by a few parts. At
 // 8 and 9 digits, a part is about as much as the solver's scores are rounded.
-fn nearly_tied(edit rng: random.Rng, most_nodes: Int) -> Problem {
+fn in_sixtieths(edit rng: random.Rng, most_nodes: Int) -> Problem {
   node_count = rng.between(2, most_nodes)
   sixtieth = Integer.from_int(10).pow(rng.choice([1, 8, 9, 20]) else 1)
   units = List.filled_by(node_count, _ => rng.between(1, 6))
@@ -52,7 +52,7 @@ fn about(edit rng: random.Rng, sixtieth: Integer, count: Int) -> Integer {
 }
 
 // Takes the limits off a few of the links, or most, or all.
-fn loosened(edit rng: random.Rng, take problem: Problem) -> Problem {
+fn with_fewer_limits(edit rng: random.Rng, take problem: Problem) -> Problem {
   quarters = rng.between(1, 4)
   for edit link in problem.links {
     if rng.below(4) < quarters { link.capacity = none }
@@ -62,16 +62,16 @@ fn loosened(edit rng: random.Rng, take problem: Problem) -> Problem {
 }
 
 // `count` problems in sixths, and then `tied` near ties. Each comes again with fewer limits.
-fn uncommitted(seed: u64, count: Size, tied: Size, most_nodes: Int) -> List<Problem> {
+fn uncommitted_problems(seed: u64, count: Size, tied: Size, most_nodes: Int) -> List<Problem> {
   var rng = random.new(seed)
   plain = List.filled_by(count, _ => in_sixths(edit rng))
-  limited = plain + List.filled_by(tied, _ => nearly_tied(edit rng, most_nodes))
-  limited + limited.map(problem => loosened(edit rng, problem))
+  limited = plain + List.filled_by(tied, _ => in_sixtieths(edit rng, most_nodes))
+  limited + limited.map(problem => with_fewer_limits(edit rng, problem))
 }
 
 // The same problems with commitments, which may be few or many, and may be too much.
-fn committed(seed: u64, count: Size, tied: Size, most_nodes: Int) -> List<Problem> {
-  var rng = random.new(~seed), problems = uncommitted(seed, count, tied, most_nodes)
+fn committed_problems(seed: u64, count: Size, tied: Size, most_nodes: Int) -> List<Problem> {
+  var rng = random.new(~seed), problems = uncommitted_problems(seed, count, tied, most_nodes)
   for edit problem in problems {
     (demand_odds, least_odds) = (rng.between(1, 6), rng.between(2, 12))
     for edit demand in problem.demands {
@@ -109,11 +109,11 @@ fn scaled_by(problem: Problem, share: Fraction) -> Problem {
 // their share, after which they have to be kept, with nothing to spare. Those that are refused
 // for endless gain are left out, and have a test of their own.
 fn samples(seed: u64, count: Size, tied: Size, most_nodes: Int) -> List<Problem> {
-  kept = committed(seed, count, tied, most_nodes).map(problem => {
+  kept = committed_problems(seed, count, tied, most_nodes).map(problem => {
     scaled_by(problem, shortfall_of(problem)?.share else Fraction(1))
   })
 
-  (uncommitted(seed, count, tied, most_nodes) + kept).filter(
+  (uncommitted_problems(seed, count, tied, most_nodes) + kept).filter(
     problem => endless_loop_of(problem) is none
   )
 }
@@ -166,8 +166,8 @@ test "a refusal for endless gain comes just when the model finds no most, and na
   seed: u64,
 ) {
   set_time_limit(120s)
-  for sample in uncommitted(seed, 10, tied: 1, most_nodes: 8)
-      + committed(seed, 10, tied: 1, most_nodes: 8) {
+  for sample in uncommitted_problems(seed, 10, tied: 1, most_nodes: 8)
+      + committed_problems(seed, 10, tied: 1, most_nodes: 8) {
     answer = simplex.solve(sample)
     if answer.share.0 != answer.share.1 { continue }
 
@@ -197,7 +197,7 @@ fn reaches_with_no_limit(problem: Problem, start: Int) -> Bool {
 
 test "there's a shortfall just when the model finds one, and it has the model's share" (seed: u64) {
   set_time_limit(120s)
-  for sample in committed(seed, 20, tied: 1, most_nodes: 10) {
+  for sample in committed_problems(seed, 20, tied: 1, most_nodes: 10) {
     (top, bottom) = simplex.solve(sample).share
     expect shortfall_of(sample)?.share
       == if top == bottom { none } else { Fraction.from_big(top, bottom) }
@@ -205,7 +205,7 @@ test "there's a shortfall just when the model finds one, and it has the model's 
 }
 
 test "by a shortfall's weights, what's available is its share of what's needed" (seed: u64) {
-  for sample in committed(seed, 20, tied: 1, most_nodes: 25) {
+  for sample in committed_problems(seed, 20, tied: 1, most_nodes: 25) {
     found = shortfall_of(sample) else continue
     var available = Fraction(0), needed = Fraction(0)
     for node, weight in found.weights {

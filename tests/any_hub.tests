@@ -3,7 +3,7 @@
 
 import gainflow { Fraction, Network, NodeId }
 import random
-import ./best_yield { has_better_detour, loosened, solved_with_commitments }
+import ./helpers { has_better_detour, loosened, solved_with_commitments }
 
 // What lies at the far ends of a hub's edges.
 type Kind = supplies | customers | both | side_by_side | side_by_side_twice | gaining_loops

@@ -1,8 +1,9 @@
 // Several flows may deliver the most, and the one that's returned should take the best paths.
 
-import gainflow { Best, Fraction, Network, NodeId, Shortfall }
+import gainflow { Fraction, Network, NodeId }
 import random
 import /src/samples
+import ./helpers { has_better_detour, loosened, solved_with_commitments }
 
 // Conversions between units, less a loss, so that edges may gain but no loop does. There's often
 // more supply than can get through.
@@ -21,72 +22,11 @@ fn without_gaining_loops(edit rng: random.Rng) -> Network {
   network
 }
 
-// Gives some nodes a demand and some edges a least amount, and cuts them to what can be kept, or to
-// half of that.
-pub fn solved_with_commitments(edit rng: random.Rng, network: Network) -> Best {
-  demands = network.supplies.map(_ => Fraction(rng.below(2) * rng.below(2) * rng.below(9)))
-  parts = network.edges.map(_ => Fraction(if rng.below(8) == 0 { rng.below(4) } else { 0 }, 3))
-  gainflow.maximize(
-    committed(network, demands, parts, Fraction(1)),
-    NodeId(0),
-  ) catch Shortfall(found) {
-    share = found.share.div(Fraction(rng.between(1, 2)))
-    gainflow.maximize(committed(network, demands, parts, share), NodeId(0))
-  }
-}
-
-// Each edge's least amount is a part of its capacity, or of 9 if it has none.
-fn committed(network: Network, demands: [Fraction], parts: [Fraction], share: Fraction) -> Network {
-  var bound = Network()
-  for node, supply in network.supplies { _ = bound.add_node(supply, demands[node].mul(share)) }
-  for at, edge in network.edges {
-    least = (edge.capacity else Fraction(9)).mul(parts[at]).mul(share)
-    samples.add_edge(edit bound, edge.from, edge.to, edge.capacity, edge.multiplier, least)
-  }
-
-  bound
-}
-
-// Whether moving some flow from one path to another could leave more over. Such a move is a round
-// trip that gains, forward along edges with room and backward along edges that carry more than
-// their least amounts.
-pub fn has_better_detour(best: Best) -> Bool {
-  var steps = List<(Int, Int, Fraction)>()
-  for at, edge in best.network.edges {
-    (from, to, entering) = (Int(edge.from), Int(edge.to), best.flows[at].entering)
-    if edge.capacity != entering { steps.push((from, to, edge.multiplier)) }
-    if entering.exceeds(edge.least) { steps.push((to, from, Fraction(1).div(edge.multiplier))) }
-  }
-
-  // Without such a trip, the most that a unit can become settles within one pass for each node.
-  var most = List.filled(best.values.size, Fraction(1))
-  for _ in 0..most.size {
-    for (from, to, gain) in steps {
-      if most[from].mul(gain).exceeds(most[to]) { most[to] = most[from].mul(gain) }
-    }
-  }
-
-  steps.any(((from, to, gain)) => most[from].mul(gain).exceeds(most[to]))
-}
-
 test "where no loop gains, nothing takes a path while a better one has room" (seed: u64) {
   var rng = random.new(seed)
   for _ in 0..20 {
     expect not has_better_detour(gainflow.maximize(without_gaining_loops(edit rng), NodeId(0)))
   }
-}
-
-// Takes the limits off a few of the edges, or most, or all.
-pub fn loosened(edit rng: random.Rng, network: Network) -> Network {
-  var loose = Network()
-  quarters = rng.between(1, 4)
-  for supply in network.supplies { _ = loose.add_node(supply) }
-  for edge in network.edges {
-    capacity = if rng.below(4) < quarters { none } else { edge.capacity }
-    samples.add_edge(edit loose, edge.from, edge.to, capacity, edge.multiplier)
-  }
-
-  loose
 }
 
 test "nothing takes a path while a better one has no limit" (seed: u64) {

@@ -4,7 +4,7 @@
 import big { Integer }
 import gainflow { Fraction, Network, NodeId }
 import random
-import /src/samples
+import ./helpers { with_edges }
 
 // Each multiplier is a conversion between units, which is off by a few parts in 10^digits.
 fn near_break_even(seed: u64, node_count: Int, digits: Size) -> Network {
@@ -25,22 +25,12 @@ fn near_break_even(seed: u64, node_count: Int, digits: Size) -> Network {
   network
 }
 
-fn with_edges_in_reverse(network: Network) -> Network {
-  var reordered = Network()
-  for supply in network.supplies { _ = reordered.add_node(supply) }
-  for edge in reverse network.edges {
-    samples.add_edge(edit reordered, edge.from, edge.to, edge.capacity, edge.multiplier)
-  }
-
-  reordered
-}
-
 // At 10 digits, yields differ by about as much as their scores are rounded.
 test "near ties give the same answer whichever order the edges come in" (seed: u64) {
   for digits in [1, 10, 30] {
     network = near_break_even(seed, 10, digits)
     best = gainflow.maximize(network, NodeId(0))
-    again = gainflow.maximize(with_edges_in_reverse(network), NodeId(0))
+    again = gainflow.maximize(with_edges(network, network.edges.reversed()), NodeId(0))
     expect best.delivered() == again.delivered() and best.values == again.values
   }
 }

@@ -3,7 +3,7 @@
 
 import gainflow { Fraction, Network, NodeId, Shortfall }
 import random
-import ./best_yield { has_better_detour, loosened, solved_with_commitments }
+import ./helpers { has_better_detour, loosened, solved_with_commitments }
 
 test "a long line with a supply at every node delivers them all" {
   var network = Network(), expected = Fraction(0)

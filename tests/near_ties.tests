@@ -4,8 +4,7 @@
 import big { Integer }
 import gainflow { Fraction, Network, NodeId }
 import random
-import /src/samples
-import ./best_yield { loosened, solved_with_commitments }
+import ./helpers { loosened, solved_with_commitments, with_edges }
 
 type Layout = tangle | grid | ring | layers | dense
 
@@ -62,12 +61,9 @@ const error_sizes: List<List<Size>> = [[2], [8], [9], [10], [11], [25], [2, 9, 1
 // The same network with its edges shuffled takes the solver down other routes, and has to get the
 // same delivery and values.
 fn expect_answers(edit rng: random.Rng, network: Network) {
-  var shuffled = Network(), edges = copy network.edges
+  var edges = copy network.edges
   rng.shuffle(edit edges)
-  for supply in network.supplies { _ = shuffled.add_node(supply) }
-  for edge in edges {
-    samples.add_edge(edit shuffled, edge.from, edge.to, edge.capacity, edge.multiplier)
-  }
+  shuffled = with_edges(network, edges)
 
   destination = NodeId(rng.below(network.supplies.size))
   (best, again) =
