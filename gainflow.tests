@@ -1,4 +1,4 @@
-import ./src/samples { fractions, network_of }
+import ./src/samples { fractions, network_of, shortfall_from }
 
 // In these examples the destination is the last node.
 fn solved(supplies: Str, edges: [(Int, Int, Str)], demands: Str = "") -> Best {
@@ -352,11 +352,6 @@ test "a loop with no limit sends a poor edge just its least amount, and the rest
 }
 
 // ---- Shortfalls ----
-
-fn shortfall_from(solve: fn() -> Best fails InputError | Shortfall) -> Shortfall {
-  _ = solve() catch Shortfall(found) { return found }
-  panic("every commitment was kept")
-}
 
 test "a town that needs more than the plant can bring gets a share, and weights that show why" {
   found = shortfall_from(() => plant_and_town("100 0 9 0", demands: "0 108 5 0"))

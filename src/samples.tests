@@ -1,7 +1,9 @@
-// Short ways for tests to write networks.
+// Short ways for tests to write networks, and to get at a shortfall.
 
+import ./best { Best }
 import ./fraction { Fraction }
-import ./network { Edge, Network, NodeId }
+import ./network { Edge, InputError, Network, NodeId }
+import ./shortfall { Shortfall }
 
 // Reads fractions that are separated by spaces.
 pub fn fractions(text: Str) -> List<Fraction> {
@@ -55,4 +57,14 @@ pub fn network_of(supplies: Str, edges: [(Int, Int, Str)], demands: Str = "") ->
   }
 
   network
+}
+
+// Returns none if every commitment was kept.
+pub fn shortfall_if_any(solve: fn() -> Best fails InputError | Shortfall) -> Shortfall? {
+  _ = solve() catch Shortfall(found) { return found }
+  none
+}
+
+pub fn shortfall_from(solve: fn() -> Best fails InputError | Shortfall) -> Shortfall {
+  shortfall_if_any(solve) else panic("every commitment was kept")
 }

@@ -3,7 +3,7 @@
 import big { Integer }
 import gainflow { Best, Fraction, Network, NodeId, Shortfall }
 import random
-import /src/samples { add_edge }
+import /src/samples { add_edge, shortfall_if_any }
 import ./simplex { Link, Problem }
 
 // Whole amounts and multipliers in sixths, which make ties and loops that break even common.
@@ -138,15 +138,7 @@ fn solved(problem: Problem) -> Best {
 }
 
 fn shortfall_of(problem: Problem) -> Shortfall? {
-  _ = solved(problem) catch reason {
-    match reason {
-      Shortfall(found) => return found
-      :endless_gain(_) => return none
-      else => fail reason
-    }
-  }
-
-  none
+  shortfall_if_any(() => solved(problem)) catch :endless_gain(_) { none }
 }
 
 // The links of the loop that the problem is refused for.

@@ -1,8 +1,8 @@
 // Networks in which one node has thousands of edges. A solver that looks at all of them again for
 // each one that fills takes minutes, and so misses these tests' time limit.
 
-import gainflow { Best, Fraction, Network, NodeId, Shortfall }
-import /src/samples
+import gainflow { Best, Fraction, Network, NodeId }
+import /src/samples { shortfall_from }
 
 const destination = NodeId(0)
 
@@ -125,12 +125,8 @@ test "a depot keeps what's left once 10,000 demands are met" {
 }
 
 test "a depot that can't meet 10,000 demands gets its share of them" {
-  _ = depot(20_000, each(some(Fraction(4)), none)) catch Shortfall(found) {
-    expect found.share == Fraction(97, 150)
-    return
-  }
-
-  panic("every demand was met")
+  capacity = each(some(Fraction(4)), none)
+  expect shortfall_from(() => depot(20_000, capacity)).share == Fraction(97, 150)
 }
 
 test "a gaining loop with no limit meets 10,000 demands, and makes no more than they take" {

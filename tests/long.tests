@@ -1,8 +1,9 @@
 // Long, thin networks. Yields there have thousands of digits, so work that's repeated along the
 // whole length for each node takes minutes. What these tests add is that they end in time.
 
-import gainflow { Fraction, Network, NodeId, Shortfall }
+import gainflow { Fraction, Network, NodeId }
 import random
+import /src/samples { shortfall_from }
 import ./helpers { has_better_detour, loosened, solved_with_commitments }
 
 test "a long line with a supply at every node delivers them all" {
@@ -88,12 +89,7 @@ test "a long line with a demand at every node gets just the share that its suppl
     last = town
   }
 
-  _ = gainflow.maximize(network, last) catch Shortfall(found) {
-    expect found.share == Fraction(500).div(needed)
-    return
-  }
-
-  panic("every demand was met")
+  expect shortfall_from(() => gainflow.maximize(network, last)).share == Fraction(500).div(needed)
 }
 
 test "a long loop with no limit fills a narrow line, whether it gains or loses" {
