@@ -1,6 +1,7 @@
 // Long, thin networks. Yields there have thousands of digits, so work that's repeated along the
 // whole length for each node takes minutes. What these tests add is that they end in time.
 
+import big { Integer }
 import gainflow { Fraction, Network, NodeId }
 import random
 import /src/samples { shortfall_from }
@@ -26,6 +27,19 @@ test "a long gaining loop that can't reach the destination stays idle" {
 
   destination = network.add_node()
   expect gainflow.maximize(network, destination).flows.all(flow => flow.entering.is_zero())
+}
+
+test "a long loop whose gain no float could hold delivers exactly that gain" {
+  set_time_limit(120s)
+  var network = Network()
+  nodes = List.filled_by(1100, _ => network.add_node())
+  plenty = Fraction.from_big(Integer.from_int(2).pow(1100), Integer.from_int(1))
+  for at, node in nodes {
+    capacity = if at == 0 { Fraction(1) } else { plenty }
+    _ = network.add_edge(node, nodes[(at + 1) % nodes.size], capacity, Fraction(2))
+  }
+
+  expect gainflow.maximize(network, nodes[0]).delivered() == plenty.sub(Fraction(1))
 }
 
 type Layout = line | ring | two_way

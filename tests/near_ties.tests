@@ -1,8 +1,8 @@
-// Larger networks in which many routes and loops tie, or nearly do. `maximize` and `gaining_loops`
+// Networks in which many routes and loops tie, or nearly do. `maximize` and `gaining_loops`
 // panic unless their answers pass the proved checks, so what these add is that they find answers.
 
 import big { Integer }
-import gainflow { Fraction, Network, NodeId }
+import gainflow { Best, Edge, Fraction, Network, NodeId }
 import random
 import ./helpers { loosened, solved_with_commitments, with_edges }
 
@@ -54,35 +54,79 @@ fn neighbors(edit rng: random.Rng, layout: Layout, node: Int, node_count: Int) -
   offsets.map(offset => (node + offset).floor_mod(node_count))
 }
 
+// A rougher tangle than those of `nearly_tied`. Nearly every multiplier is off, in either
+// direction, and the amounts have nothing to do with the units.
+fn near_break_even(seed: u64, node_count: Int, digits: Size) -> Network {
+  var rng = random.new(seed), network = Network()
+  for _ in 0..node_count {
+    _ = network.add_node(Fraction(rng.below(2) * rng.below(50), 7))
+  }
+
+  units = List.filled_by(node_count, _ => 1 + rng.below(30))
+  whole = Integer.from_int(10).pow(digits)
+  for _ in 0..4 * node_count {
+    (from, to) = (rng.below(node_count), rng.below(node_count))
+    error = Fraction.from_big(whole.add_int(rng.below(7) - 3), whole)
+    multiplier = Fraction(units[from], units[to]).mul(error)
+    _ = network.add_edge(NodeId(from), NodeId(to), Fraction(rng.below(99), 3), multiplier)
+  }
+
+  network
+}
+
 // Scores are rounded at about the tenth digit, so these errors are above, around and below what
 // they can see. The last list mixes them in one network.
 const error_sizes: List<List<Size>> = [[2], [8], [9], [10], [11], [25], [2, 9, 10, 25]]
 
-// The same network with its edges shuffled takes the solver down other routes, and has to get the
-// same delivery and values.
-fn expect_answers(edit rng: random.Rng, network: Network) {
-  var edges = copy network.edges
-  rng.shuffle(edit edges)
-  shuffled = with_edges(network, edges)
+fn up_to_40_nodes(edit rng: random.Rng, layout: Layout) -> Network {
+  digits = error_sizes[rng.below(error_sizes.size)]
+  nearly_tied(edit rng, layout, rng.between(2, 40), digits)
+}
 
-  destination = NodeId(rng.below(network.supplies.size))
-  (best, again) =
-    (gainflow.maximize(network, destination), gainflow.maximize(shuffled, destination))
+// The same edges in another order take the solver down other routes, and have to get the same
+// delivery and values.
+fn expect_alike(network: Network, reordered: [Edge], destination: NodeId) {
+  best = gainflow.maximize(network, destination)
+  again = gainflow.maximize(with_edges(network, reordered), destination)
   expect best.delivered() == again.delivered() and best.values == again.values
+  expect has_a_source(best) and has_a_source(again)
+}
 
-  // If no loop runs, nothing is made, so something has to have been supplied.
-  for found in [best, again] {
-    is_supplied = network.supplies.any(supply => supply.is_positive())
-    has_loops = not gainflow.gaining_loops(found).is_empty()
-    expect is_supplied or has_loops or found.delivered().is_zero()
+// If no loop runs, nothing is made, so what's delivered has to have been supplied.
+fn has_a_source(found: Best) -> Bool {
+  is_supplied = found.network.supplies.any(supply => supply.is_positive())
+  has_loops = not gainflow.gaining_loops(found).is_empty()
+  is_supplied or has_loops or found.delivered().is_zero()
+}
+
+fn expect_answers(edit rng: random.Rng, network: Network) {
+  var shuffled = copy network.edges
+  rng.shuffle(edit shuffled)
+  expect_alike(network, shuffled, NodeId(rng.below(network.supplies.size)))
+}
+
+// At 10 digits, yields differ by about as much as their scores are rounded.
+test "near ties give the same answer whichever order the edges come in" (seed: u64) {
+  for digits in [1, 10, 30] {
+    network = near_break_even(seed, 10, digits)
+    expect_alike(network, network.edges.reversed(), NodeId(0))
   }
+}
+
+test "the same network always gets the same result" (seed: u64) {
+  (network, twin) = (near_break_even(seed, 10, 1), near_break_even(seed, 10, 1))
+  expect gainflow.maximize(network, NodeId(0)) == gainflow.maximize(twin, NodeId(0))
+}
+
+test "a thousand edges that are full of loops get an answer" {
+  best = gainflow.maximize(near_break_even(1, 250, 2), NodeId(0))
+  expect best.delivered().is_positive()
 }
 
 test "near ties on up to 40 nodes get an answer" (seed: u64, layout: Layout) {
   set_time_limit(120s)
   var rng = random.new(seed)
-  digits = error_sizes[rng.below(error_sizes.size)]
-  network = nearly_tied(edit rng, layout, rng.between(2, 40), digits)
+  network = up_to_40_nodes(edit rng, layout)
   expect_answers(edit rng, network)
 }
 
@@ -103,8 +147,7 @@ test "near ties with commitments get an answer, and their share can be kept" (
 ) {
   set_time_limit(120s)
   var rng = random.new(seed)
-  digits = error_sizes[rng.below(error_sizes.size)]
-  network = nearly_tied(edit rng, layout, rng.between(2, 40), digits)
+  network = up_to_40_nodes(edit rng, layout)
   _ = gainflow.gaining_loops(solved_with_commitments(edit rng, network))
 }
 
@@ -115,8 +158,7 @@ test "near ties with no limits get an answer, unless they gain endlessly" (
 ) {
   set_time_limit(120s)
   var rng = random.new(seed)
-  digits = error_sizes[rng.below(error_sizes.size)]
-  network = loosened(edit rng, nearly_tied(edit rng, layout, rng.between(2, 40), digits))
+  network = loosened(edit rng, up_to_40_nodes(edit rng, layout))
   expect_answers(edit rng, network) catch :endless_gain(_) {}
   _ = gainflow.gaining_loops(solved_with_commitments(edit rng, network)) catch :endless_gain(_) {
     return
