@@ -1,30 +1,24 @@
 #!/bin/sh
 # A built program has 3 s for a hub with 20,000 edges, and four times as long for four times as many.
 set -e
+. test/common.sh
+build hubs
 
-bench=tmp/hubs-bench
-mkdir -p tmp
-stet build bench/hubs.stet -o "$bench"
-
-# The arguments are the shape, the yields, the count, what's delivered, and perhaps no_limit.
-expect() {
+# The arguments are what's delivered, the shape, the yields, the count, and perhaps no_limit.
+expect_in_step() {
   for scale in 1 4; do
-    count=$(($3 * scale)) delivered=$(($4 * scale))
-    timeout $((3 * scale)) "$bench" "$1" "$2" $count $5 > "$bench.out" ||
-      { echo "$1 $2 $count $5: no answer in time"; exit 1; }
-    grep -F ", $delivered delivered" "$bench.out" ||
-      { cat "$bench.out"; echo "expected $delivered"; exit 1; }
+    expect $((3 * scale)) "$(($1 * scale)) delivered" "$2" "$3" $(($4 * scale)) $5
   done
 }
 
-expect supplies equal 20000 40000
-expect supplies mixed 20000 40000
-expect feeders mixed 20000 39600
-expect customers equal 10000 30000
-expect customers mixed 10000 30000
-expect side_by_side equal 20000 48500
+expect_in_step 40000 supplies equal 20000
+expect_in_step 40000 supplies mixed 20000
+expect_in_step 39600 feeders mixed 20000
+expect_in_step 30000 customers equal 10000
+expect_in_step 30000 customers mixed 10000
+expect_in_step 48500 side_by_side equal 20000
 
-expect supplies mixed 20000 40000 no_limit
-expect feeders mixed 20000 39600 no_limit
-expect customers mixed 10000 30000 no_limit
-expect side_by_side equal 20000 48500 no_limit
+expect_in_step 40000 supplies mixed 20000 no_limit
+expect_in_step 39600 feeders mixed 20000 no_limit
+expect_in_step 30000 customers mixed 10000 no_limit
+expect_in_step 48500 side_by_side equal 20000 no_limit

@@ -1,17 +1,17 @@
 #!/bin/sh
-# A built program has 15 s for a line of 4,000 nodes with an outlet at each. The benchmark panics
-# unless its answer passes the checks.
+# A built program has 15 s for a line of 4,000 nodes with an outlet at each.
 set -e
+. test/common.sh
+build lines
 
-bench=tmp/lines-bench
-mkdir -p tmp
-stet build bench/lines.stet -o "$bench"
+expect 15 "18900.000000 delivered" ten_prices
 
-# The arguments are the line and the answer.
-expect() {
-  timeout 15 "$bench" "$1" > "$bench.out" || { echo "$1: no answer in time"; exit 1; }
-  grep -F ", $2" "$bench.out" || { cat "$bench.out"; echo "expected $2"; exit 1; }
-}
-
-expect ten_prices "18900.000000 delivered"
-for seed in 1 2 3 4 5 6 7 8; do expect $seed ""; done
+# These are drawn from their seeds.
+expect 15 "17750.694691 delivered" 1
+expect 15 "18091.384000 delivered" 2
+expect 15 "14647.065493 delivered" 3
+expect 15 "14982.734642 delivered" 4
+expect 15 "18009.122000 delivered" 5
+expect 15 "9027.395272 delivered" 6
+expect 15 "12424.950098 delivered" 7
+expect 15 "14318.134438 delivered" 8
