@@ -15,7 +15,7 @@ fn main() -> u8 {
   shape = Shape.from_name("{shape_name}") else return usage()
   yields = Yields.from_name("{yields_name}") else return usage()
   supply = amount.to_int() else return usage()
-  limits = Limits.from_name("{Env.args().get(3) else "limited"}") else return usage()
+  limits = Limits.from_argument(3) else return usage()
   if supply < 0 { return usage() }
 
   network = match shape {

@@ -1,30 +1,24 @@
 // Times the package on a network in which one node has most of the edges.
 
-import gainflow { Fraction, Network, NodeId }
+import gainflow { Fraction, Network }
+import ./common { Limits, add_line, destination }
 
 type Shape = supplies | feeders | customers | side_by_side
 type Yields = equal | mixed
-
-// Whether the many edges that meet at the hub or its feeders have capacities.
-type Limits = limited | no_limit
-
-const destination = NodeId(0)
 
 fn main() -> u8 {
   [shape_name, yields_name, size, ..] = Env.args() else return usage()
   shape = Shape.from_name("{shape_name}") else return usage()
   yields = Yields.from_name("{yields_name}") else return usage()
   count = size.to_int() else return usage()
-  limits = Limits.from_name("{Env.args().get(3) else "limited"}") else return usage()
+  limits = Limits.from_argument(3) else return usage()
   if count < 1 { return usage() }
 
   network = made_up(shape, yields, limits, count)
-  start = Clock.monotonic()
-  best = gainflow.maximize(network, destination)
-  took = Clock.monotonic() - start
+  common.timed("{shape} {yields}", network, () => {
+    "{gainflow.maximize(network, destination).delivered()} delivered"
+  })
 
-  Console.print("{shape} {yields}: {network.edges.size} edges, {best.delivered()} delivered")
-  Console.print("took {took.ms()} ms")
   0
 }
 
@@ -33,6 +27,7 @@ fn usage() -> u8 {
   2
 }
 
+// The limits are those of the many edges that meet at the hub or its feeders.
 fn made_up(shape: Shape, yields: Yields, limits: Limits, count: Int) -> Network {
   var network = Network()
   _ = network.add_node()
@@ -56,11 +51,7 @@ fn made_up(shape: Shape, yields: Yields, limits: Limits, count: Int) -> Network 
     }
 
     multiplier = Fraction(if yields == :equal { 970 } else { 900 + number % 100 }, 1000)
-    _ = match limits {
-      :limited => network.add_edge(from, to, Fraction(4), multiplier)
-      :no_limit => network.add_unlimited_edge(from, to, multiplier)
-    }
-
+    add_line(edit network, from, to, limits, 4, multiplier)
     if shape == :customers {
       _ = network.add_edge(to, destination, Fraction(3), Fraction(1))
     }

@@ -2,6 +2,7 @@
 
 import gainflow { Fraction, Network, NodeId }
 import random
+import ./common
 
 type Shape = power | market | factory | tangle | lossless | chain | ties
 
@@ -12,16 +13,12 @@ fn main() -> u8 {
   if node_count < 1 { return usage() }
 
   network = made_up(shape, node_count)
-  start = Clock.monotonic()
-  best = gainflow.maximize(network, NodeId(node_count))
-  loops = gainflow.gaining_loops(best)
-  took = Clock.monotonic() - start
+  common.timed("{shape}", network, () => {
+    best = gainflow.maximize(network, NodeId(node_count))
+    loops = gainflow.gaining_loops(best)
+    "{loops.size} loops, {common.rounded(best.delivered(), 3)} delivered"
+  })
 
-  delivered = best.delivered().to_float() else panic("the capacities are small")
-  Console.print(
-    "{shape}: {network.edges.size} edges, {loops.size} loops, {delivered.to_fixed(3)} delivered"
-  )
-  Console.print("took {took.ms()} ms")
   0
 }
 
