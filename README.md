@@ -170,8 +170,8 @@ Each proof is about the calls that return. None says that a call ends, or that i
   - Long lines and rings, nested networks in which the best path keeps changing, markets with over a
     thousand loops, and nodes with thousands of edges have to get answers within a time limit.
     test/hubs.sh gives a built program 3 s for a hub of 20,000 edges, and 12 s for one of 80,000.
-    test/commitments.sh gives it 3 s for a depot with 10,000 demands, and 10 s for a grid of 20,000
-    edges, or 30 s for a shortfall. test/depots.sh gives it 3 s for each of 32 more depots, with
+    test/grids.sh gives it 10 s for a grid of 20,000 edges, or 30 s for a shortfall.
+    test/depots.sh gives it 3 s for each of 41 depots with 10,000 demands, some with
     suppliers, second edges, gaining loops and least amounts. All three also try edges with no limit.
     test/lines.sh gives it 15 s for each of nine lines with 4,000 outlets.
 - **That flow takes the paths with the best yield**, even when there's more supply than can get
@@ -205,16 +205,16 @@ networks that bench/main.stet and bench/hubs.stet make up, on one core.
 | `customers`: many served by one supply | 0.03 s | 0.2 s |
 | `side_by_side`: many edges between two nodes | 0.02 s | 0.2 s |
 
-These are for bench/commitments.stet. The slower times are where each edge has its own multiplier.
+These are for bench/depots.stet and bench/grids.stet. The slower times are where each edge has its own multiplier.
 
 | Network | Demands met | Shortfall |
 |-|-:|-:|
-| `depot`: 10,000 customers | 0.1 to 0.3 s | 0.1 to 0.3 s |
+| `plain`: 10,000 customers | 0.1 to 0.3 s | 0.1 to 0.3 s |
 | `narrow_grid`, `wide_grid`: 20,000 edges, 720 demands | 0.1 to 1 s | 0.3 to 5 s |
 | `one_plant`: the same, with one supply | 0.3 to 4.5 s | 0.3 to 1.2 s |
 
 The hubs, the depot and the grids take about as long when their edges have no limit. To try that,
-add `no_limit` to the arguments of bench/hubs.stet or bench/commitments.stet.
+add `no_limit` to the arguments of their benchmarks.
 
 These are for bench/depots.stet and bench/trees.stet, whose multipliers nearly all differ.
 
@@ -246,7 +246,7 @@ To time one:
 
     stet build bench/main.stet -o tmp/bench && tmp/bench power 1000
     stet build bench/hubs.stet -o tmp/hubs && tmp/hubs customers mixed 10000
-    stet build bench/commitments.stet -o tmp/commitments && tmp/commitments depot mixed 20000
+    stet build bench/grids.stet -o tmp/grids && tmp/grids narrow_grid mixed 30
     stet build bench/depots.stet -o tmp/depots && tmp/depots two_ways no_limit
     stet build bench/lines.stet -o tmp/lines && tmp/lines ten_prices
     stet build bench/trees.stet -o tmp/trees && tmp/trees 1000000 && tmp/trees 5000

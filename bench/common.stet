@@ -1,6 +1,7 @@
 // What the benchmarks share.
 
 import gainflow { Fraction, InputError, Network, NodeId, Shortfall }
+import random
 
 pub const destination = NodeId(0)
 
@@ -26,8 +27,28 @@ pub fn add_line(
   }
 }
 
-// A different multiplier from 0.9 to 1 for each number below 10,000.
-pub fn distinct(number: Int) -> Fraction { Fraction(90_000 + 7919 * number % 10_000, 100_000) }
+// How many different multipliers there are: one, a hundred, or about one for each edge.
+pub type Yields = equal | mixed | distinct
+
+// The multipliers rise with the number, and then start over.
+pub fn Yields.multiplier(self, number: Int) -> Fraction {
+  match self {
+    :equal => Fraction(97, 100)
+    :mixed => Fraction(900 + number % 100, 1000)
+    :distinct => Fraction(90_000 + number % 10_000, 100_000)
+  }
+}
+
+pub fn Yields.draw(self, edit rng: random.Rng) -> Fraction {
+  @multiplier(match self {
+    :equal => 0
+    :mixed => rng.below(100)
+    :distinct => rng.below(10_000)
+  })
+}
+
+// A different multiplier from 0.9 to 1 for each number below 10,000, in a scattered order.
+pub fn distinct(number: Int) -> Fraction { Yields.distinct.multiplier(7919 * number) }
 
 // Prints what `solve` says of a network, and how long it took.
 pub fn timed(name: Str, network: Network, solve: fn() -> Text fails InputError | Shortfall) {
@@ -40,18 +61,16 @@ pub fn timed(name: Str, network: Network, solve: fn() -> Text fails InputError |
 }
 
 // The same for the usual answer, which is what's delivered or the share that's kept.
-pub fn report(name: Str, network: Network, places: u8 = 6) {
-  timed(name, network, () => answer_for(network, places))
-}
+pub fn report(name: Str, network: Network) { timed(name, network, () => answer_for(network)) }
 
-fn answer_for(network: Network, places: u8) -> Text {
+fn answer_for(network: Network) -> Text {
   best = gainflow.maximize(network, destination) catch Shortfall(found) {
-    return "{rounded(found.share, places)} kept"
+    return "{rounded(found.share)} kept"
   }
 
-  "{rounded(best.delivered(), places)} delivered"
+  "{rounded(best.delivered())} delivered"
 }
 
-pub fn rounded(number: Fraction, places: u8) -> Text {
+pub fn rounded(number: Fraction, places: u8 = 6) -> Text {
   (number.to_float() else panic("the amounts are small")).to_fixed(places)
 }

@@ -1,30 +1,60 @@
-// Times the package on a depot with 10,000 customers, whose multipliers nearly all differ. Its
-// exact totals, and so any share, then have thousands of digits.
+// Times the package on a depot with 10,000 customers. Where their multipliers nearly all differ,
+// its exact totals, and so any share, have thousands of digits.
 
 import gainflow { Fraction, Network }
 import random
-import ./common { Limits, add_line, distinct }
+import ./common { Limits, Yields, add_line, destination, distinct }
 
+// What each customer has, besides its line from the depot.
 type Shape = suppliers | own_supplies | two_ways | selling_back
+
+// Tight lines are often too narrow for the demands, so the share takes many tries to find.
+type Widths = ample | tight
 
 const customer_count = 10_000
 
 fn main() -> u8 {
-  [shape_name, limits_name] = Env.args() else return usage()
-  limits = Limits.from_name("{limits_name}") else return usage()
-  network = if shape_name.to_u64() is some(seed) {
-    drawn(seed, limits)
-  } else {
-    made_up(Shape.from_name("{shape_name}") else return usage(), limits)
-  }
-
-  common.report("{shape_name} {limits}", network)
+  words = Env.args().map(argument => "{argument}")
+  network = described_by(words) else return usage()
+  common.report(words.join(" "), network)
   0
 }
 
+fn described_by(words: [Text]) -> Network? {
+  match words {
+    ["plain", yields, supply, ..] => {
+      plain(
+        try Yields.from_name(yields),
+        try Size.of(try supply.to_int()),
+        try Limits.from_argument(3),
+      )
+    }
+    ["drawn", widths, seed, ..] => {
+      drawn(try Widths.from_name(widths), try seed.to_u64(), try Limits.from_argument(3))
+    }
+    [shape, ..] => made_up(try Shape.from_name(shape), try Limits.from_argument(1))
+    [] => none
+  }
+}
+
 fn usage() -> u8 {
-  Log.line("usage: depots suppliers|own_supplies|two_ways|selling_back|SEED limited|no_limit")
+  Log.line("usage: depots plain equal|mixed|distinct SUPPLY")
+  Log.line("       depots suppliers|own_supplies|two_ways|selling_back")
+  Log.line("       depots drawn ample|tight SEED")
+  Log.line("Add no_limit to take the capacities off the lines.")
   2
+}
+
+// The destination has the supply, and an edge to each customer.
+fn plain(yields: Yields, supply: Int, limits: Limits) -> Network {
+  var rng = random.new(1), network = Network()
+  _ = network.add_node(Fraction(supply))
+  for _ in 0..customer_count {
+    customer = network.add_node(demand: Fraction(3))
+    add_line(edit network, destination, customer, limits, 4, yields.draw(edit rng))
+  }
+
+  network
 }
 
 fn made_up(shape: Shape, limits: Limits) -> Network {
@@ -59,19 +89,17 @@ fn made_up(shape: Shape, limits: Limits) -> Network {
 }
 
 // Each customer has a line from the depot, and one more edge as in one of the shapes. A depot may
-// mix the shapes, have least amounts, or stand apart from the destination. From seed 100 on, the
-// lines are often too narrow for the demands, so the share takes many tries to find.
-fn drawn(seed: u64, limits: Limits) -> Network {
+// mix the shapes, have least amounts, or stand apart from the destination.
+fn drawn(widths: Widths, seed: u64, limits: Limits) -> Network {
   var rng = random.new(seed), network = Network()
   if rng.below(2) == 0 { _ = network.add_node() }
   depot = network.add_node(Fraction(rng.below(3 * customer_count)))
   shapes = List.filled_by(rng.between(1, 4), _ => Shape.all[rng.below(Shape.all.size)])
   (most_supply, most_least) = (3 * rng.below(2), rng.below(2))
-  has_tight_lines = seed >= 100
 
   for _ in 0..customer_count {
     customer = network.add_node(Fraction(rng.between(0, most_supply)), Fraction(rng.between(1, 5)))
-    if has_tight_lines {
+    if widths == :tight {
       capacity = Fraction(rng.between(1, 4000), 1000)
       _ = network.add_edge(depot, customer, capacity, distinct(rng.below(10_000)))
     } else {

@@ -1,10 +1,9 @@
 // Times the package on a network in which one node has most of the edges.
 
 import gainflow { Fraction, Network }
-import ./common { Limits, add_line, destination }
+import ./common { Limits, Yields, add_line, destination }
 
 type Shape = supplies | feeders | customers | side_by_side
-type Yields = equal | mixed
 
 fn main() -> u8 {
   [shape_name, yields_name, size, ..] = Env.args() else return usage()
@@ -23,7 +22,8 @@ fn main() -> u8 {
 }
 
 fn usage() -> u8 {
-  Log.line("usage: hubs supplies|feeders|customers|side_by_side equal|mixed COUNT [no_limit]")
+  Log.line("usage: hubs supplies|feeders|customers|side_by_side equal|mixed|distinct COUNT")
+  Log.line("Add no_limit to take the capacities off the hub's edges.")
   2
 }
 
@@ -50,8 +50,7 @@ fn made_up(shape: Shape, yields: Yields, limits: Limits, count: Int) -> Network 
       :side_by_side => (hub, destination)
     }
 
-    multiplier = Fraction(if yields == :equal { 970 } else { 900 + number % 100 }, 1000)
-    add_line(edit network, from, to, limits, 4, multiplier)
+    add_line(edit network, from, to, limits, 4, yields.multiplier(number))
     if shape == :customers {
       _ = network.add_edge(to, destination, Fraction(3), Fraction(1))
     }
