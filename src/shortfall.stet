@@ -39,7 +39,8 @@ pub Shortfall is Shown {
   fn text(self) -> Text { "only {@share} of the commitments can be kept" }
 }
 
-// How much a unit at this node counts toward what's short. Where it's 0, more supply wouldn't help.
+// How much a unit at this node counts toward what's short. Where it's 0, more supply wouldn't raise
+// the share, but the node may still be short.
 pub fn Shortfall.weight(self, node: NodeId) -> Fraction {
   require Int(node) < @weights.size
   claim result == @weights[Int(node)]
