@@ -281,8 +281,8 @@ These shapes are slow, and their time grows faster than their size:
   have a hundred different yields, and 7 to 16 s if they all differ.
 - **Many hubs in a row.** Twenty stretches, each of 1,000 edges side by side, take 2 to 4 s.
 - **Commitments with thousands of digits,** as when you solve again at a share without rounding it
-  down. For a depot with 10,000 different multipliers that takes over 100 s, and with a hundred 0.3
-  s.
+  down. For a depot with 10,000 different multipliers that takes over 100 s, and with a hundred
+  0.3 s.
 
 To time a network, build its benchmark and run it. Each prints its usage if given no arguments.
 
